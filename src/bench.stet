@@ -1,0 +1,48 @@
+// Reads a fan's test bench readings from CSV.
+import csv
+import ./point { Amount, Point, Positive }
+
+type MeasuredRpm = F64 where 1.0 <= it <= 1e6, "must be from 1 to 1,000,000"
+
+data Row { rpm: MeasuredRpm, flow_m3h: Amount, pressure_pa: Amount, power_w: Positive }
+
+Row is csv.Csv
+
+// A motor slows under load, so each row has its own speed. `readings` are all scaled to `rpm`,
+// which is the fastest of them.
+pub data Bench { rpm: F64, readings: List<Point> }
+
+pub data BadReadings { message: Text }
+
+fn Row.point(self) -> Point {
+  Point { flow: @flow_m3h, pressure: @pressure_pa, power: @power_w }
+}
+
+fn read_rows(text: Str) -> List<Row> {
+  var reader = csv.named_reader(text, ','), rows = List<Row>()
+  while reader.next() {
+    row = reader.decode<Row>(csv.RecordOptions { trim_cells: true })
+    if row.point().efficiency() > 100.0 {
+      fail BadReadings {
+        message: "line {reader.line}: the fan would be over 100% efficient, so check the units",
+      }
+    }
+
+    rows.push(row)
+  }
+
+  rows
+}
+
+pub fn parse(text: Str) -> Bench {
+  rows = read_rows(text) catch e {
+    match e {
+      BadReadings(problem) => fail problem
+      csv.ParseError(problem) => fail BadReadings { message: "{problem}" }
+      csv.RecordError(problem) => fail BadReadings { message: "{problem}" }
+    }
+  }
+
+  fastest = rows.max_by(row => row.rpm) else fail BadReadings { message: "there are no readings" }
+  Bench { rpm: fastest.rpm, readings: rows.map(row => row.point().scaled(fastest.rpm / row.rpm)) }
+}

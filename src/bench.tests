@@ -1,0 +1,42 @@
+const header = "rpm,flow_m3h,pressure_pa,power_w\n"
+
+fn refusal(text: Str) -> Text {
+  _ = parse(text) catch e { return e.message }
+  "accepted"
+}
+
+test "readings at different speeds are scaled to the fastest" {
+  expect parse("{header}500,100,10,3\n1000,0,50,20\n") == Bench {
+    rpm: 1000.0,
+    readings: [
+      Point { flow: 200.0, pressure: 40.0, power: 24.0 },
+      Point { flow: 0.0, pressure: 50.0, power: 20.0 },
+    ],
+  }
+}
+
+test "a spreadsheet's export may have other columns, in any order" {
+  text = "\u{feff}note, power_w, rpm, pressure_pa, flow_m3h\r\nopen, 3, 900, 10, 100\r\n\r\n"
+  expect parse(text).readings == [Point { flow: 100.0, pressure: 10.0, power: 3.0 }]
+}
+
+test "a reading that can't be right is refused with its line" {
+  row = each(
+    "0,100,10,3",
+    "900,-1,10,3",
+    "900,100,-1,3",
+    "900,100,10,0",
+    "900,1e300,0,3",
+    "900,NaN,10,3",
+    "900,100,,3",
+    "900,100,10",
+    "900,3600,301,300",
+  )
+  expect refusal("{header}900,100,10,3\n{row}\n").contains("line 3")
+}
+
+test "a file with no readings, or without a column, is refused" {
+  expect refusal("") == "there are no readings"
+  expect refusal(header) == "there are no readings"
+  expect refusal("rpm,flow_m3h,pressure_pa\n900,100,10\n").contains("power_w")
+}

@@ -1,0 +1,33 @@
+// A point on a fan's curve, and the fan laws that move it to another speed.
+
+// These ranges are far wider than any fan needs. They keep all the arithmetic finite.
+pub type Positive = F64 where 1e-6 <= it <= 1e9, "must be from 0.000001 to 1,000,000,000"
+
+pub type Amount = F64
+  where it == 0.0 or 1e-6 <= it <= 1e9, "must be 0, or from 0.000001 to 1,000,000,000"
+
+const seconds_per_hour = 3600.0
+
+// Flow is in m³/h, pressure in Pa and power in W.
+pub data Point { flow: F64, pressure: F64, power: F64 }
+
+// Returns the matching point when the fan turns `ratio` times as fast.
+pub fn Point.scaled(self, ratio: F64) -> Point {
+  Point {
+    flow: @flow * ratio,
+    pressure: @pressure * ratio * ratio,
+    power: @power * ratio * ratio * ratio,
+  }
+}
+
+// Returns the share of the power that reaches the air, in percent.
+pub fn Point.efficiency(self) -> F64 { 100.0 * @flow / seconds_per_hour * @pressure / @power }
+
+test "twice the speed gives twice the flow, 4 times the pressure and 8 times the power" {
+  expect Point { flow: 100.0, pressure: 10.0, power: 3.0 }.scaled(2.0)
+    == Point { flow: 200.0, pressure: 40.0, power: 24.0 }
+}
+
+test "1 m³/s at 300 Pa for 400 W is 75% efficient" {
+  expect Point { flow: 3600.0, pressure: 300.0, power: 400.0 }.efficiency() == 75.0
+}
