@@ -2,7 +2,7 @@
 import csv
 import ./point { Amount, Point, Positive }
 
-type MeasuredRpm = F64 where 1.0 <= it <= 1e6, "must be from 1 to 1,000,000"
+pub type MeasuredRpm = F64 where 1.0 <= it <= 1e6, "must be from 1 to 1,000,000"
 
 data Row { rpm: MeasuredRpm, flow_m3h: Amount, pressure_pa: Amount, power_w: Positive }
 
@@ -10,7 +10,7 @@ Row is csv.Csv
 
 // A motor slows under load, so each row has its own speed. `readings` are all scaled to `rpm`,
 // which is the fastest of them.
-pub data Bench { rpm: F64, readings: List<Point> }
+pub data Bench { rpm: MeasuredRpm, readings: List<Point> }
 
 pub data BadReadings { message: Text }
 

@@ -6,6 +6,8 @@ pub type Positive = F64 where 1e-6 <= it <= 1e9, "must be from 0.000001 to 1,000
 pub type Amount = F64
   where it == 0.0 or 1e-6 <= it <= 1e9, "must be 0, or from 0.000001 to 1,000,000,000"
 
+pub type Rpm = Int where 1 <= it <= 1_000_000
+
 const seconds_per_hour = 3600.0
 
 // Flow is in m³/h, pressure in Pa and power in W.
@@ -22,6 +24,25 @@ pub fn Point.scaled(self, ratio: F64) -> Point {
 
 // Returns the share of the power that reaches the air, in percent.
 pub fn Point.efficiency(self) -> F64 { 100.0 * @flow / seconds_per_hour * @pressure / @power }
+
+// Returns the number that's `share` of the way from `from` to `to`.
+pub fn between(from: F64, to: F64, share: F64) -> F64 {
+  // Nothing is extrapolated, even by rounding.
+  claim if from <= to { from <= result <= to }
+  claim if to <= from { to <= result <= from }
+
+  mixed = from + (to - from) * share
+  (low, high) = if from <= to { (from, to) } else { (to, from) }
+  if mixed >= high { high } else if mixed >= low { mixed } else { low }
+}
+
+pub fn Point.toward(self, other: Point, share: F64) -> Point {
+  Point {
+    flow: between(@flow, other.flow, share),
+    pressure: between(@pressure, other.pressure, share),
+    power: between(@power, other.power, share),
+  }
+}
 
 test "twice the speed gives twice the flow, 4 times the pressure and 8 times the power" {
   expect Point { flow: 100.0, pressure: 10.0, power: 3.0 }.scaled(2.0)

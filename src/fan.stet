@@ -1,0 +1,129 @@
+// A fan's fitted pressure and power, and its curve at any speed.
+import ./bench { BadReadings, Bench }
+import ./point { Point, Rpm, between }
+import ./spline { Sample }
+
+// The fit is kept as this many straight segments, which are both drawn and solved. So a crossing
+// is exactly where the chart shows it.
+const segments = 240
+
+// `points` are at the bench's speed, in order of flow.
+pub type Fan {
+  pub readonly bench: Bench,
+  pub readonly lowest_flow: F64,
+  pub readonly highest_flow: F64,
+  pub readonly points: List<Point>,
+  pub readonly misfit: Misfit,
+}
+  // The fit stays between two flows that were really measured.
+  claim @bench.readings.any(reading => reading.flow == @lowest_flow)
+  claim @bench.readings.any(reading => reading.flow == @highest_flow)
+  claim every point in @points { @lowest_flow <= point.flow <= @highest_flow }
+
+// How far each fit is from its worst reading, in percent of the largest reading.
+pub data Misfit { pressure: F64, power: F64 }
+
+fn worst_miss(fitted: spline.Spline, samples: [Sample]) -> F64 {
+  var worst = 0.0, largest = 0.0
+  for sample in samples {
+    worst = max(worst, (fitted.at(sample.x) - sample.y).abs())
+    largest = max(largest, sample.y)
+  }
+
+  100.0 * worst / largest
+}
+
+// Near free delivery, a fit may dip below zero pressure. The curve ends where it gets there.
+fn trace_fit(low: F64, high: F64, pressure: spline.Spline, power: spline.Spline) -> List<Point> {
+  claim if low <= high {
+    every point in result { low <= point.flow <= high }
+  }
+
+  var points = List<Point>()
+  for i in 0..=segments {
+    x = F64(i) / F64(segments)
+    next = Point { flow: between(low, high, x), pressure: pressure.at(x), power: power.at(x) }
+    if next.pressure < 0.0 {
+      if points.last() is some(last) {
+        points.push(last.toward(next, last.pressure / (last.pressure - next.pressure)))
+      }
+
+      break
+    }
+
+    points.push(next)
+  }
+
+  points
+}
+
+fn check_is_physical(points: [Point]) {
+  pressures = points.map(point => point.pressure)
+  if not (pressures.min() is some(low) and pressures.max() is some(high) and low < 0.999 * high) {
+    fail BadReadings {
+      message: "the pressure has to start above zero, and change with the airflow",
+    }
+  }
+
+  if not points.all(point => point.power > 0.0 and point.efficiency() <= 100.0) {
+    fail BadReadings {
+      message: "the fit would be over 100% efficient between readings, so check them or add more",
+    }
+  }
+}
+
+pub fn fit(take bench: Bench) -> Fan {
+  first = bench.readings.min_by(reading => reading.flow) else panic("a bench has readings")
+  last = bench.readings.max_by(reading => reading.flow) else panic("a bench has readings")
+  (low, high) = (first.flow, last.flow)
+  pressures = bench.readings.map(r => Sample { x: (r.flow - low) / (high - low), y: r.pressure })
+  powers = bench.readings.map(r => Sample { x: (r.flow - low) / (high - low), y: r.power })
+  if not (low < high and high - low >= 0.01 * high and spline.can_fit(pressures)) {
+    fail BadReadings { message: "a fit needs readings at three clearly different airflows" }
+  }
+
+  (pressure, power) = (spline.fit(pressures), spline.fit(powers))
+  points = trace_fit(low, high, pressure, power)
+  check_is_physical(points)
+  misfit = Misfit { pressure: worst_miss(pressure, pressures), power: worst_miss(power, powers) }
+  Fan { bench, lowest_flow: low, highest_flow: high, points, misfit }
+}
+
+// A fan at one speed. Its points are in order of flow, and no two neighbors have the same pressure.
+// Every flow up to and including `stall_flow` is unstable.
+pub data Curve { points: List<Point>, stall_flow: F64? }
+
+pub fn Fan.at(self, rpm: Rpm) -> Curve {
+  spec scale = F64(rpm) / @bench.rpm
+
+  // The curve never extends beyond the scaled range of the measurements.
+  claim every point in result.points { @lowest_flow * scale <= point.flow <= @highest_flow * scale }
+
+  ratio = F64(rpm) / @bench.rpm
+  var points = List<Point>()
+  for fitted in @points {
+    point = fitted.scaled(ratio)
+    if points.last() is some(last) and last.pressure == point.pressure { continue }
+    points.push(point)
+  }
+
+  stall_flow = last_peak(points).map(peak => points[peak].flow)
+  Curve { points, stall_flow }
+}
+
+// Returns the index of the last point that the pressure rises to, if it rises at all.
+fn last_peak(points: [Point]) -> Int? {
+  claim if result is some(peak) {
+    1 <= peak < points.size and points[peak].pressure > points[peak - 1].pressure
+  }
+
+  claim every i in (result else 0) + 1..points.size {
+    not (points[i].pressure > points[i - 1].pressure)
+  }
+
+  for i in reverse 1..points.size {
+    if points[i].pressure > points[i - 1].pressure { return i }
+  }
+
+  none
+}

@@ -1,0 +1,69 @@
+import ./samples { Model, Speed, bench_rpm, true_power }
+
+test "a curve at any speed is the true one, moved by the fan laws" (model: Model, rpm: Speed) {
+  ratio = F64(rpm) / F64(bench_rpm)
+  points = model.fan().at(rpm).points
+  expect points[0].flow.is_near(model.lowest_flow * ratio, 1e-6)
+  expect points[points.size - 1].flow.is_near(model.highest_flow * ratio, 1e-6)
+  for point in points {
+    expect (point.pressure / ratio.powi(2)).is_near(model.true_pressure(point.flow / ratio), 0.01)
+    expect (point.power / ratio.powi(3)).is_near(true_power(point.flow / ratio), 0.01)
+  }
+}
+
+test "the unstable stretch ends at the last peak of pressure" {
+  expect Model.falling.fan().at(2000).stall_flow is none
+  expect Model.hump.fan().at(2000).stall_flow is some(flow) and flow.is_near(2000.0, 15.0)
+  expect Model.dip.fan().at(2000).stall_flow is some(flow) and flow.is_near(4000.0, 15.0)
+  expect Model.rising.fan().at(2000).stall_flow == 1600.0
+}
+
+fn fit_rows(rows: [(F64, F64, F64)]) -> Fan {
+  readings = rows.map(((flow, pressure, power)) => Point { flow, pressure, power })
+  fit(Bench { rpm: 1000.0, readings })
+}
+
+fn refusal(rows: [(F64, F64, F64)]) -> Text {
+  _ = fit_rows(rows) catch e { return e.message }
+  "accepted"
+}
+
+test "readings may come in any order, and be repeated" {
+  rows = [(20.0, 0.0, 9.0), (0.0, 40.0, 9.0), (10.0, 30.0, 9.0), (10.0, 30.0, 9.0)]
+  expect fit_rows(rows).points[60].pressure.is_near(37.5, 1e-3)
+}
+
+test "a curve ends where its pressure reaches zero" {
+  rows = [
+    (0.0, 40.0, 9.0),
+    (10.0, 31.0, 9.0),
+    (20.0, 16.0, 9.0),
+    (29.0, 0.0, 9.0),
+    (30.0, 0.0, 9.0),
+  ]
+  fitted = fit_rows(rows)
+  expect fitted.points.last() is some(last)
+    and last.flow < 30.0
+    and last.pressure.is_near(0.0, 1e-9)
+}
+
+test "readings that don't make a curve are refused" {
+  too_few = "a fit needs readings at three clearly different airflows"
+  expect refusal([(5.0, 40.0, 9.0)]) == too_few
+  expect refusal([(5.0, 40.0, 9.0), (5.0, 41.0, 9.0), (9.0, 30.0, 9.0)]) == too_few
+  expect refusal([(500.0, 4.0, 9.0), (501.0, 3.0, 9.0), (502.0, 2.0, 9.0)]) == too_few
+
+  level = each(0.0, 40.0)
+  expect refusal([(0.0, level, 9.0), (5.0, level, 9.0), (9.0, level, 9.0)]).contains("change with")
+  expect refusal([(0.0, 400.0, 40.0), (100.0, 399.0, 40.0), (3600.0, 0.0, 40.0)]).contains("100%")
+}
+
+test "any readings are refused, or give a curve inside their range" (rows: List<(u8, u8, u8)>) {
+  if rows.is_empty() { return }
+  fitted = fit_rows(rows.map(row => (F64(row.0), F64(row.1), F64(row.2) + 1.0))) catch _ { return }
+  for point in fitted.at(2000).points {
+    expect rows.any(row => 2.0 * F64(row.0) <= point.flow)
+    expect rows.any(row => 2.0 * F64(row.0) >= point.flow)
+    expect -1e-9 <= point.efficiency() <= 100.0
+  }
+}

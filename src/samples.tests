@@ -1,0 +1,43 @@
+// Fans for the tests, whose true curves are known.
+import ./bench { Bench }
+import ./fan { Fan }
+import ./point { Point }
+
+pub const bench_rpm = 1000
+
+// `hump` peaks at 1,000 m³/h. `dip` has a valley at 1,000 and a peak at 2,000. `weak` was measured
+// over a narrow range, and `rising` never got past its peak.
+pub table Model | lowest_flow: F64 | highest_flow: F64 {
+  falling       | 0.0              | 3000.0
+  hump          | 0.0              | 3500.0
+  dip           | 0.0              | 3000.0
+  weak          | 400.0            | 1600.0
+  rising        | 200.0            | 800.0
+}
+
+pub fn Model.true_pressure(self, flow: F64) -> F64 {
+  q = flow / 1000.0
+  match self {
+    :falling => 400.0 - 10.0 * q - 40.0 * q * q
+    :hump | :rising => 300.0 + 100.0 * q - 50.0 * q * q
+    :dip => 450.0 - 480.0 * q + 360.0 * q * q - 80.0 * q * q * q
+    :weak => 200.0 - 70.0 * q * q
+  }
+}
+
+pub fn true_power(flow: F64) -> F64 { 200.0 + 0.05 * flow }
+
+fn Model.fit(self) -> Fan {
+  readings = List.filled_by(31, i => {
+    flow = @lowest_flow + (@highest_flow - @lowest_flow) * F64(i) / 30.0
+    Point { flow, pressure: @true_pressure(flow), power: true_power(flow) }
+  })
+
+  fan.fit(Bench { rpm: F64(bench_rpm), readings }) catch e { panic("{e.message}") }
+}
+
+const fitted: List<Fan> = Model.all.map(model => model.fit())
+
+pub fn Model.fan(self) -> Fan { fitted[Int(self)] }
+
+pub type Speed = Int where 300 <= it <= 3000
