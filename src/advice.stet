@@ -1,0 +1,84 @@
+// Judges each speed that the motor offers, and recommends the most economical adequate one.
+import ./duct { Duct }
+import ./point { Positive, Rpm }
+import ./rig { Rig, State }
+
+// The customer's duct, and the airflow that's needed through it.
+pub data Demand { duct: Duct, need: Positive }
+
+pub type Verdict = no_crossing | unstable | too_little_air | adequate
+
+// What would happen at one speed.
+pub data Outcome { rpm: Rpm, crossings: List<State> }
+
+pub data Recommendation { rpm: Rpm, duty: State }
+
+pub data Advice { demand: Demand, outcomes: List<Outcome>, best: Recommendation? }
+
+// Every fan is past the end of its unstable stretch, and there's enough air.
+spec fn is_good(duty: State, need: F64) -> Bool {
+  duty.total.flow >= need and every share in duty.shares {
+    if share.stall_flow is some(stall_flow) { share.point.flow > stall_flow }
+  }
+}
+
+// The fans may settle at any of the crossings, so all of them have to be good.
+spec fn is_adequate(outcome: Outcome, need: F64) -> Bool {
+  outcome.crossings.size > 0 and every crossing in outcome.crossings { is_good(crossing, need) }
+}
+
+pub fn Outcome.verdict(self, need: F64) -> Verdict {
+  claim (result == :adequate) == is_adequate(self, need)
+
+  if @crossings.is_empty() { return :no_crossing }
+  if not @crossings.all(crossing => crossing.is_stable()) { return :unstable }
+  if @crossings.all(crossing => crossing.total.flow >= need) { :adequate } else { :too_little_air }
+}
+
+// Of two speeds that use the same power, this returns the earlier one.
+fn most_economical(outcomes: [Outcome], need: F64) -> Recommendation? {
+  claim (result is none) == every outcome in outcomes { not is_adequate(outcome, need) }
+  claim if result is some(best) {
+    any outcome in outcomes {
+      outcome.rpm == best.rpm
+        and is_adequate(outcome, need)
+        and identical(outcome.crossings[0], best.duty)
+    }
+  }
+
+  claim if result is some(best) {
+    every outcome in outcomes {
+      if is_adequate(outcome, need) {
+        not (outcome.crossings[0].total.power < best.duty.total.power)
+      }
+    }
+  }
+
+  var best: Recommendation? = none
+  for outcome in outcomes {
+    if outcome.verdict(need) != :adequate { continue }
+    duty = outcome.crossings[0]
+    if best is some(so_far) and not (duty.total.power < so_far.duty.total.power) { continue }
+    best = Recommendation { rpm: outcome.rpm, duty }
+  }
+
+  best
+}
+
+pub fn advise(rig: Rig, speeds: [Rpm], demand: Demand) -> Advice {
+  // The customer is never sent to a speed that the motor lacks, that starves the duct of air or
+  // that stalls a fan.
+  claim if result.best is some(best) { speeds.has(best.rpm) and is_good(best.duty, demand.need) }
+
+  // Every speed is considered, and none that's adequate is passed over for nothing or a dearer one.
+  claim result.outcomes.size == speeds.size
+  claim every i, outcome in result.outcomes { outcome.rpm == speeds[i] }
+  claim every outcome in result.outcomes {
+    if is_adequate(outcome, demand.need) {
+      result.best is some(best) and not (outcome.crossings[0].total.power < best.duty.total.power)
+    }
+  }
+
+  outcomes = speeds.map(rpm => Outcome { rpm, crossings: demand.duct.crossings(rig.branches(rpm)) })
+  Advice { demand, outcomes, best: most_economical(outcomes, demand.need) }
+}

@@ -1,0 +1,60 @@
+import ./point { Point }
+import ./rig { Share }
+import ./samples { Model }
+
+// A crossing of a fan whose unstable stretch ends at 100 m³/h.
+fn crossing(flow: F64, power: F64 = 1.0) -> State {
+  point = Point { flow, pressure: 1.0, power }
+  State { total: point, shares: [Share { point, stall_flow: 100.0 }] }
+}
+
+fn verdict_of(flows: [F64], need: F64) -> Verdict {
+  Outcome { rpm: 1000, crossings: flows.map(flow => crossing(flow)) }.verdict(need)
+}
+
+expect verdict_of([], 50.0) == :no_crossing
+expect verdict_of([100.0], 50.0) == :unstable
+expect verdict_of([80.0, 200.0], 50.0) == :unstable
+expect verdict_of([200.0], 200.001) == :too_little_air
+expect verdict_of([200.0], 200.0) == :adequate
+
+test "the least power wins even at a higher speed, and a tie goes to the earlier one" {
+  outcomes = [
+    Outcome { rpm: 700, crossings: [crossing(140.0, power: 1.0)] },
+    Outcome { rpm: 800, crossings: [crossing(200.0, power: 9.0)] },
+    Outcome { rpm: 900, crossings: [crossing(300.0, power: 8.0)] },
+    Outcome { rpm: 950, crossings: [crossing(400.0, power: 8.0)] },
+  ]
+
+  expect most_economical(outcomes, 150.0)?.rpm == 900
+  expect most_economical(outcomes, 500.0) is none
+  expect most_economical([], 1.0) is none
+}
+
+test "a slower speed that gives enough air is passed over if the fan could stall there" {
+  demand = Demand { duct: Duct { flow: 2000.0, pressure: 275.0, fixed: 260.0 }, need: 2000.0 }
+  advice = advise(:one(Model.dip.fan()), [700, 1000, 1200, 1400], demand)
+  expect advice.outcomes.map(outcome => outcome.crossings.size) == [0, 3, 1, 1]
+  expect advice.outcomes[1].crossings[2].total.flow > demand.need
+  expect advice.best?.rpm == 1200
+}
+
+type DuctPressure = Int where 50 <= it <= 3000
+type Need = Int where 100 <= it <= 5000
+
+test "in a plain duct, the advice is what the quadratic formula gives" (
+  pressure: DuctPressure,
+  need: Need,
+) {
+  // The duct meets 300 + 100 q - 50 q² at q thousand m³/h, and the peak is at q = 1.
+  curvature = 50.0 + F64(pressure) / 4.0
+  q = (100.0 + (10_000.0 + 1200.0 * curvature).sqrt()) / (2.0 * curvature)
+  speeds: List<Rpm> = [500, 750, 1000, 1500]
+
+  // The fit is only so exact, and these are too close to call.
+  if q.is_near(1.0, 0.01) or speeds.any(rpm => (q * F64(rpm)).is_near(F64(need), 0.1)) { return }
+
+  demand = Demand { duct: Duct { flow: 2000.0, pressure: F64(pressure) }, need: F64(need) }
+  expect advise(:one(Model.hump.fan()), speeds, demand).best?.rpm
+    == speeds.filter(rpm => q > 1.0 and q * F64(rpm) >= F64(need)).min()
+}
