@@ -1,28 +1,71 @@
 // The command: reads the files that it's given, and writes the results.
 import cli
 import io
+import printf
 import system
+import ./advice { Demand }
+import ./arguments { DuctPoint, SpeedList }
 import ./bench
+import ./duct { Duct }
+import ./fan { Fan }
+import ./point { Amount, Positive }
+import ./report
+import ./study { Study }
 
-// Charts a fan from its test bench readings.
+// Charts a fan from its test bench readings, and finds where it would run in a duct.
+// BENCH is a CSV file with the columns rpm, flow_m3h, pressure_pa and power_w.
 data Options {
-  bench: cli.File,  // a CSV file with the columns rpm, flow_m3h, pressure_pa and power_w
+  bench: cli.File,
+  speeds: SpeedList,  // the speeds that the motor offers, such as 720,960,1450
+  duct: DuctPoint?,   // a point on the duct's curve, such as 6000@250 for 250 Pa at 6000 m³/h
+  fixed: Amount?,     // how much of that pressure is there at any airflow
+  need: Positive?,    // the airflow that's required, if it isn't the one in --duct
 }
 
-Options is cli.Cli { bench as "BENCH" }
+Options is cli.Cli {
+  bench as "BENCH",
+  speeds as "--speeds RPM,RPM",
+  duct as "--duct FLOW@PRESSURE",
+  fixed as "--fixed PRESSURE",
+  need as "--need FLOW"
+}
 
 type Failure = bad_input(Text) | write_failed(Text)
 
-fn load_bench(file: cli.File) -> bench.Bench {
-  text = io.read_text(file.path()) catch e { fail Failure.bad_input(e.unquoted()) }
-  bench.parse(text) catch e { fail Failure.bad_input("{file.text()}: {e.message}") }
+fn Options.demand(self) -> Demand? {
+  point = @duct else {
+    if @fixed is none and @need is none { return none }
+    fail Failure.bad_input("--fixed and --need only make sense with --duct")
+  }
+
+  fixed = @fixed else 0.0
+  if not (fixed < point.pressure) {
+    fail Failure.bad_input("--fixed must be less than the pressure in --duct")
+  }
+
+  Demand {
+    duct: Duct { flow: point.flow, pressure: point.pressure, fixed },
+    need: @need else point.flow,
+  }
 }
 
-fn run(options: Options) {
-  measured = load_bench(options.bench)
-  io.write_stdout("{measured.readings.size} readings at {measured.rpm} rpm\n") catch e {
-    fail Failure.write_failed(e.unquoted())
-  }
+fn load_fan(file: cli.File) -> Fan {
+  text = io.read_text(file.path()) catch e { fail Failure.bad_input(e.unquoted()) }
+  fan.fit(bench.parse(text)) catch e { fail Failure.bad_input("{file.text()}: {e.message}") }
+}
+
+// A fan is named after its file.
+fn fan_name(file: cli.File) -> Text {
+  (first, after_slash) = file.text().cut_last('/')
+  printf.replace_control_chars((after_slash else first).trim_suffix(".csv"))
+}
+
+fn run(options: Options) -> Study {
+  demand = options.demand()
+  result =
+    Study([fan_name(options.bench)], :one(load_fan(options.bench)), options.speeds.rpms, demand)
+  io.write_stdout(report.write(result)) catch e { fail Failure.write_failed(e.unquoted()) }
+  result
 }
 
 fn report_error(exit_code: u8, message: Str) -> u8 {
@@ -31,11 +74,15 @@ fn report_error(exit_code: u8, message: Str) -> u8 {
 
 fn main() -> u8 {
   options = cli.read<Options>("fancurves") catch e { return cli.report(e) }
-  run(options) catch failure {
+  result = run(options) catch failure {
     return match failure {
       :bad_input(message) => report_error(2, message)
       :write_failed(message) => report_error(3, message)
     }
+  }
+
+  if result.advice is some(given) and given.best is none {
+    return report_error(1, "no speed is adequate")
   }
 
   0

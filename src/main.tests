@@ -1,7 +1,8 @@
 // These tests run the real main on a simulated machine.
 import server/scenarios { CommandResult, run_command }
 
-// At 1,000 rpm, pressure is 300 + 0.1 Q - 0.00005 Q², and power is 200 + 0.05 Q.
+// At 1,000 rpm, pressure is 300 + 0.1 Q - 0.00005 Q², and power is 200 + 0.05 Q. So the peak is at
+// 1,000 m³/h, and the best efficiency is at 2,000.
 const hump = """
   rpm,flow_m3h,pressure_pa,power_w
   1000,0,300,200
@@ -10,25 +11,84 @@ const hump = """
   1000,3000,150,350
   """
 
+const jagged = """
+  rpm,flow_m3h,pressure_pa,power_w
+  1000,0,300,200
+  1000,1000,350,250
+  1000,1000,250,250
+  1000,3000,150,350
+  """
+
 fn with_tool(scene: fn()) {
-  files = [("hump.csv", hump), ("bad.csv", "rpm,flow_m3h,pressure_pa,power_w\n900,-5,10,3\n")]
-  scenarios.run(main, autostart: false, files: files.map(x => (x.0, x.1.bytes)), scene)
+  files: List<(Str, Str)> = [
+    ("hump.csv", hump),
+    ("jagged.csv", jagged),
+    ("bad.csv", "rpm,flow_m3h,pressure_pa,power_w\n900,-5,10,3\n"),
+  ]
+
+  scenarios.run(main, autostart: false, files: files.map(file => (file.0, file.1.bytes)), scene)
 }
 
 fn refused(message: Str) -> CommandResult {
   CommandResult { exit_code: 2, stderr: "fancurves: {message}\n" }
 }
 
-test "the readings are counted" with scenarios {
+test "the report has each speed once, its crossings and the recommendation" with scenarios {
+  expected = """
+    hump: 4 readings, fitted to within 0.0% in pressure and 0.0% in power.
+
+      rpm     stable m³/h  best at m³/h     Pa      W  eff.
+      500    500 to 1,500         1,000     75   37.5   56%
+    1,000  1,000 to 3,000         2,000    300    300   56%
+    2,000  2,000 to 6,000         4,000  1,200  2,400   56%
+
+    The duct takes 300 Pa at 2,000 m³/h. 1,500 m³/h is needed.
+
+      rpm   m³/h     Pa      W  eff.
+      500  1,000     75   37.5   56%  500 m³/h short
+    1,000  2,000    300    300   56%  recommended
+    2,000  4,000  1,200  2,400   56%  adequate
+
+    Recommended: 1,000 rpm, which gives 2,000 m³/h at 300 Pa, for 300 W.
+
+    """
   with_tool(() => {
-    expect run_command("hump.csv") == CommandResult { stdout: "4 readings at 1000 rpm\n" }
+    expect run_command("hump.csv --speeds 2000,500,1000,500 --duct 2000@300 --need 1500")
+      == CommandResult { stdout: expected }
+  })
+}
+
+test "if no speed will do, the report says why and the exit code is 1" with scenarios {
+  with_tool(() => {
+    result = run_command("hump.csv --speeds 500,1000 --duct 1600@321 --fixed 320")
+    expect (result.exit_code, result.stderr) == (1, "fancurves: no speed is adequate\n")
+    expect result.stdout.count("no crossing in the measured range") == 1
+    expect result.stdout.count("unstable") == 1
+    expect result.stdout.count("may not settle here") == 1
+    expect not result.stdout.contains("Recommended")
+  })
+}
+
+test "a poor fit gets a warning" with scenarios {
+  with_tool(() => {
+    expect run_command("jagged.csv --speeds 1000").stdout.contains("14.3% in pressure")
+    expect run_command("jagged.csv --speeds 1000").stdout.contains("Warning: that's a poor fit")
   })
 }
 
 test "a file that's missing or wrong is named" with scenarios {
   with_tool(() => {
-    expect run_command("x.csv") == refused("x.csv: no such file or folder")
-    expect run_command("bad.csv")
+    expect run_command("x.csv --speeds 900") == refused("x.csv: no such file or folder")
+    expect run_command("bad.csv --speeds 900")
       == refused("bad.csv: flow_m3h: must be 0, or from 0.000001 to 1,000,000,000, on line 2")
+  })
+}
+
+test "options that don't describe a duct are refused" with scenarios {
+  with_tool(() => {
+    expect run_command("hump.csv --speeds 900 --need 5")
+      == refused("--fixed and --need only make sense with --duct")
+    expect run_command("hump.csv --speeds 900 --duct 5@5 --fixed 5")
+      == refused("--fixed must be less than the pressure in --duct")
   })
 }

@@ -4,6 +4,12 @@ import ./point { Point, Rpm }
 
 pub type Rig = one(Fan)
 
+pub fn Rig.fans(self) -> List<Fan> {
+  match self {
+    :one(only) => [only]
+  }
+}
+
 // Where one fan is running, and the last flow of its unstable stretch at that speed.
 pub data Share { point: Point, stall_flow: F64? }
 

@@ -26,10 +26,12 @@ rpm,flow_m3h,pressure_pa,power_w
 1000,3000,150,350
 END
 
-expect_exit 0 "$PROGRAM" hump.csv
-expect_text out '4 readings'
+expect_exit 0 "$PROGRAM" hump.csv --speeds 500,1000,2000 --duct 2000@300 --need 1500
+expect_text out 'Recommended: 1,000 rpm'
 
-expect_exit 2 "$PROGRAM" missing
+expect_exit 1 "$PROGRAM" hump.csv --speeds 500 --duct 2000@300
+
+expect_exit 2 "$PROGRAM" missing --speeds 500
 expect_text err 'no such file or folder'
 
 expect_exit 0 "$PROGRAM" --help

@@ -1,0 +1,93 @@
+// A study in words and tables.
+import unicode
+import ./advice { Advice, Demand, Outcome, Recommendation }
+import ./fan { Fan }
+import ./numbers { show }
+import ./point { Point }
+import ./rig { State }
+import ./study { Speed, Study }
+
+// A fit that misses a reading by more than this percentage gets a warning.
+const tolerable_misfit = 3.0
+
+fn describe_fit(name: Str, fan: Fan) -> Text {
+  (pressure, power) = (fan.misfit.pressure.to_fixed(1), fan.misfit.power.to_fixed(1))
+  summary = "{name}: {fan.bench.readings.size.with_commas()} readings, "
+    + "fitted to within {pressure}% in pressure and {power}% in power."
+  if max(fan.misfit.pressure, fan.misfit.power) <= tolerable_misfit { return summary }
+  "{summary} Warning: that's a poor fit, so check the readings or add more."
+}
+
+pub fn describe_fits(study: Study) -> List<Text> {
+  fans = study.rig.fans()
+  List.filled_by(fans.size, i => describe_fit(study.names[i], fans[i]))
+}
+
+pub fn describe_demand(demand: Demand) -> Text {
+  duct = demand.duct
+  fixed = if duct.fixed > 0.0 { ", of which {show(duct.fixed)} Pa is fixed" } else { "" }
+  "The duct takes {show(duct.pressure)} Pa at {show(duct.flow)} m³/h{fixed}. "
+    + "{show(demand.need)} m³/h is needed."
+}
+
+pub fn describe_point(point: Point) -> Text {
+  "{show(point.flow)} m³/h at {show(point.pressure)} Pa, for {show(point.power)} W"
+}
+
+fn describe_choice(best: Recommendation?) -> Text {
+  chosen = best else return "No speed gives the airflow that's needed and is sure to be stable."
+  "Recommended: {chosen.rpm.with_commas()} rpm, which gives {describe_point(chosen.duty.total)}."
+}
+
+// Says why a crossing is recommended or isn't.
+pub fn remark(advice: Advice, outcome: Outcome, crossing: State) -> Text {
+  if not crossing.is_stable() { return "unstable" }
+  shortfall = advice.demand.need - crossing.total.flow
+  if shortfall > 0.0 { return "{show(shortfall)} m³/h short" }
+  if outcome.verdict(advice.demand.need) != :adequate { return "may not settle here" }
+  if advice.best?.rpm == outcome.rpm { "recommended" } else { "adequate" }
+}
+
+pub const no_crossing = "no crossing in the measured range"
+
+// Returns a point's flow, pressure, power and efficiency.
+pub fn cells(point: Point) -> List<Text> {
+  [show(point.flow), show(point.pressure), show(point.power), "{point.efficiency().to_fixed(0)}%"]
+}
+
+fn speed_row(speed: Speed) -> List<Text> {
+  rpm = speed.rpm.with_commas()
+  branch = speed.stable_branch() else return [rpm, "none", "", "", "", ""]
+  points = branch.states.map(state => state.total)
+  best = points.max_by(point => point.efficiency()) else panic("a branch has states")
+  [rpm, "{show(points[0].flow)} to {show(points[points.size - 1].flow)}"] + cells(best)
+}
+
+fn speed_table(speeds: [Speed]) -> Text {
+  header: List<Text> = ["rpm", "stable m³/h", "best at m³/h", "Pa", "W", "eff."]
+  unicode.format_table([header] + speeds.map(speed_row), List.filled(6, unicode.Align.right))
+}
+
+fn crossing_table(advice: Advice) -> Text {
+  var rows: List<List<Text>> = [["rpm", "m³/h", "Pa", "W", "eff.", ""]]
+  for outcome in advice.outcomes {
+    rpm = outcome.rpm.with_commas()
+    if outcome.crossings.is_empty() { rows.push([rpm, "", "", "", "", no_crossing]) }
+    for crossing in outcome.crossings {
+      rows.push([rpm] + cells(crossing.total) + [remark(advice, outcome, crossing)])
+    }
+  }
+
+  unicode.format_table(rows, [:right, :right, :right, :right, :right, :left])
+}
+
+pub fn write(study: Study) -> Text {
+  var parts: List<Text> = [describe_fits(study).join("\n") + "\n", speed_table(study.speeds)]
+  if study.advice is some(advice) {
+    parts.push(describe_demand(advice.demand) + "\n")
+    parts.push(crossing_table(advice))
+    parts.push(describe_choice(advice.best) + "\n")
+  }
+
+  parts.join("\n")
+}

@@ -1,0 +1,23 @@
+// All that's worked out for one run of the command. The report and the chart both show a Study.
+import ./advice { Advice, Demand }
+import ./point { Rpm }
+import ./rig { Branch, Rig }
+
+pub data Speed { rpm: Rpm, branches: List<Branch> }
+
+// `names` has one name for each of the rig's fans. `speeds` go from the slowest to the fastest.
+pub data Study { names: List<Text>, rig: Rig, speeds: List<Speed>, advice: Advice? }
+
+pub fn Study.new(take names: List<Text>, take rig: Rig, offered: [Rpm], demand: Demand?) -> Study {
+  claim if result.advice is some(given) and given.best is some(best) { offered.has(best.rpm) }
+
+  var rpms = offered.sorted()
+  rpms.dedup()
+  speeds = rpms.map(rpm => Speed { rpm, branches: rig.branches(rpm) })
+  given = demand.map(asked => advice.advise(rig, rpms, asked))
+  Study { names, rig, speeds, advice: given }
+}
+
+pub fn Speed.stable_branch(self) -> read Branch? {
+  @branches.first_where(branch => branch.is_stable())
+}
