@@ -97,3 +97,71 @@ test "the crossings are those that a fine scan of the true curve finds" (
     expect true_surplus(drawn.at_speed(1.0), flow, model.true_pressure(flow)).abs() < 0.05
   }
 }
+
+test "two fans in series cross the duct where their pressures add up to its" {
+  rig = Rig.two(:series, Model.hump.fan(), Model.falling.fan())
+  expect are_near(flows(rig, Duct { flow: 2000.0, pressure: 520.0 }), [2000.0], 0.1)
+}
+
+test "of two fans in parallel that are alike, one may be stalled, which is listed once" {
+  rig = Rig.two(:parallel, Model.dip.fan(), Model.dip.fan())
+
+  // At 270 Pa, each fan gives 634, 1,500 or 2,366 m³/h. Two of the six pairs add up to 3,000.
+  crossings = Duct { flow: 1500.0, pressure: 270.001, fixed: 270.0 }.crossings(rig.branches(1000))
+  expect are_near(
+    crossings.map(crossing => crossing.total.flow),
+    [1268.0, 2134.0, 3000.0, 3000.0, 3866.0, 4732.0],
+    1.0,
+  )
+  expect crossings.map(crossing => crossing.is_stable())
+    == [false, false, false, false, false, true]
+}
+
+// Solves the true curves of two fans in parallel by Newton's method, from a guess at their flows.
+// Returns none unless that ends at a clear crossing, inside both fans' ranges.
+fn settle(first: Model, second: Model, duct: Duct, guess: (F64, F64)) -> (F64, F64)? {
+  var x = guess.0, y = guess.1
+  for _ in 0..30 {
+    f = true_surplus(duct, x + y, first.true_pressure(x))
+    g = true_surplus(duct, x + y, second.true_pressure(y))
+    across = -2.0 * (duct.pressure - duct.fixed) * (x + y) / duct.flow.powi(2)
+    fx = first.true_pressure(x + 0.5) - first.true_pressure(x - 0.5) + across
+    gy = second.true_pressure(y + 0.5) - second.true_pressure(y - 0.5) + across
+    determinant = fx * gy - across * across
+    if f.abs() + g.abs() < 1e-6 {
+      is_inside = first.lowest_flow + 10.0 < x < first.highest_flow - 10.0
+        and second.lowest_flow + 10.0 < y < second.highest_flow - 10.0
+
+      // Otherwise, the fit's small error could move the crossing a long way, or remove it.
+      is_clear = determinant.abs() > 0.02 * (fx.abs() + gy.abs() + across.abs())
+      return if is_inside and is_clear { (x, y) } else { none }
+    }
+
+    x -= (f * gy - g * across) / determinant
+    y -= (g * fx - f * across) / determinant
+  }
+
+  none
+}
+
+test "two fans in parallel have every crossing that Newton's method finds, and no false one" (
+  first: Model,
+  second: Model,
+  drawn: AnyDuct,
+) {
+  duct = drawn.at_speed(1.0)
+  crossings = duct.crossings(Rig.two(:parallel, first.fan(), second.fan()).branches(1000))
+  found = crossings.map(crossing => (crossing.shares[0].point.flow, crossing.shares[1].point.flow))
+  for (x, y) in found {
+    expect true_surplus(duct, x + y, first.true_pressure(x)).abs() < 0.05
+    expect true_surplus(duct, x + y, second.true_pressure(y)).abs() < 0.05
+  }
+
+  for start in 0..144 {
+    guess = (300.0 * F64(start / 12), 300.0 * F64(start % 12))
+    (x, y) = settle(first, second, duct, guess) else continue
+    expect found.count(((a, b)) => {
+      (a - x).hypot(b - y) < 5.0 or (first == second and (a - y).hypot(b - x) < 5.0)
+    }) == 1
+  }
+}

@@ -10,16 +10,19 @@ import ./duct { Duct }
 import ./fan { Fan }
 import ./point { Amount, Positive }
 import ./report
+import ./rig { Arrangement }
 import ./study { Study }
 
 // Charts a fan from its test bench readings, and finds where it would run in a duct.
 // BENCH is a CSV file with the columns rpm, flow_m3h, pressure_pa and power_w.
 data Options {
   bench: cli.File,
-  speeds: SpeedList,  // the speeds that the motor offers, such as 720,960,1450
-  duct: DuctPoint?,   // a point on the duct's curve, such as 6000@250 for 250 Pa at 6000 m³/h
-  fixed: Amount?,     // how much of that pressure is there at any airflow
-  need: Positive?,    // the airflow that's required, if it isn't the one in --duct
+  speeds: SpeedList,    // the speeds that the motor offers, such as 720,960,1450
+  duct: DuctPoint?,     // a point on the duct's curve, such as 6000@250 for 250 Pa at 6000 m³/h
+  fixed: Amount?,       // how much of that pressure is there at any airflow
+  need: Positive?,      // the airflow that's required, if it isn't the one in --duct
+  parallel: cli.File?,  // add a second fan beside the first, which may be the same model
+  series: cli.File?,    // add a second fan behind the first
 }
 
 Options is cli.Cli {
@@ -60,10 +63,31 @@ fn fan_name(file: cli.File) -> Text {
   printf.replace_control_chars((after_slash else first).trim_suffix(".csv"))
 }
 
+fn Options.second_fan(self) -> (Arrangement, cli.File)? {
+  match (@parallel, @series) {
+    (none, none) => none
+    (some(file), none) => (:parallel, file)
+    (none, some(file)) => (:series, file)
+    (some(_), some(_)) => fail Failure.bad_input("give either --parallel or --series, not both")
+  }
+}
+
+fn load_study(options: Options) -> Study {
+  (speeds, demand) = (options.speeds.rpms, options.demand())
+  (name, first) = (fan_name(options.bench), load_fan(options.bench))
+  (arrangement, file) = options.second_fan() else return Study([name], :one(first), speeds, demand)
+  pair = Study([name, fan_name(file)], :two(arrangement, first, load_fan(file)), speeds, demand)
+  if pair.speeds.any(speed => speed.branches.is_empty()) {
+    fail Failure.bad_input(
+      "the two fans' readings don't overlap, as they must in {arrangement.name}"
+    )
+  }
+
+  pair
+}
+
 fn run(options: Options) -> Study {
-  demand = options.demand()
-  result =
-    Study([fan_name(options.bench)], :one(load_fan(options.bench)), options.speeds.rpms, demand)
+  result = load_study(options)
   io.write_stdout(report.write(result)) catch e { fail Failure.write_failed(e.unquoted()) }
   result
 }

@@ -23,6 +23,7 @@ fn with_tool(scene: fn()) {
   files: List<(Str, Str)> = [
     ("hump.csv", hump),
     ("jagged.csv", jagged),
+    ("small.csv", "rpm,flow_m3h,pressure_pa,power_w\n1000,0,50,9\n1000,50,40,9\n1000,99,9,9\n"),
     ("bad.csv", "rpm,flow_m3h,pressure_pa,power_w\n900,-5,10,3\n"),
   ]
 
@@ -90,5 +91,26 @@ test "options that don't describe a duct are refused" with scenarios {
       == refused("--fixed and --need only make sense with --duct")
     expect run_command("hump.csv --speeds 900 --duct 5@5 --fixed 5")
       == refused("--fixed must be less than the pressure in --duct")
+  })
+}
+
+test "the report says where each of two fans runs" with scenarios {
+  with_tool(() => {
+    for options in ["--parallel hump.csv --duct 4400@278", "--series hump.csv --duct 2200@556"] {
+      result = run_command("hump.csv --speeds 1000 --need 2000 {options}")
+      expect result.exit_code == 0
+      expect result.stdout.contains("hump (A) and hump (B) in ")
+      expect result.stdout.count(": 2,200 m³/h at 278 Pa, for 310 W") == 2
+      expect result.stdout.ends_with("for 620 W.\n")
+    }
+  })
+}
+
+test "two fans that can't be combined are refused" with scenarios {
+  with_tool(() => {
+    expect run_command("hump.csv --speeds 900 --parallel small.csv")
+      == refused("the two fans' readings don't overlap, as they must in parallel")
+    expect run_command("hump.csv --speeds 900 --parallel hump.csv --series hump.csv")
+      == refused("give either --parallel or --series, not both")
   })
 }

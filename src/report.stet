@@ -4,7 +4,7 @@ import ./advice { Advice, Demand, Outcome, Recommendation }
 import ./fan { Fan }
 import ./numbers { show }
 import ./point { Point }
-import ./rig { State }
+import ./rig { Share, State }
 import ./study { Speed, Study }
 
 // A fit that misses a reading by more than this percentage gets a warning.
@@ -20,7 +20,24 @@ fn describe_fit(name: Str, fan: Fan) -> Text {
 
 pub fn describe_fits(study: Study) -> List<Text> {
   fans = study.rig.fans()
-  List.filled_by(fans.size, i => describe_fit(study.names[i], fans[i]))
+  var lines = List.filled_by(fans.size, i => describe_fit(study.names[i], fans[i]))
+  lines.dedup()
+  lines
+}
+
+pub fn title(study: Study) -> Text {
+  :two(arrangement, _, _) = study.rig else return study.names[0]
+  "{study.names[0]} (A) and {study.names[1]} (B) in {arrangement.name}"
+}
+
+// Says where each of two fans runs. For one fan there's nothing to add.
+pub fn describe_shares(state: State) -> List<Text> {
+  [a, b] = state.shares else return []
+  [describe_share("A", a), describe_share("B", b)]
+}
+
+fn describe_share(letter: Str, share: Share) -> Text {
+  "{letter}: {describe_point(share.point)}{if share.is_stable() { "" } else { ", unstable" }}"
 }
 
 pub fn describe_demand(demand: Demand) -> Text {
@@ -75,6 +92,7 @@ fn crossing_table(advice: Advice) -> Text {
     if outcome.crossings.is_empty() { rows.push([rpm, "", "", "", "", no_crossing]) }
     for crossing in outcome.crossings {
       rows.push([rpm] + cells(crossing.total) + [remark(advice, outcome, crossing)])
+      for line in describe_shares(crossing) { rows.push(["", "", "", "", "", "  {line}"]) }
     }
   }
 
@@ -82,7 +100,9 @@ fn crossing_table(advice: Advice) -> Text {
 }
 
 pub fn write(study: Study) -> Text {
-  var parts: List<Text> = [describe_fits(study).join("\n") + "\n", speed_table(study.speeds)]
+  var parts: List<Text> = [describe_fits(study).join("\n") + "\n"]
+  if study.rig is :two(_, _, _) { parts.push(title(study) + "\n") }
+  parts.push(speed_table(study.speeds))
   if study.advice is some(advice) {
     parts.push(describe_demand(advice.demand) + "\n")
     parts.push(crossing_table(advice))

@@ -2,11 +2,15 @@
 import ./fan { Curve, Fan }
 import ./point { Point, Rpm }
 
-pub type Rig = one(Fan)
+// Fans in parallel share a pressure and add their flows. In series it's the other way around.
+pub type Arrangement = parallel | series
+
+pub type Rig = one(Fan) | two(Arrangement, Fan, Fan)
 
 pub fn Rig.fans(self) -> List<Fan> {
   match self {
     :one(only) => [only]
+    :two(_, first, second) => [first, second]
   }
 }
 
@@ -55,10 +59,72 @@ fn pieces(curve: Curve) -> List<List<Share>> {
 
 fn rises_to(points: [Point], i: Int) -> Bool { points[i].pressure > points[i - 1].pressure }
 
+// Returns the quantity that's the same for both fans.
+fn Arrangement.common(self, share: Share) -> F64 {
+  match self {
+    :parallel => share.point.pressure
+    :series => share.point.flow
+  }
+}
+
+// Returns where a fan runs when the common quantity is `value`, which the sorted piece must cover.
+fn Arrangement.share_at(self, piece: [Share], value: F64) -> Share {
+  next = piece.partition_point(share => @common(share) < value)
+  high = @common(piece[next])
+  if high == value { return piece[next] }
+  low = @common(piece[next - 1])
+  piece[next - 1].toward(piece[next], (value - low) / (high - low))
+}
+
+fn Arrangement.state_at(self, first: [Share], second: [Share], value: F64) -> State {
+  shares: List<Share> = [@share_at(first, value), @share_at(second, value)]
+  (a, b) = (shares[0].point, shares[1].point)
+  total = match self {
+    :parallel => Point { flow: a.flow + b.flow, pressure: value, power: a.power + b.power }
+    :series => Point { flow: value, pressure: a.pressure + b.pressure, power: a.power + b.power }
+  }
+
+  State { total, shares }
+}
+
+// Joins a piece of each fan's curve, as far as both were measured.
+fn Arrangement.join(self, first: [Share], second: [Share]) -> Branch? {
+  (a, b) = (first.sorted_by(share => @common(share)), second.sorted_by(share => @common(share)))
+  low = max(@common(a[0]), @common(b[0]))
+  high = min(@common(a[a.size - 1]), @common(b[b.size - 1]))
+  if low >= high { return none }
+
+  var corners = (a + b).map(share => @common(share)).filter(value => low <= value <= high).sorted()
+  corners.dedup()
+
+  // Along a stable branch, flow rises as pressure falls.
+  if self == :parallel { corners.reverse() }
+  Branch { states: corners.map(value => @state_at(a, b, value)) }
+}
+
+// In parallel, one fan can be stalled while the other isn't, even if they're the same model. So
+// every piece of one curve is tried with every piece of the other.
+fn Arrangement.branches(self, first: Curve, second: Curve) -> List<Branch> {
+  are_alike = first == second
+  second_pieces = pieces(second)
+  var found = List<Branch>()
+  for i, a in pieces(first) {
+    for j, b in second_pieces {
+      // Swapping two fans that are alike gives nothing new.
+      if are_alike and j < i { continue }
+      if @join(a, b) is some(branch) { found.push(branch) }
+    }
+  }
+
+  found
+}
+
+// This is empty if two fans' measurements have no pressure, or no flow, that they could share.
 pub fn Rig.branches(self, rpm: Rpm) -> List<Branch> {
   match self {
     :one(only) => pieces(only.at(rpm)).map(piece => {
       Branch { states: piece.map(share => State { total: share.point, shares: [share] }) }
     })
+    :two(arrangement, first, second) => arrangement.branches(first.at(rpm), second.at(rpm))
   }
 }

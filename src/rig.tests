@@ -1,4 +1,4 @@
-import ./samples { Model }
+import ./samples { Model, Speed, bench_rpm, true_power }
 
 fn stabilities(rig: Rig) -> List<Bool> { rig.branches(1000).map(branch => branch.is_stable()) }
 
@@ -13,4 +13,45 @@ test "the peak itself is unstable, and all that follows is stable" {
   states = Rig.one(Model.hump.fan()).branches(1000)[1].states
   expect not states[0].is_stable()
   expect states[1..].all(state => state.is_stable())
+}
+
+test "two fans that are alike have a branch for each way that one or both can stall" {
+  dip = Model.dip.fan()
+  expect stabilities(:two(:parallel, dip, dip)) == [false, false, false, false, false, true]
+  expect stabilities(:two(:series, dip, dip)) == [false, false, true]
+}
+
+test "fans whose measurements share no pressure can't be put in parallel" {
+  expect stabilities(:two(:parallel, Model.weak.fan(), Model.rising.fan())) == []
+}
+
+test "each of two fans stays on its own measured curve, and they add up" (
+  arrangement: Arrangement,
+  first: Model,
+  second: Model,
+  rpm: Speed,
+) {
+  ratio = F64(rpm) / F64(bench_rpm)
+  branches = Rig.two(arrangement, first.fan(), second.fan()).branches(rpm)
+  expect branches.count(branch => branch.is_stable()) <= 1
+  for state in branches.flat_map(branch => branch.states) {
+    (a, b) = (state.shares[0].point.scaled(1.0 / ratio), state.shares[1].point.scaled(1.0 / ratio))
+    for (model, point) in [(first, a), (second, b)] {
+      expect model.lowest_flow - 1e-6 <= point.flow <= model.highest_flow + 1e-6
+      expect point.pressure.is_near(model.true_pressure(point.flow), 0.05)
+    }
+
+    total = state.total.scaled(1.0 / ratio)
+    expect total.power.is_near(true_power(a.flow) + true_power(b.flow), 0.05)
+    gaps = match arrangement {
+      :parallel => [
+        a.flow + b.flow - total.flow,
+        a.pressure - total.pressure,
+        a.pressure - b.pressure,
+      ]
+      :series => [a.pressure + b.pressure - total.pressure, a.flow - total.flow, a.flow - b.flow]
+    }
+
+    expect gaps.all(gap => gap.abs() < 1e-6)
+  }
 }
