@@ -6,6 +6,7 @@ import system
 import ./advice { Demand }
 import ./arguments { DuctPoint, SpeedList }
 import ./bench
+import ./chart
 import ./duct { Duct }
 import ./fan { Fan }
 import ./point { Amount, Positive }
@@ -17,16 +18,18 @@ import ./study { Study }
 // BENCH is a CSV file with the columns rpm, flow_m3h, pressure_pa and power_w.
 data Options {
   bench: cli.File,
-  speeds: SpeedList,    // the speeds that the motor offers, such as 720,960,1450
-  duct: DuctPoint?,     // a point on the duct's curve, such as 6000@250 for 250 Pa at 6000 m³/h
-  fixed: Amount?,       // how much of that pressure is there at any airflow
-  need: Positive?,      // the airflow that's required, if it isn't the one in --duct
-  parallel: cli.File?,  // add a second fan beside the first, which may be the same model
-  series: cli.File?,    // add a second fan behind the first
+  out: cli.FileOrDash?,  // save the SVG chart here, or with - print it in place of the report
+  speeds: SpeedList,     // the speeds that the motor offers, such as 720,960,1450
+  duct: DuctPoint?,      // a point on the duct's curve, such as 6000@250 for 250 Pa at 6000 m³/h
+  fixed: Amount?,        // how much of that pressure is there at any airflow
+  need: Positive?,       // the airflow that's required, if it isn't the one in --duct
+  parallel: cli.File?,   // add a second fan beside the first, which may be the same model
+  series: cli.File?,     // add a second fan behind the first
 }
 
 Options is cli.Cli {
   bench as "BENCH",
+  out as "-o --out FILE",
   speeds as "--speeds RPM,RPM",
   duct as "--duct FLOW@PRESSURE",
   fixed as "--fixed PRESSURE",
@@ -86,9 +89,28 @@ fn load_study(options: Options) -> Study {
   pair
 }
 
+// The readings may be the only copy, so the chart is never saved over them.
+fn check_output(options: Options, out: Path) {
+  for input in [some(options.bench), options.parallel, options.series] {
+    if input is some(file) and io.is_same_file(file.path(), out) {
+      fail Failure.bad_input("--out would overwrite the readings in {file.text()}")
+    }
+  }
+}
+
+fn write_results(options: Options, result: Study) {
+  if options.out is some(out) {
+    if out.path() is some(path) { check_output(options, path) }
+    io.save_or_print(out.path(), add => add(chart.draw(result)))
+    if out.path() is none { return }
+  }
+
+  io.write_stdout(report.write(result))
+}
+
 fn run(options: Options) -> Study {
   result = load_study(options)
-  io.write_stdout(report.write(result)) catch e { fail Failure.write_failed(e.unquoted()) }
+  write_results(options, result) catch io.Error(e) { fail Failure.write_failed(e.unquoted()) }
   result
 }
 

@@ -1,5 +1,5 @@
 // These tests run the real main on a simulated machine.
-import server/scenarios { CommandResult, run_command }
+import server/scenarios { CommandResult, check_all_or_nothing, read_file, run_command }
 
 // At 1,000 rpm, pressure is 300 + 0.1 Q - 0.00005 Q², and power is 200 + 0.05 Q. So the peak is at
 // 1,000 m³/h, and the best efficiency is at 2,000.
@@ -113,4 +113,34 @@ test "two fans that can't be combined are refused" with scenarios {
     expect run_command("hump.csv --speeds 900 --parallel hump.csv --series hump.csv")
       == refused("give either --parallel or --series, not both")
   })
+}
+
+test "the chart is saved beside the report, or printed in its place" with scenarios {
+  with_tool(() => {
+    expect run_command("hump.csv --speeds 900 -o chart.svg") == run_command("hump.csv --speeds 900")
+    printed = run_command("hump.csv --speeds 900 -o -").stdout
+    expect printed.starts_with("<svg ") and printed.ends_with("</svg>\n")
+    expect read_file("chart.svg") == printed
+  })
+}
+
+test "the chart is never saved over the readings" with scenarios {
+  with_tool(() => {
+    for fans in ["hump.csv", "small.csv --series hump.csv", "jagged.csv --parallel hump.csv"] {
+      expect run_command("{fans} --speeds 900 -o ./hump.csv")
+        == refused("--out would overwrite the readings in hump.csv")
+    }
+
+    expect read_file("hump.csv") == hump
+  })
+}
+
+test "a chart that can't be saved is an error" with scenarios {
+  with_tool(() => {
+    expect run_command("hump.csv --speeds 900 -o nowhere/chart.svg").exit_code == 3
+  })
+}
+
+test "whatever fails, there's a whole chart or none" with scenarios {
+  with_tool(() => check_all_or_nothing("hump.csv --speeds 900 -o chart.svg"))
 }

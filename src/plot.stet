@@ -1,4 +1,4 @@
-// A pair of axes with a grid, on which labels keep out of each other's way.
+// A pair of axes with a grid, on which labels keep off the marks and each other.
 import markup
 import ./numbers { round_step }
 import ./svg { Area, Font, Mark, Pen, Spot }
@@ -39,7 +39,10 @@ pub fn Plot.spot(self, x: F64, y: F64) -> Spot { Spot { x: @across.pixel(x), y: 
 
 pub fn Plot.line(edit self, pen: Pen, spots: [Spot]) { @lines.push(svg.line(pen, spots)) }
 
-pub fn Plot.mark(edit self, kind: Mark, at: Spot) { @marks.push(svg.mark(kind, at)) }
+pub fn Plot.mark(edit self, kind: Mark, at: Spot) {
+  @marks.push(svg.mark(kind, at))
+  @taken.push(Area { center: at, width: 2.0 * kind.radius, height: 2.0 * kind.radius })
+}
 
 fn Plot.has_room(self, area: Area) -> Bool {
   (half_width, half_height) = (area.width / 2.0, area.height / 2.0)

@@ -1,5 +1,6 @@
 // All that's worked out for one run of the command. The report and the chart both show a Study.
 import ./advice { Advice, Demand }
+import ./fan { Fan }
 import ./point { Rpm }
 import ./rig { Branch, Rig }
 
@@ -20,4 +21,11 @@ pub fn Study.new(take names: List<Text>, take rig: Rig, offered: [Rpm], demand: 
 
 pub fn Speed.stable_branch(self) -> read Branch? {
   @branches.first_where(branch => branch.is_stable())
+}
+
+// Returns the speed that's closest to the one at which a fan was measured.
+pub fn Study.speed_nearest(self, fan: Fan) -> Rpm {
+  nearest = @speeds.min_by(speed => (F64(speed.rpm) - fan.bench.rpm).abs())
+    else panic("a motor has a speed")
+  nearest.rpm
 }

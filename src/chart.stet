@@ -1,0 +1,108 @@
+// The catalog chart: pressure above and power below, both against airflow.
+import markup
+import unicode
+import ./panel { Panel }
+import ./plot { Axis, Plot }
+import ./point { Point }
+import ./report
+import ./study { Speed, Study }
+import ./svg { Pen, Spot }
+
+const page_width = 1300.0
+const page_height = 920.0
+const left = 90.0
+const right = 890.0
+const top = 84.0
+
+type Chart { pressure: Plot, power: Plot }
+
+// Returns a single fan's readings, at the speed where they're shown.
+fn readings(study: Study) -> List<Point> {
+  :one(only) = study.rig else return []
+  ratio = F64(study.speed_nearest(only)) / only.bench.rpm
+  only.bench.readings.map(reading => reading.scaled(ratio))
+}
+
+// Returns a point with the largest flow, pressure and power that have to be on the chart.
+fn extent(study: Study) -> Point {
+  fastest = study.speeds[study.speeds.size - 1]
+  points = fastest.branches.flat_map(branch => branch.states.map(state => state.total))
+  var largest = points[0]
+  for point in points + readings(study) {
+    largest.flow = max(largest.flow, point.flow)
+    largest.pressure = max(largest.pressure, point.pressure)
+    largest.power = max(largest.power, point.power)
+  }
+
+  largest
+}
+
+fn Chart.new(study: Study) -> Chart {
+  largest = extent(study)
+  flow = Axis("Airflow, m³/h", 1.02 * largest.flow, 14, left, right)
+  Chart {
+    pressure: Plot(flow, Axis("Pressure, Pa", 1.03 * largest.pressure, 14, 600.0, top)),
+    power: Plot(flow, Axis("Power, W", 1.03 * largest.power, 7, 860.0, 660.0)),
+  }
+}
+
+fn Chart.on_pressure(self, point: Point) -> Spot { @pressure.spot(point.flow, point.pressure) }
+
+fn Chart.on_power(self, point: Point) -> Spot { @power.spot(point.flow, point.power) }
+
+fn Chart.trace(edit self, pen: Pen, points: [Point]) {
+  @pressure.line(pen, points.map(point => @on_pressure(point)))
+  @power.line(pen, points.map(point => @on_power(point)))
+}
+
+fn Chart.hatch(edit self, speed: Speed) {
+  for branch in speed.branches {
+    if branch.is_stable() { continue }
+    @pressure.line(:hatching, branch.states.map(state => @on_pressure(state.total)))
+  }
+}
+
+fn Chart.draw_curve(edit self, speed: Speed) {
+  for branch in speed.branches {
+    @trace(if branch.is_stable() { :stable } else { :unstable }, branch.states.map(s => s.total))
+  }
+}
+
+// A speed's label goes on its curve, toward the free end, where little else is drawn.
+fn Chart.label_curve(edit self, speed: Speed) {
+  branch = speed.stable_branch() else speed.branches[speed.branches.size - 1]
+  choices = [88, 80, 72, 64, 56, 48, 40, 30, 20, 10].map(
+    percent => branch.states[(branch.states.size - 1) * percent / 100].total
+  )
+  rpm = speed.rpm.with_commas()
+  @pressure.label(:speed, "{rpm} rpm", choices.map(point => @on_pressure(point)))
+  @power.label(:speed, rpm, choices.map(point => @on_power(point)))
+}
+
+// A logger may take far more readings than the page has room for, so each place is marked once.
+fn Chart.mark_readings(edit self, study: Study) {
+  var on_pressure = Set<(Int, Int)>(), on_power = Set<(Int, Int)>()
+  for reading in readings(study) {
+    (above, below) = (@on_pressure(reading), @on_power(reading))
+    if on_pressure.add(cell_of(above)) { @pressure.mark(:reading, above) }
+    if on_power.add(cell_of(below)) { @power.mark(:reading, below) }
+  }
+}
+
+fn cell_of(spot: Spot) -> (Int, Int) {
+  ((spot.x / 3.0).to_int_clamped(), (spot.y / 3.0).to_int_clamped())
+}
+
+pub fn draw(study: Study) -> Text {
+  var chart = Chart(study)
+  for speed in study.speeds { chart.hatch(speed) }
+  for speed in study.speeds { chart.draw_curve(speed) }
+  chart.mark_readings(study)
+  for _, speed in reverse study.speeds { chart.label_curve(speed) }
+
+  title = report.title(study)
+  heading = svg.text(:title, Spot { x: left, y: 48.0 }, unicode.truncate(title, 84))
+  side = Panel(study, Spot { x: page_width - panel.width - 24.0, y: top - 24.0 })
+  parts = [heading, chart.pressure.finish(), chart.power.finish(), Html.join(side.parts)]
+  svg.document(title, page_width, max(page_height, side.cursor.y + 30.0), parts)
+}

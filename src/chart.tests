@@ -1,0 +1,83 @@
+// These read the shapes back from the finished SVG.
+import ./point { Rpm }
+import ./rig { Rig }
+import ./samples { Model }
+
+fn study_of(rig: Rig, speeds: [Rpm]) -> Study {
+  Study(rig.fans().map(_ => "model"), rig, speeds, none)
+}
+
+fn attribute(tag: Str, name: Str) -> Str {
+  (_, some(rest)) = tag.cut_text(" {name}=\"") else panic("an attribute is missing")
+  rest.cut('"').0
+}
+
+fn number(text: Str) -> F64 { text.to_float() else panic("that's not a number") }
+
+// Returns the corners of each shape of a kind that's in the pressure plot, as flows and pressures.
+fn shapes(study: Study, kind: Str) -> List<List<(F64, F64)>> {
+  plot = Chart(study).pressure
+  (origin, corner) = (plot.spot(0.0, 0.0), plot.spot(plot.across.limit(), plot.up.limit()))
+  var found = List<List<(F64, F64)>>()
+  for tag in draw(study).split('<') {
+    if not tag.contains("class=\"{kind}\"") { continue }
+    pairs: Text = if tag.starts_with("circle") {
+      "{attribute(tag, "cx")},{attribute(tag, "cy")}"
+    } else {
+      attribute(tag, "points")
+    }
+
+    spots = pairs.words().map(pair => {
+      (x, some(y)) = pair.cut(',') else panic("a corner has two numbers")
+      Spot { x: number(x), y: number(y) }
+    })
+
+    if spots[0].x > corner.x + 1.0 or spots[0].y > origin.y + 1.0 { continue }
+    found.push(
+      spots.map(
+        spot => (
+          (spot.x - origin.x) / (corner.x - origin.x) * plot.across.limit(),
+          (spot.y - origin.y) / (corner.y - origin.y) * plot.up.limit(),
+        )
+      )
+    )
+  }
+
+  found
+}
+
+// Returns the first and the last flow of each line, to the nearest 100 m³/h.
+fn spans(lines: [List<(F64, F64)>]) -> List<(F64, F64)> {
+  lines.map(line => {
+    ((line[0].0 / 100.0).round() * 100.0, (line[line.size - 1].0 / 100.0).round() * 100.0)
+  })
+}
+
+test "a drawn curve is the true one, and stays inside the scaled measurements" {
+  model = each(Model.all)
+  study = study_of(:one(model.fan()), [1500])
+  lines = shapes(study, "stable") + shapes(study, "unstable")
+  expect lines.sum(line => line.size - 1) >= 239
+  for (flow, pressure) in lines.flat_map(line => line) {
+    expect 1.5 * model.lowest_flow - 0.1 <= flow <= 1.5 * model.highest_flow + 0.1
+    expect pressure.is_near(2.25 * model.true_pressure(flow / 1.5), 0.1)
+  }
+}
+
+test "each speed is hatched up to its last peak, and labeled" {
+  study = study_of(:one(Model.dip.fan()), [500, 1000])
+  expect spans(shapes(study, "hatching"))
+    == [(0.0, 500.0), (500.0, 1000.0), (0.0, 1000.0), (1000.0, 2000.0)]
+  expect spans(shapes(study, "stable")) == [(1000.0, 1500.0), (2000.0, 3000.0)]
+  expect draw(study).contains(">500 rpm<") and draw(study).contains(">1,000 rpm<")
+}
+
+test "a fan that's always stable has no hatching" {
+  expect shapes(study_of(:one(Model.falling.fan()), [1000]), "hatching") == []
+}
+
+test "the readings are shown on the nearest speed" {
+  marks = shapes(study_of(:one(Model.weak.fan()), [200, 1500]), "reading")
+  expect marks.size == 31
+  expect spans(marks)[0] == (600.0, 600.0)
+}
