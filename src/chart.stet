@@ -1,6 +1,8 @@
 // The catalog chart: pressure above and power below, both against airflow.
 import markup
 import unicode
+import ./islands
+import ./numbers { show }
 import ./panel { Panel }
 import ./plot { Axis, Plot }
 import ./point { Point }
@@ -25,8 +27,7 @@ fn readings(study: Study) -> List<Point> {
 
 // Returns a point with the largest flow, pressure and power that have to be on the chart.
 fn extent(study: Study) -> Point {
-  fastest = study.speeds[study.speeds.size - 1]
-  points = fastest.branches.flat_map(branch => branch.states.map(state => state.total))
+  points = study.fastest().branches.flat_map(branch => branch.totals())
   var largest = points[0]
   for point in points + readings(study) {
     largest.flow = max(largest.flow, point.flow)
@@ -55,6 +56,47 @@ fn Chart.trace(edit self, pen: Pen, points: [Point]) {
   @power.line(pen, points.map(point => @on_power(point)))
 }
 
+// A contour's label goes just past one of its ends.
+fn Chart.draw_contour(edit self, pen: Pen, words: Str, contour: [Point]) {
+  spots = contour.map(point => @on_pressure(point))
+  @pressure.line(pen, spots)
+
+  // A parabola through the origin is twice as steep as the line from there.
+  (tip, origin) = (spots[0], @pressure.spot(0.0, 0.0))
+  angle = (2.0 * (origin.y - tip.y)).atan2(tip.x - origin.x)
+  across = (svg.Font.efficiency.width(words) / 2.0 + 10.0) * angle.cos()
+  up = 15.0 * angle.sin()
+  choices = [tip.moved(across, -up), spots[spots.size - 1].moved(-across, up)]
+  @pressure.label(:efficiency, words, choices)
+}
+
+// Only the stable stretch is shaded, since an efficiency in the stall is of no use to anyone.
+fn Chart.draw_islands(edit self, study: Study) {
+  branch = study.fastest().stable_branch() else return
+  (curve, best) = (branch.totals(), branch.most_efficient())
+  slowest = F64(study.speeds[0].rpm) / F64(study.fastest().rpm)
+  var shores = List<(F64, Point)>()
+  for i, level in islands.levels(best.efficiency(), svg.shades.size) {
+    for island in islands.at_level(curve, level) {
+      // With one speed, an island has no area.
+      @pressure.add(
+        if study.speeds.size == 1 {
+          svg.ribbon(svg.shades[i], island.edge.map(point => @on_pressure(point)))
+        } else {
+          svg.island(svg.shades[i], island.outline(slowest).map(point => @on_pressure(point)))
+        }
+      )
+
+      for shore in island.shores { shores.push((level, shore)) }
+    }
+  }
+
+  @draw_contour(:best, "best {best.efficiency().to_fixed(0)}%", islands.contour(best, slowest))
+  for (level, shore) in shores.reversed() {
+    @draw_contour(:contour, "{show(level)}%", islands.contour(shore, slowest))
+  }
+}
+
 fn Chart.hatch(edit self, speed: Speed) {
   for branch in speed.branches {
     if branch.is_stable() { continue }
@@ -64,14 +106,14 @@ fn Chart.hatch(edit self, speed: Speed) {
 
 fn Chart.draw_curve(edit self, speed: Speed) {
   for branch in speed.branches {
-    @trace(if branch.is_stable() { :stable } else { :unstable }, branch.states.map(s => s.total))
+    @trace(if branch.is_stable() { :stable } else { :unstable }, branch.totals())
   }
 }
 
 // A speed's label goes on its curve, toward the free end, where little else is drawn.
 fn Chart.label_curve(edit self, speed: Speed) {
   branch = speed.stable_branch() else speed.branches[speed.branches.size - 1]
-  choices = [88, 80, 72, 64, 56, 48, 40, 30, 20, 10].map(
+  choices = [92, 86, 80, 72, 64, 56, 48, 40, 30, 20, 10].map(
     percent => branch.states[(branch.states.size - 1) * percent / 100].total
   )
   rpm = speed.rpm.with_commas()
@@ -95,10 +137,13 @@ fn cell_of(spot: Spot) -> (Int, Int) {
 
 pub fn draw(study: Study) -> Text {
   var chart = Chart(study)
+
+  // Labels compete for room, so those that matter most are placed first.
+  for _, speed in reverse study.speeds { chart.label_curve(speed) }
+  chart.draw_islands(study)
   for speed in study.speeds { chart.hatch(speed) }
   for speed in study.speeds { chart.draw_curve(speed) }
   chart.mark_readings(study)
-  for _, speed in reverse study.speeds { chart.label_curve(speed) }
 
   title = report.title(study)
   heading = svg.text(:title, Spot { x: left, y: 48.0 }, unicode.truncate(title, 84))

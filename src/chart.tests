@@ -1,7 +1,7 @@
 // These read the shapes back from the finished SVG.
 import ./point { Rpm }
 import ./rig { Rig }
-import ./samples { Model }
+import ./samples { Model, true_power }
 
 fn study_of(rig: Rig, speeds: [Rpm]) -> Study {
   Study(rig.fans().map(_ => "model"), rig, speeds, none)
@@ -80,4 +80,30 @@ test "the readings are shown on the nearest speed" {
   marks = shapes(study_of(:one(Model.weak.fan()), [200, 1500]), "reading")
   expect marks.size == 31
   expect spans(marks)[0] == (600.0, 600.0)
+}
+
+test "a drawn contour has the efficiency that it's labeled with, at every speed" {
+  study = study_of(:one(Model.falling.fan()), [700, 1000, 1400])
+  var levels = List<F64>()
+  for contour in shapes(study, "contour") {
+    efficiencies = contour.map(((flow, pressure)) => {
+      // This finds the speed whose true curve goes through the point.
+      q = flow / 1000.0
+      ratio = (10.0 * q + (100.0 * q * q + 1600.0 * (40.0 * q * q + pressure)).sqrt()) / 800.0
+      expect 0.699 < ratio < 1.401
+      flow * pressure / 36.0 / (true_power(flow / ratio) * ratio.powi(3))
+    })
+
+    level = efficiencies[0].round()
+    expect efficiencies.all(efficiency => efficiency.is_near(level, 0.05))
+    expect draw(study).contains(">{level}%<")
+    levels.push(level)
+  }
+
+  expect levels == [40.0, 40.0, 35.0, 35.0, 30.0, 30.0, 25.0, 25.0, 20.0, 20.0, 15.0, 15.0]
+  expect shapes(study, "island").size == 6
+}
+
+test "with one speed, efficiency is shaded along the curve" {
+  expect shapes(study_of(:one(Model.falling.fan()), [1000]), "ribbon").size == 6
 }

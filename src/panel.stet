@@ -38,10 +38,21 @@ fn Panel.mark_key(edit self, kind: Mark, meaning: Str) {
   @skip(3.0)
 }
 
+fn Panel.shade_key(edit self, meaning: Str) {
+  step = 32.0 / F64(svg.shades.size)
+  for i, shade in svg.shades {
+    @parts.push(svg.ribbon(shade, [@cursor.moved(step * F64(i), 14.0), @cursor.moved(32.0, 14.0)]))
+  }
+
+  @paragraph(:body, meaning, indent: 42.0)
+  @skip(3.0)
+}
+
 fn Panel.key(edit self, study: Study) {
   @heading("Key")
   @line_key([:stable], "Stable running")
   @line_key([:hatching, :unstable], "Unstable stretch: a fan stalls or surges")
+  @shade_key("Efficiency islands: darker is better")
   if study.rig is :one(only) {
     @mark_key(:reading, "Bench readings, scaled to {study.speed_nearest(only).with_commas()} rpm")
   }

@@ -37,6 +37,8 @@ pub fn Plot.new(take across: Axis, take up: Axis) -> Plot { Plot { across, up } 
 
 pub fn Plot.spot(self, x: F64, y: F64) -> Spot { Spot { x: @across.pixel(x), y: @up.pixel(y) } }
 
+pub fn Plot.add(edit self, take shape: Html) { @lines.push(shape) }
+
 pub fn Plot.line(edit self, pen: Pen, spots: [Spot]) { @lines.push(svg.line(pen, spots)) }
 
 pub fn Plot.mark(edit self, kind: Mark, at: Spot) {

@@ -75,8 +75,8 @@ pub fn cells(point: Point) -> List<Text> {
 fn speed_row(speed: Speed) -> List<Text> {
   rpm = speed.rpm.with_commas()
   branch = speed.stable_branch() else return [rpm, "none", "", "", "", ""]
-  points = branch.states.map(state => state.total)
-  best = points.max_by(point => point.efficiency()) else panic("a branch has states")
+  points = branch.totals()
+  best = branch.most_efficient()
   [rpm, "{show(points[0].flow)} to {show(points[points.size - 1].flow)}"] + cells(best)
 }
 

@@ -43,6 +43,12 @@ pub data Branch { states: List<State> } where states.size >= 2
 
 pub fn Branch.is_stable(self) -> Bool { @states.any(state => state.is_stable()) }
 
+pub fn Branch.totals(self) -> List<Point> { @states.map(state => state.total) }
+
+pub fn Branch.most_efficient(self) -> Point {
+  @totals().max_by(point => point.efficiency()) else panic("a branch has states")
+}
+
 // Cuts a curve at each peak and valley. The pieces on both sides have the point at the cut.
 fn pieces(curve: Curve) -> List<List<Share>> {
   shares = curve.points.map(point => Share { point, stall_flow: curve.stall_flow })

@@ -23,6 +23,8 @@ pub fn Speed.stable_branch(self) -> read Branch? {
   @branches.first_where(branch => branch.is_stable())
 }
 
+pub fn Study.fastest(self) -> read Speed { @speeds[@speeds.size - 1] }
+
 // Returns the speed that's closest to the one at which a fan was measured.
 pub fn Study.speed_nearest(self, fan: Fan) -> Rpm {
   nearest = @speeds.min_by(speed => (F64(speed.rpm) - fan.bench.rpm).abs())

@@ -17,11 +17,31 @@ pub table Pen | stroke: Str   | width: F64 | dashes: Str = "none" {
   stable      | "#22303f"     | 2.0
   unstable    | "#a32a22"     | 1.5        | "5 3"
   hatching    | "url(#hatch)" | 15.0
+  contour     | "#5c9c70"     | 0.8
+  best        | "#1c6236"     | 1.2        | "8 3 2 3"
 }
 
 pub fn line(pen: Pen, spots: [Spot]) -> Html {
   """
     <polyline class="{pen.name}" points="{points(spots)}" fill="none" stroke="{pen.stroke}" stroke-width="{px(pen.width)}" stroke-dasharray="{pen.dashes}" stroke-linejoin="round"/>
+
+    """
+}
+
+// Each level of efficiency has one, from the lowest to the highest.
+pub const shades: List<Text> = ["#f1f8ee", "#e4f2df", "#d5ebcf", "#c3e2bd", "#aed7a9", "#96ca93"]
+
+pub fn island(shade: Str, outline: [Spot]) -> Html {
+  """
+    <polygon class="island" points="{points(outline)}" fill="{shade}"/>
+
+    """
+}
+
+// Shades the two sides of a line.
+pub fn ribbon(shade: Str, spots: [Spot]) -> Html {
+  """
+    <polyline class="ribbon" points="{points(spots)}" fill="none" stroke="{shade}" stroke-width="{px(Pen.hatching.width)}"/>
 
     """
 }
@@ -43,6 +63,7 @@ pub table Font | size: F64 | fill: Str | weight: Str = "normal" {
   body         | 13.0      | "#22303f"
   quiet        | 12.0      | "#5a6675"
   speed        | 12.0      | "#22303f" | "bold"
+  efficiency   | 12.0      | "#1c6236"
 }
 
 // This is an estimate on the wide side, since the viewer chooses the typeface.
