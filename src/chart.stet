@@ -1,19 +1,20 @@
 // The catalog chart: pressure above and power below, both against airflow.
 import markup
 import unicode
+import ./advice { Advice, Demand }
 import ./islands
 import ./numbers { show }
 import ./panel { Panel }
 import ./plot { Axis, Plot }
-import ./point { Point }
+import ./point { Point, between }
 import ./report
 import ./study { Speed, Study }
-import ./svg { Pen, Spot }
+import ./svg { Font, Mark, Pen, Spot }
 
 const page_width = 1300.0
 const page_height = 920.0
 const left = 90.0
-const right = 890.0
+const right = 880.0
 const top = 84.0
 
 type Chart { pressure: Plot, power: Plot }
@@ -35,6 +36,11 @@ fn extent(study: Study) -> Point {
     largest.power = max(largest.power, point.power)
   }
 
+  if study.advice is some(advice) {
+    largest.flow = max(largest.flow, advice.demand.need)
+    largest.pressure = max(largest.pressure, advice.demand.duct.fixed)
+  }
+
   largest
 }
 
@@ -42,7 +48,7 @@ fn Chart.new(study: Study) -> Chart {
   largest = extent(study)
   flow = Axis("Airflow, m³/h", 1.02 * largest.flow, 14, left, right)
   Chart {
-    pressure: Plot(flow, Axis("Pressure, Pa", 1.03 * largest.pressure, 14, 600.0, top)),
+    pressure: Plot(flow, Axis("Pressure, Pa", 1.06 * largest.pressure, 14, 600.0, top)),
     power: Plot(flow, Axis("Power, W", 1.03 * largest.power, 7, 860.0, 660.0)),
   }
 }
@@ -64,7 +70,7 @@ fn Chart.draw_contour(edit self, pen: Pen, words: Str, contour: [Point]) {
   // A parabola through the origin is twice as steep as the line from there.
   (tip, origin) = (spots[0], @pressure.spot(0.0, 0.0))
   angle = (2.0 * (origin.y - tip.y)).atan2(tip.x - origin.x)
-  across = (svg.Font.efficiency.width(words) / 2.0 + 10.0) * angle.cos()
+  across = (Font.efficiency.width(words) / 2.0 + 10.0) * angle.cos()
   up = 15.0 * angle.sin()
   choices = [tip.moved(across, -up), spots[spots.size - 1].moved(-across, up)]
   @pressure.label(:efficiency, words, choices)
@@ -104,30 +110,33 @@ fn Chart.hatch(edit self, speed: Speed) {
   }
 }
 
-fn Chart.draw_curve(edit self, speed: Speed) {
+fn Chart.draw_curve(edit self, speed: Speed, is_chosen: Bool) {
+  pen: Pen = if is_chosen { :chosen } else { :stable }
   for branch in speed.branches {
-    @trace(if branch.is_stable() { :stable } else { :unstable }, branch.totals())
+    @trace(if branch.is_stable() { pen } else { :unstable }, branch.totals())
   }
 }
 
 // A speed's label goes on its curve, toward the free end, where little else is drawn.
-fn Chart.label_curve(edit self, speed: Speed) {
+fn Chart.label_curve(edit self, speed: Speed, is_chosen: Bool) {
+  font: Font = if is_chosen { :chosen } else { :speed }
   branch = speed.stable_branch() else speed.branches[speed.branches.size - 1]
   choices = [92, 86, 80, 72, 64, 56, 48, 40, 30, 20, 10].map(
     percent => branch.states[(branch.states.size - 1) * percent / 100].total
   )
   rpm = speed.rpm.with_commas()
-  @pressure.label(:speed, "{rpm} rpm", choices.map(point => @on_pressure(point)))
-  @power.label(:speed, rpm, choices.map(point => @on_power(point)))
+  @pressure.label(font, "{rpm} rpm", choices.map(point => @on_pressure(point)))
+  @power.label(font, rpm, choices.map(point => @on_power(point)))
 }
 
 // A logger may take far more readings than the page has room for, so each place is marked once.
+// They go among the lines, where they can't hide a crossing or crowd out a label.
 fn Chart.mark_readings(edit self, study: Study) {
   var on_pressure = Set<(Int, Int)>(), on_power = Set<(Int, Int)>()
   for reading in readings(study) {
     (above, below) = (@on_pressure(reading), @on_power(reading))
-    if on_pressure.add(cell_of(above)) { @pressure.mark(:reading, above) }
-    if on_power.add(cell_of(below)) { @power.mark(:reading, below) }
+    if on_pressure.add(cell_of(above)) { @pressure.add(svg.mark(:reading, above)) }
+    if on_power.add(cell_of(below)) { @power.add(svg.mark(:reading, below)) }
   }
 }
 
@@ -135,19 +144,71 @@ fn cell_of(spot: Spot) -> (Int, Int) {
   ((spot.x / 3.0).to_int_clamped(), (spot.y / 3.0).to_int_clamped())
 }
 
+// The duct's curve runs until it leaves the plot.
+fn Chart.draw_duct(edit self, demand: Demand) {
+  (duct, ceiling) = (demand.duct, @pressure.up.limit())
+  last_flow = min(duct.flow_at(ceiling), @pressure.across.limit())
+  spots = List.filled_by(101, i => {
+    flow = between(0.0, last_flow, F64(i) / 100.0)
+    @pressure.spot(flow, duct.pressure_at(flow))
+  })
+
+  @pressure.line(:duct, spots)
+  @pressure.label(:duct, "duct", [95, 90, 85, 80, 70, 50, 30, 10].map(i => spots[i]))
+
+  (foot, head) = (@pressure.spot(demand.need, 0.0), @pressure.spot(demand.need, ceiling))
+  @pressure.line(:need, [foot, head])
+  choices = [head.moved(0.0, 10.0), foot.moved(0.0, -10.0), head.moved(-60.0, 10.0)]
+  @pressure.label(:duct, "need {show(demand.need)}", choices)
+}
+
+// Crossings have the numbers that they have in the panel's table.
+fn Chart.mark_crossings(edit self, advice: Advice) {
+  // The large mark goes first, so that it can't cover a neighbor.
+  if advice.best is some(best) {
+    @pressure.mark(:recommended, @on_pressure(best.duty.total))
+    @power.mark(:recommended, @on_power(best.duty.total))
+  }
+
+  var numbered = List<(Font, Spot)>()
+  for outcome in advice.outcomes {
+    for crossing in outcome.crossings {
+      spot = @on_pressure(crossing.total)
+      if advice.best?.rpm == outcome.rpm {
+        numbered.push((:chosen, spot))
+        continue
+      }
+
+      kind: Mark = if crossing.is_stable() { :stable_crossing } else { :unstable_crossing }
+      @pressure.mark(kind, spot)
+      @power.mark(kind, @on_power(crossing.total))
+      numbered.push((if crossing.is_stable() { :duct } else { :warning }, spot))
+    }
+  }
+
+  for i, (font, spot) in numbered { @pressure.label_beside(font, "{i + 1}", spot) }
+}
+
 pub fn draw(study: Study) -> Text {
   var chart = Chart(study)
 
   // Labels compete for room, so those that matter most are placed first.
-  for _, speed in reverse study.speeds { chart.label_curve(speed) }
+  if study.advice is some(advice) { chart.mark_crossings(advice) }
+  for _, speed in reverse study.speeds { chart.label_curve(speed, study.recommends(speed)) }
   chart.draw_islands(study)
   for speed in study.speeds { chart.hatch(speed) }
-  for speed in study.speeds { chart.draw_curve(speed) }
+  for speed in study.speeds { chart.draw_curve(speed, study.recommends(speed)) }
+  if study.advice is some(advice) { chart.draw_duct(advice.demand) }
   chart.mark_readings(study)
 
   title = report.title(study)
   heading = svg.text(:title, Spot { x: left, y: 48.0 }, unicode.truncate(title, 84))
-  side = Panel(study, Spot { x: page_width - panel.width - 24.0, y: top - 24.0 })
+  side = Panel(study, Spot { x: right + 44.0, y: top - 24.0 })
   parts = [heading, chart.pressure.finish(), chart.power.finish(), Html.join(side.parts)]
-  svg.document(title, page_width, max(page_height, side.cursor.y + 30.0), parts)
+  svg.document(
+    title,
+    max(page_width, side.right + 10.0),
+    max(page_height, side.cursor.y + 30.0),
+    parts,
+  )
 }

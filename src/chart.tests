@@ -1,10 +1,11 @@
 // These read the shapes back from the finished SVG.
+import ./duct { Duct }
 import ./point { Rpm }
 import ./rig { Rig }
 import ./samples { Model, true_power }
 
-fn study_of(rig: Rig, speeds: [Rpm]) -> Study {
-  Study(rig.fans().map(_ => "model"), rig, speeds, none)
+fn study_of(rig: Rig, speeds: [Rpm], demand: Demand? = none) -> Study {
+  Study(rig.fans().map(_ => "model"), rig, speeds, demand)
 }
 
 fn attribute(tag: Str, name: Str) -> Str {
@@ -106,4 +107,40 @@ test "a drawn contour has the efficiency that it's labeled with, at every speed"
 
 test "with one speed, efficiency is shaded along the curve" {
   expect shapes(study_of(:one(Model.falling.fan()), [1000]), "ribbon").size == 6
+}
+
+const level_duct = Duct { flow: 1500.0, pressure: 270.001, fixed: 270.0 }
+
+test "every crossing is marked and numbered, and the recommended speed stands out" {
+  demand = Demand { duct: level_duct, need: 2000.0 }
+  study = study_of(:one(Model.dip.fan()), [700, 1000, 1200, 1400], demand)
+  expect spans(shapes(study, "unstable_crossing")) == [(600.0, 600.0), (1500.0, 1500.0)]
+  expect spans(shapes(study, "stable_crossing")) == [(2400.0, 2400.0), (4000.0, 4000.0)]
+  expect spans(shapes(study, "recommended")) == [(3300.0, 3300.0)]
+  expect spans(shapes(study, "chosen")) == [(2400.0, 3600.0)]
+  expect spans(shapes(study, "need")) == [(2000.0, 2000.0)]
+
+  // Each number is once in the plot and once in the table.
+  page = draw(study)
+  for count in 1..=5 { expect page.count(">{count}<") == 2 }
+  expect page.count(report.no_crossing) == 1
+}
+
+test "the duct's curve is a parabola that ends at the plot's edge" {
+  duct = Duct { flow: 2000.0, pressure: each(60.0, 900.0), fixed: 50.0 }
+  study = study_of(:one(Model.hump.fan()), [1000], Demand { duct, need: 100.0 })
+  [line] = shapes(study, "duct") else panic("there's one duct")
+  for (flow, pressure) in line {
+    expect pressure.is_near(50.0 + (duct.pressure - 50.0) * (flow / 2000.0).powi(2), 0.1)
+  }
+
+  (last, plot) = (line[line.size - 1], Chart(study).pressure)
+  expect max(last.0 / plot.across.limit(), last.1 / plot.up.limit()).is_near(1.0, 1e-4)
+}
+
+test "a duct that's out of the fan's reach is still shown, and nothing is recommended" {
+  study = study_of(:one(Model.weak.fan()), [500], Demand { duct: level_duct, need: 9000.0 })
+  expect shapes(study, "duct").size == 1 and shapes(study, "need").size == 1
+  expect shapes(study, "recommended") == [] and shapes(study, "chosen") == []
+  expect draw(study).contains("No speed gives")
 }

@@ -10,6 +10,13 @@ fn Duct.resistance(self) -> F64 { (@pressure - @fixed) / (@flow * @flow) }
 
 pub fn Duct.pressure_at(self, flow: F64) -> F64 { @fixed + @resistance() * flow * flow }
 
+// Returns the flow at which the duct takes `pressure`.
+pub fn Duct.flow_at(self, pressure: F64) -> F64 {
+  require pressure >= @fixed
+
+  ((pressure - @fixed) / @resistance()).sqrt()
+}
+
 // Returns the pressure that the fans have to spare. It's zero if only rounding could tell them
 // from the duct, so that a touch, or a crossing at the very end of a curve, isn't lost.
 fn Duct.surplus(self, state: State) -> F64 {

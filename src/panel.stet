@@ -1,21 +1,31 @@
 // The column of text beside the plots, which grows downward as it's written.
 import markup
 import unicode/wrapping
+import ./advice { Advice }
 import ./report
 import ./study { Study }
 import ./svg { Font, Mark, Pen, Spot }
 
-pub const width = 350.0
+const width = 360.0
 
-// `cursor` is at the left end of the last line's baseline.
-pub type Panel { pub readonly cursor: Spot, pub readonly parts: List<Html> = [] }
+// `cursor` is at the left end of the last line's baseline, and `right` is as far as any text goes.
+pub type Panel {
+  pub readonly cursor: Spot,
+  pub readonly right: F64 = 0.0,
+  pub readonly parts: List<Html> = [],
+}
 
 fn Panel.skip(edit self, height: F64) { @cursor = @cursor.moved(0.0, height) }
+
+fn Panel.write(edit self, font: Font, words: Str, indent: F64) {
+  @parts.push(svg.text(font, @cursor.moved(indent, 0.0), words))
+  @right = max(@right, @cursor.x + indent + font.width(words))
+}
 
 fn Panel.paragraph(edit self, font: Font, words: Str, indent: F64 = 0.0) {
   for row in wrapping.at_spaces(words, width - indent, piece => font.width(piece)) {
     @skip(font.size + 5.0)
-    @parts.push(svg.text(font, @cursor.moved(indent, 0.0), row))
+    @write(font, row, indent)
   }
 }
 
@@ -52,14 +62,88 @@ fn Panel.key(edit self, study: Study) {
   @heading("Key")
   @line_key([:stable], "Stable running")
   @line_key([:hatching, :unstable], "Unstable stretch: a fan stalls or surges")
+  if study.advice is some(advice) {
+    @line_key([:duct], "The duct's resistance")
+    @mark_key(:stable_crossing, "Stable crossing")
+    @mark_key(:unstable_crossing, "Unstable crossing")
+    if advice.best is not none { @mark_key(:recommended, "Most economical adequate speed") }
+  }
+
   @shade_key("Efficiency islands: darker is better")
   if study.rig is :one(only) {
     @mark_key(:reading, "Bench readings, scaled to {study.speed_nearest(only).with_commas()} rpm")
   }
 }
 
+fn Panel.verdict(edit self, advice: Advice) {
+  @heading("Recommended speed")
+  if advice.best is some(best) {
+    @paragraph(:verdict, "{best.rpm.with_commas()} rpm")
+    @skip(3.0)
+    @paragraph(:body, report.describe_point(best.duty.total))
+    for line in report.describe_shares(best.duty) { @paragraph(:quiet, line) }
+  } else {
+    @paragraph(:warning, report.no_choice)
+  }
+
+  @skip(6.0)
+  @paragraph(:quiet, report.describe_demand(advice.demand))
+}
+
+// The remark follows the last cell, however many there are.
+type Row { font: Font, cells: List<Text>, remark: Text = "" }
+
+fn crossing_rows(advice: Advice) -> List<Row> {
+  var rows = List<Row>(), count = 0
+  for outcome in advice.outcomes {
+    rpm = outcome.rpm.with_commas()
+    if outcome.crossings.is_empty() {
+      rows.push(Row { font: :quiet, cells: ["", rpm], remark: report.no_crossing })
+    }
+
+    for crossing in outcome.crossings {
+      count += 1
+      plain: Font = if crossing.is_stable() { :cell } else { :unstable_cell }
+      first_cells: List<Text> = ["{count}", rpm]
+      rows.push(Row {
+        font: if advice.best?.rpm == outcome.rpm { :chosen } else { plain },
+        cells: first_cells + report.cells(crossing.total),
+        remark: report.remark(advice, outcome, crossing),
+      })
+    }
+  }
+
+  rows
+}
+
+fn Panel.crossings(edit self, advice: Advice) {
+  header = Row { font: :quiet, cells: ["", "rpm", "m³/h", "Pa", "W", "eff."] }
+  rows = [header] + crossing_rows(advice)
+  var widths = List.filled(header.cells.size, 0.0)
+  for row in rows {
+    for i, cell in row.cells { widths[i] = max(widths[i], row.font.width(cell)) }
+  }
+
+  @heading("Crossings")
+  for row in rows {
+    @skip(18.0)
+    var indent = 0.0
+    for i, cell in row.cells {
+      @parts.push(svg.text(row.font, @cursor.moved(indent + widths[i], 0.0), cell, :end))
+      indent += widths[i] + 11.0
+    }
+
+    @write(row.font, row.remark, indent)
+  }
+}
+
 pub fn Panel.new(study: Study, corner: Spot) -> Panel {
   var panel = Panel { cursor: corner }
+  if study.advice is some(advice) {
+    panel.verdict(advice)
+    panel.crossings(advice)
+  }
+
   panel.key(study)
   panel.heading("Fit")
   for line in report.describe_fits(study) { panel.paragraph(:quiet, line) }

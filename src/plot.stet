@@ -65,6 +65,13 @@ pub fn Plot.label(edit self, font: Font, words: Str, choices: [Spot]) {
   }
 }
 
+// Puts a label next to a mark, on whichever side is free.
+pub fn Plot.label_beside(edit self, font: Font, words: Str, at: Spot) {
+  (across, up) = (font.width(words) / 2.0 + 11.0, font.size / 2.0 + 10.0)
+  sides = [(0.0, -up), (0.0, up), (across, 0.0), (-across, 0.0), (across, up), (-across, -up)]
+  @label(font, words, sides.map(((right, down)) => at.moved(right, down)))
+}
+
 pub fn Plot.finish(self) -> Html {
   (left, right, bottom, top) = (@across.from, @across.to, @up.from, @up.to)
   var parts = List<Html>()

@@ -51,8 +51,10 @@ pub fn describe_point(point: Point) -> Text {
   "{show(point.flow)} m³/h at {show(point.pressure)} Pa, for {show(point.power)} W"
 }
 
+pub const no_choice = "No speed gives the airflow that's needed and is sure to be stable."
+
 fn describe_choice(best: Recommendation?) -> Text {
-  chosen = best else return "No speed gives the airflow that's needed and is sure to be stable."
+  chosen = best else return no_choice
   "Recommended: {chosen.rpm.with_commas()} rpm, which gives {describe_point(chosen.duty.total)}."
 }
 

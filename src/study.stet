@@ -23,6 +23,10 @@ pub fn Speed.stable_branch(self) -> read Branch? {
   @branches.first_where(branch => branch.is_stable())
 }
 
+pub fn Study.recommends(self, speed: Speed) -> Bool {
+  @advice is some(given) and given.best?.rpm == speed.rpm
+}
+
 pub fn Study.fastest(self) -> read Speed { @speeds[@speeds.size - 1] }
 
 // Returns the speed that's closest to the one at which a fan was measured.

@@ -16,9 +16,12 @@ pub table Pen | stroke: Str   | width: F64 | dashes: Str = "none" {
   frame       | "#7d8896"     | 1.0
   stable      | "#22303f"     | 2.0
   unstable    | "#a32a22"     | 1.5        | "5 3"
-  hatching    | "url(#hatch)" | 15.0
+  hatching    | "url(#hatch)" | 12.0
   contour     | "#5c9c70"     | 0.8
   best        | "#1c6236"     | 1.2        | "8 3 2 3"
+  duct        | "#d96d00"     | 2.4
+  need        | "#d96d00"     | 1.2        | "2 3"
+  chosen      | "#0b5cc4"     | 3.6
 }
 
 pub fn line(pen: Pen, spots: [Spot]) -> Html {
@@ -46,8 +49,11 @@ pub fn ribbon(shade: Str, spots: [Spot]) -> Html {
     """
 }
 
-pub table Mark | radius: F64 | fill: Str | stroke: Str {
-  reading      | 2.8         | "#fff"    | "#22303f"
+pub table Mark      | radius: F64 | fill: Str | stroke: Str {
+  reading           | 2.8         | "#fff"    | "#22303f"
+  stable_crossing   | 5.0         | "#d96d00" | "#fff"
+  unstable_crossing | 5.0         | "#a32a22" | "#fff"
+  recommended       | 8.0         | "#0b5cc4" | "#fff"
 }
 
 pub fn mark(kind: Mark, at: Spot) -> Html {
@@ -57,13 +63,19 @@ pub fn mark(kind: Mark, at: Spot) -> Html {
     """
 }
 
-pub table Font | size: F64 | fill: Str | weight: Str = "normal" {
-  title        | 24.0      | "#17212b" | "bold"
-  heading      | 14.0      | "#17212b" | "bold"
-  body         | 13.0      | "#22303f"
-  quiet        | 12.0      | "#5a6675"
-  speed        | 12.0      | "#22303f" | "bold"
-  efficiency   | 12.0      | "#1c6236"
+pub table Font  | size: F64 | fill: Str | weight: Str = "normal" {
+  title         | 24.0      | "#17212b" | "bold"
+  heading       | 14.0      | "#17212b" | "bold"
+  body          | 13.0      | "#22303f"
+  quiet         | 12.0      | "#5a6675"
+  speed         | 12.0      | "#22303f" | "bold"
+  cell          | 12.0      | "#22303f"
+  unstable_cell | 12.0      | "#a32a22"
+  duct          | 12.0      | "#a85400" | "bold"
+  warning       | 12.0      | "#a32a22" | "bold"
+  chosen        | 12.0      | "#0b5cc4" | "bold"
+  verdict       | 20.0      | "#0b5cc4" | "bold"
+  efficiency    | 12.0      | "#1c6236"
 }
 
 // This is an estimate on the wide side, since the viewer chooses the typeface.
