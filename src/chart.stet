@@ -8,7 +8,7 @@ import ./panel { Panel }
 import ./plot { Axis, Plot }
 import ./point { Point, between }
 import ./report
-import ./study { Speed, Study }
+import ./study { Solo, Speed, Study }
 import ./svg { Font, Mark, Pen, Spot }
 
 const page_width = 1300.0
@@ -30,7 +30,7 @@ fn readings(study: Study) -> List<Point> {
 fn extent(study: Study) -> Point {
   points = study.fastest().branches.flat_map(branch => branch.totals())
   var largest = points[0]
-  for point in points + readings(study) {
+  for point in points + readings(study) + study.solos().flat_map(solo => solo.curve) {
     largest.flow = max(largest.flow, point.flow)
     largest.pressure = max(largest.pressure, point.pressure)
     largest.power = max(largest.power, point.power)
@@ -189,6 +189,12 @@ fn Chart.mark_crossings(edit self, advice: Advice) {
   for i, (font, spot) in numbered { @pressure.label_beside(font, "{i + 1}", spot) }
 }
 
+fn Chart.draw_solo(edit self, solo: Solo) {
+  @pressure.line(:alone, solo.curve.map(point => @on_pressure(point)))
+  @pressure.mark(:share, @on_pressure(solo.duty))
+  @pressure.label_beside(:alone, solo.letters, @on_pressure(solo.duty))
+}
+
 pub fn draw(study: Study) -> Text {
   var chart = Chart(study)
 
@@ -198,6 +204,7 @@ pub fn draw(study: Study) -> Text {
   chart.draw_islands(study)
   for speed in study.speeds { chart.hatch(speed) }
   for speed in study.speeds { chart.draw_curve(speed, study.recommends(speed)) }
+  for solo in study.solos() { chart.draw_solo(solo) }
   if study.advice is some(advice) { chart.draw_duct(advice.demand) }
   chart.mark_readings(study)
 

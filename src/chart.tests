@@ -144,3 +144,19 @@ test "a duct that's out of the fan's reach is still shown, and nothing is recomm
   expect shapes(study, "recommended") == [] and shapes(study, "chosen") == []
   expect draw(study).contains("No speed gives")
 }
+
+test "each of two fans is marked on its own curve" {
+  // At 222 Pa, the first fan gives 2,600 m³/h and the second 1,988.
+  demand = Demand { duct: Duct { flow: 4588.0, pressure: 222.0 }, need: 4000.0 }
+  study = study_of(:two(:parallel, Model.hump.fan(), Model.falling.fan()), [1000], demand)
+  expect spans(shapes(study, "recommended")) == [(4600.0, 4600.0)]
+  expect spans(shapes(study, "share")) == [(2600.0, 2600.0), (2000.0, 2000.0)]
+  expect spans(shapes(study, "alone")) == [(1000.0, 3500.0), (0.0, 3000.0)]
+}
+
+test "two fans that are alike share one mark" {
+  demand = Demand { duct: Duct { flow: 2000.0, pressure: 600.0 }, need: 1500.0 }
+  study = study_of(:two(:series, Model.hump.fan(), Model.hump.fan()), [1000], demand)
+  expect shapes(study, "share").map(mark => mark[0].1.round()) == [300.0]
+  expect draw(study).contains(">A, B<")
+}

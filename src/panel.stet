@@ -69,6 +69,11 @@ fn Panel.key(edit self, study: Study) {
     if advice.best is not none { @mark_key(:recommended, "Most economical adequate speed") }
   }
 
+  if not study.solos().is_empty() {
+    @line_key([:alone], "Each fan's own stable curve at that speed")
+    @mark_key(:share, "Where each fan runs on it")
+  }
+
   @shade_key("Efficiency islands: darker is better")
   if study.rig is :one(only) {
     @mark_key(:reading, "Bench readings, scaled to {study.speed_nearest(only).with_commas()} rpm")

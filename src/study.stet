@@ -1,7 +1,7 @@
 // All that's worked out for one run of the command. The report and the chart both show a Study.
 import ./advice { Advice, Demand }
 import ./fan { Fan }
-import ./point { Rpm }
+import ./point { Point, Rpm }
 import ./rig { Branch, Rig }
 
 pub data Speed { rpm: Rpm, branches: List<Branch> }
@@ -34,4 +34,22 @@ pub fn Study.speed_nearest(self, fan: Fan) -> Rpm {
   nearest = @speeds.min_by(speed => (F64(speed.rpm) - fan.bench.rpm).abs())
     else panic("a motor has a speed")
   nearest.rpm
+}
+
+// One of two fans by itself: the stable part of its own curve, and where on that it would run.
+pub data Solo { letters: Text, curve: List<Point>, duty: Point }
+
+// Returns each of two fans at the recommended speed. Two that are alike are returned as one.
+pub fn Study.solos(self) -> List<Solo> {
+  :two(_, first, second) = @rig else return []
+  best = @advice?.best else return []
+  (a, b) = (best.duty.shares[0].point, best.duty.shares[1].point)
+  if first.points == second.points { return [solo("A, B", first, best.rpm, a)] }
+  [solo("A", first, best.rpm, a), solo("B", second, best.rpm, b)]
+}
+
+fn solo(letters: Str, fan: Fan, rpm: Rpm, duty: Point) -> Solo {
+  alone = Speed { rpm, branches: Rig.one(fan).branches(rpm) }
+  stable = alone.stable_branch() else panic("a recommended fan is on its stable branch")
+  Solo { letters, curve: stable.totals(), duty }
 }

@@ -22,6 +22,7 @@ pub table Pen | stroke: Str   | width: F64 | dashes: Str = "none" {
   duct        | "#d96d00"     | 2.4
   need        | "#d96d00"     | 1.2        | "2 3"
   chosen      | "#0b5cc4"     | 3.6
+  alone       | "#7b3fb5"     | 1.6
 }
 
 pub fn line(pen: Pen, spots: [Spot]) -> Html {
@@ -53,6 +54,7 @@ pub table Mark      | radius: F64 | fill: Str | stroke: Str {
   reading           | 2.8         | "#fff"    | "#22303f"
   stable_crossing   | 5.0         | "#d96d00" | "#fff"
   unstable_crossing | 5.0         | "#a32a22" | "#fff"
+  share             | 5.0         | "#7b3fb5" | "#fff"
   recommended       | 8.0         | "#0b5cc4" | "#fff"
 }
 
@@ -74,6 +76,7 @@ pub table Font  | size: F64 | fill: Str | weight: Str = "normal" {
   duct          | 12.0      | "#a85400" | "bold"
   warning       | 12.0      | "#a32a22" | "bold"
   chosen        | 12.0      | "#0b5cc4" | "bold"
+  alone         | 12.0      | "#7b3fb5" | "bold"
   verdict       | 20.0      | "#0b5cc4" | "bold"
   efficiency    | 12.0      | "#1c6236"
 }
