@@ -67,3 +67,15 @@ test "any readings are refused, or give a curve inside their range" (rows: List<
     expect -1e-9 <= point.efficiency() <= 100.0
   }
 }
+
+test "a stall that shows in only a few readings isn't smoothed away as noise" {
+  (count, depth) = (each(7, 8, 10, 12), each(70.0, 120.0))
+  rows = List.filled_by(count, i => {
+    x = F64(i) / F64(count - 1)
+    dip = depth * (-((x - 0.3) / 0.12).powi(2)).exp()
+    (1000.0 * x, 400.0 - 100.0 * x - 290.0 * x * x - dip, 300.0)
+  })
+
+  // The true peak is at 439 or 471 m³/h.
+  expect fit_rows(rows).at(1000).stall_flow is some(flow) and 400.0 < flow < 550.0
+}

@@ -11,6 +11,12 @@ const weight_count = intervals + 3
 const third_difference = [-1.0, 3.0, -3.0, 1.0]
 const parabola_terms = 3
 
+// A few samples can't tell a dip from scatter, and the likelihood alone would smooth the dip away.
+// So it's taken that scatter is seldom above this share of the largest sample, as firmly as if that
+// many more samples had shown it. Plenty of noisy samples still outweigh that.
+const usual_scatter = 0.01
+const belief_in_samples = 6.0
+
 // x is from 0 to 1.
 pub data Sample { x: F64, y: F64 }
 
@@ -94,8 +100,9 @@ fn try_stiffness(samples: [Sample], unpenalized: Equations, stiffness: F64) -> T
   (spline, log_determinant) = equations.solve()
 
   // No sample is trusted past six digits, so that rounding doesn't decide among exact fits.
-  var cost = F64.smallest_normal()
+  var cost = F64.smallest_normal(), largest = 0.0
   for sample in samples {
+    largest = max(largest, sample.y.abs())
     cost += (spline.at(sample.x) - sample.y).powi(2) + (1e-6 * sample.y).powi(2)
   }
 
@@ -104,7 +111,9 @@ fn try_stiffness(samples: [Sample], unpenalized: Equations, stiffness: F64) -> T
   }
 
   spare_samples = F64(samples.size - parabola_terms)
-  score = spare_samples * cost.ln() + log_determinant - F64(intervals) * stiffness.ln()
+  var score = spare_samples * cost.ln() + log_determinant - F64(intervals) * stiffness.ln()
+  usual_cost = spare_samples * (usual_scatter * largest).powi(2)
+  if cost > usual_cost > 0.0 { score += belief_in_samples * (cost / usual_cost).ln() }
   Trial { spline, score }
 }
 
