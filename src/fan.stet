@@ -24,13 +24,21 @@ pub type Fan {
 pub data Misfit { pressure: F64, power: F64 }
 
 fn worst_miss(fitted: spline.Spline, samples: [Sample]) -> F64 {
-  var worst = 0.0, largest = 0.0
-  for sample in samples {
-    worst = max(worst, (fitted.at(sample.x) - sample.y).abs())
-    largest = max(largest, sample.y)
+  var worst = 0.0
+  for sample in samples { worst = max(worst, (fitted.at(sample.x) - sample.y).abs()) }
+  100.0 * worst / spline.largest(samples)
+}
+
+// A fit is refused if it swings by more than this share of the largest reading.
+const most_swing = 0.2
+
+fn fit_samples(samples: [Sample]) -> spline.Spline {
+  fitted = spline.fit(samples)
+  if fitted.swing(samples) > most_swing * spline.largest(samples) {
+    fail BadReadings { message: "the fit swings far from the readings, so add more in the gaps" }
   }
 
-  100.0 * worst / largest
+  fitted
 }
 
 // Near free delivery, a fit may dip below zero pressure. The curve ends where it gets there.
@@ -57,12 +65,18 @@ fn trace_fit(low: F64, high: F64, pressure: spline.Spline, power: spline.Spline)
   points
 }
 
-fn check_is_physical(points: [Point]) {
+fn check_is_physical(points: [Point], readings: [Point]) {
   pressures = points.map(point => point.pressure)
-  if not (pressures.min() is some(low) and pressures.max() is some(high) and low < 0.999 * high) {
+  top = pressures.max() else 0.0
+  if not pressures.any(pressure => pressure < 0.999 * top) {
     fail BadReadings {
       message: "the pressure has to start above zero, and change with the airflow",
     }
+  }
+
+  last_flow = points[points.size - 1].flow
+  if readings.any(reading => reading.flow > last_flow and reading.pressure > 0.05 * top) {
+    fail BadReadings { message: "the fit reaches zero pressure before the readings do" }
   }
 
   if not points.all(point => point.power > 0.0 and point.efficiency() <= 100.0) {
@@ -76,15 +90,16 @@ pub fn fit(take bench: Bench) -> Fan {
   first = bench.readings.min_by(reading => reading.flow) else panic("a bench has readings")
   last = bench.readings.max_by(reading => reading.flow) else panic("a bench has readings")
   (low, high) = (first.flow, last.flow)
-  pressures = bench.readings.map(r => Sample { x: (r.flow - low) / (high - low), y: r.pressure })
-  powers = bench.readings.map(r => Sample { x: (r.flow - low) / (high - low), y: r.power })
+  in_order = bench.readings.sorted_by(reading => reading.flow)
+  pressures = in_order.map(r => Sample { x: (r.flow - low) / (high - low), y: r.pressure })
+  powers = in_order.map(r => Sample { x: (r.flow - low) / (high - low), y: r.power })
   if not (low < high and high - low >= 0.01 * high and spline.can_fit(pressures)) {
     fail BadReadings { message: "a fit needs readings at three clearly different airflows" }
   }
 
-  (pressure, power) = (spline.fit(pressures), spline.fit(powers))
+  (pressure, power) = (fit_samples(pressures), fit_samples(powers))
   points = trace_fit(low, high, pressure, power)
-  check_is_physical(points)
+  check_is_physical(points, in_order)
   misfit = Misfit { pressure: worst_miss(pressure, pressures), power: worst_miss(power, powers) }
   Fan { bench, lowest_flow: low, highest_flow: high, points, misfit }
 }

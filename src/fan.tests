@@ -79,3 +79,26 @@ test "a stall that shows in only a few readings isn't smoothed away as noise" {
   // The true peak is at 439 or 471 m³/h.
   expect fit_rows(rows).at(1000).stall_flow is some(flow) and 400.0 < flow < 550.0
 }
+
+fn at_900_watts(pairs: [(F64, F64)]) -> List<(F64, F64, F64)> {
+  pairs.map(((flow, pressure)) => (flow, pressure, 900.0))
+}
+
+test "close readings that disagree don't throw the curve about" {
+  cases: List<List<(F64, F64)>> = [
+    [(0.0, 400.0), (1000.0, 380.0), (1020.0, 350.0), (2000.0, 280.0), (3000.0, 100.0)],
+    [(0.0, 400.0), (1500.0, 320.0), (1550.0, 330.0), (1600.0, 300.0), (3000.0, 50.0)],
+  ]
+
+  for pairs in cases {
+    points = fit_rows(at_900_watts(pairs)).points
+    expect points[points.size - 1].flow == 3000.0
+    expect points.all(point => 40.0 < point.pressure < 440.0)
+  }
+}
+
+test "a fit that would invent a peak, or stop short of the readings, is refused" {
+  expect refusal(at_900_watts([(0.0, 400.0), (100.0, 450.0), (3000.0, 100.0)])).contains("swings")
+  expect refusal(at_900_watts([(0.0, 400.0), (1000.0, 0.0), (1700.0, 0.0), (2700.0, 400.0)]))
+    == "the fit reaches zero pressure before the readings do"
+}

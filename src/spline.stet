@@ -17,6 +17,10 @@ const parabola_terms = 3
 const usual_scatter = 0.01
 const belief_in_samples = 6.0
 
+// A curve that's forced through two close samples can swing far out on both sides. So it may swing
+// only this share of the largest sample further than a parabola would.
+const most_extra_swing = 0.05
+
 // x is from 0 to 1.
 pub data Sample { x: F64, y: F64 }
 
@@ -50,6 +54,23 @@ fn dot(a: [F64], b: [F64]) -> F64 {
 pub fn Spline.at(self, x: F64) -> F64 {
   (first, shares) = basis(x)
   dot(shares, @weights[first..first + 4])
+}
+
+// Returns how far the curve strays, between two neighboring samples, beyond its values at both.
+pub fn Spline.swing(self, sorted_samples: [Sample]) -> F64 {
+  var worst = 0.0
+  for i in 1..4 * intervals {
+    x = F64(i) / F64(4 * intervals)
+    next = sorted_samples.partition_point(sample => sample.x < x)
+    (before, after) = (@at(sorted_samples[next - 1].x), @at(sorted_samples[next].x))
+    worst = max(worst, max(@at(x) - max(before, after), min(before, after) - @at(x)))
+  }
+
+  worst
+}
+
+pub fn largest(samples: [Sample]) -> F64 {
+  samples.map(sample => sample.y.abs()).max() else panic("there are samples")
 }
 
 // The normal equations of a least-squares problem in the spline's weights.
@@ -100,9 +121,8 @@ fn try_stiffness(samples: [Sample], unpenalized: Equations, stiffness: F64) -> T
   (spline, log_determinant) = equations.solve()
 
   // No sample is trusted past six digits, so that rounding doesn't decide among exact fits.
-  var cost = F64.smallest_normal(), largest = 0.0
+  var cost = F64.smallest_normal()
   for sample in samples {
-    largest = max(largest, sample.y.abs())
     cost += (spline.at(sample.x) - sample.y).powi(2) + (1e-6 * sample.y).powi(2)
   }
 
@@ -112,7 +132,7 @@ fn try_stiffness(samples: [Sample], unpenalized: Equations, stiffness: F64) -> T
 
   spare_samples = F64(samples.size - parabola_terms)
   var score = spare_samples * cost.ln() + log_determinant - F64(intervals) * stiffness.ln()
-  usual_cost = spare_samples * (usual_scatter * largest).powi(2)
+  usual_cost = spare_samples * (usual_scatter * largest(samples)).powi(2)
   if cost > usual_cost > 0.0 { score += belief_in_samples * (cost / usual_cost).ln() }
   Trial { spline, score }
 }
@@ -124,8 +144,9 @@ pub fn can_fit(samples: [Sample]) -> Bool {
     and samples.any(sample => sample.x == 1.0)
 }
 
+// The samples have to be in order of x.
 pub fn fit(samples: [Sample]) -> Spline {
-  require can_fit(samples)
+  require can_fit(samples), every i in 1..samples.size { samples[i - 1].x <= samples[i].x }
 
   var equations = Equations.new()
   for sample in samples {
@@ -140,6 +161,8 @@ pub fn fit(samples: [Sample]) -> Spline {
     trials.push(try_stiffness(samples, equations, stiffness))
   }
 
-  best = trials.min_by(trial => trial.score) else panic("some stiffness was tried")
+  most_swing = trials[trials.size - 1].spline.swing(samples) + most_extra_swing * largest(samples)
+  trials.retain(trial => trial.spline.swing(samples) <= most_swing)
+  best = trials.min_by(trial => trial.score) else panic("the stiffest is always kept")
   best.spline
 }
