@@ -14,6 +14,7 @@ pub type Fan {
   pub readonly highest_flow: F64,
   pub readonly points: List<Point>,
   pub readonly misfit: Misfit,
+  cliff_flow: F64?,  // the top of a stall that's in the readings, but too abrupt for the fit
 }
   // The fit stays between two flows that were really measured.
   claim @bench.readings.any(reading => reading.flow == @lowest_flow)
@@ -22,6 +23,27 @@ pub type Fan {
 
 // How far each fit is from its worst reading, in percent of the largest reading.
 pub data Misfit { pressure: F64, power: F64 }
+
+const tolerable_percent = 3.0
+
+pub fn Misfit.is_poor(self) -> Bool { max(@pressure, @power) > tolerable_percent }
+
+// Returns the flow at the top of the last clear rise in the sorted readings. If there are many,
+// neighbors are averaged, so that scatter isn't taken for a rise.
+fn last_rise(readings: [Point], highest_pressure: F64) -> F64? {
+  count = 1 + readings.size / 50
+  least_rise = F64(count) * highest_pressure * tolerable_percent / 100.0
+  for i in reverse count..readings.size - count + 1 {
+    var rise = 0.0
+    for j in 0..count {
+      rise += readings[i + j].pressure - readings[i + j - count].pressure
+    }
+
+    if rise > least_rise { return readings[i + count - 1].flow }
+  }
+
+  none
+}
 
 fn worst_miss(fitted: spline.Spline, samples: [Sample]) -> F64 {
   var worst = 0.0
@@ -101,11 +123,17 @@ pub fn fit(take bench: Bench) -> Fan {
   points = trace_fit(low, high, pressure, power)
   check_is_physical(points, in_order)
   misfit = Misfit { pressure: worst_miss(pressure, pressures), power: worst_miss(power, powers) }
-  Fan { bench, lowest_flow: low, highest_flow: high, points, misfit }
+  cliff_flow = if misfit.pressure > tolerable_percent {
+    last_rise(in_order, spline.largest(pressures))
+  } else {
+    none
+  }
+
+  Fan { bench, lowest_flow: low, highest_flow: high, points, misfit, cliff_flow }
 }
 
 // A fan at one speed. Its points are in order of flow, and no two neighbors have the same pressure.
-// Every flow up to and including `stall_flow` is unstable.
+// Every flow up to and including `stall_flow` is unstable, and that's the flow of a point.
 pub data Curve { points: List<Point>, stall_flow: F64? }
 
 pub fn Fan.at(self, rpm: Rpm) -> Curve {
@@ -122,8 +150,13 @@ pub fn Fan.at(self, rpm: Rpm) -> Curve {
     points.push(point)
   }
 
-  stall_flow = last_peak(points).map(peak => points[peak].flow)
-  Curve { points, stall_flow }
+  var last_unstable = last_peak(points)
+  if @cliff_flow is some(flow) {
+    cliff = points.find_where(point => point.flow >= flow * ratio) else points.size - 1
+    last_unstable = max(cliff, last_unstable else 0)
+  }
+
+  Curve { points, stall_flow: last_unstable.map(i => points[i].flow) }
 }
 
 // Returns the index of the last point that the pressure rises to, if it rises at all.

@@ -1,3 +1,4 @@
+import random
 import ./samples { Model, Speed, bench_rpm, true_power }
 
 test "a curve at any speed is the true one, moved by the fan laws" (model: Model, rpm: Speed) {
@@ -101,4 +102,18 @@ test "a fit that would invent a peak, or stop short of the readings, is refused"
   expect refusal(at_900_watts([(0.0, 400.0), (100.0, 450.0), (3000.0, 100.0)])).contains("swings")
   expect refusal(at_900_watts([(0.0, 400.0), (1000.0, 0.0), (1700.0, 0.0), (2700.0, 400.0)]))
     == "the fit reaches zero pressure before the readings do"
+}
+
+test "a stall that's too abrupt for the fit is still unstable" {
+  stall_flow = samples.with_cliff(each(5, 8, 13, 24, 200)).at(2000).stall_flow
+  expect stall_flow is some(flow) and 900.0 <= flow < 1100.0
+}
+
+test "the scatter in a long log isn't taken for a stall" {
+  var rng = random.new(each(0..5))
+  fitted = fit_rows(List.filled_by(1000, i => {
+    (F64(i), 400.0 - 0.3 * F64(i) + 8.0 * rng.normal(), 300.0)
+  }))
+
+  expect fitted.misfit.is_poor() and fitted.at(1000).stall_flow is none
 }

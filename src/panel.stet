@@ -151,6 +151,7 @@ pub fn Panel.new(study: Study, corner: Spot) -> Panel {
 
   panel.key(study)
   panel.heading("Fit")
-  for line in report.describe_fits(study) { panel.paragraph(:quiet, line) }
+  font: Font = if study.rig.fans().any(fan => fan.misfit.is_poor()) { :warning } else { :quiet }
+  for line in report.describe_fits(study) { panel.paragraph(font, line) }
   panel
 }

@@ -7,14 +7,11 @@ import ./point { Point }
 import ./rig { Share, State }
 import ./study { Speed, Study }
 
-// A fit that misses a reading by more than this percentage gets a warning.
-const tolerable_misfit = 3.0
-
 fn describe_fit(name: Str, fan: Fan) -> Text {
   (pressure, power) = (fan.misfit.pressure.to_fixed(1), fan.misfit.power.to_fixed(1))
   summary = "{name}: {fan.bench.readings.size.with_commas()} readings, "
     + "fitted to within {pressure}% in pressure and {power}% in power."
-  if max(fan.misfit.pressure, fan.misfit.power) <= tolerable_misfit { return summary }
+  if not fan.misfit.is_poor() { return summary }
   "{summary} Warning: that's a poor fit, so check the readings or add more."
 }
 

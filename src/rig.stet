@@ -38,7 +38,7 @@ pub fn State.toward(self, other: State, part: F64) -> State {
 }
 
 // A line of states along which each fan's pressure only rises or only falls. A rig has at most one
-// stable branch, which is in order of flow. Its first state may be the peak, which isn't stable.
+// stable branch, which is in order of flow. Its first state may be the last unstable one.
 pub data Branch { states: List<State> } where states.size >= 2
 
 pub fn Branch.is_stable(self) -> Bool { @states.any(state => state.is_stable()) }
@@ -49,12 +49,16 @@ pub fn Branch.most_efficient(self) -> Point {
   @totals().max_by(point => point.efficiency()) else panic("a branch has states")
 }
 
-// Cuts a curve at each peak and valley. The pieces on both sides have the point at the cut.
+// Cuts a curve at each peak and valley, and where it becomes stable. The pieces on both sides have
+// the point at the cut.
 fn pieces(curve: Curve) -> List<List<Share>> {
   shares = curve.points.map(point => Share { point, stall_flow: curve.stall_flow })
   var found = List<List<Share>>(), start = 0
   for i in 1..shares.size {
-    if i == shares.size - 1 or rises_to(curve.points, i) != rises_to(curve.points, i + 1) {
+    is_end = i == shares.size - 1
+      or rises_to(curve.points, i) != rises_to(curve.points, i + 1)
+      or shares[i].is_stable() != shares[i + 1].is_stable()
+    if is_end {
       found.push(copy shares[start..i + 1])
       start = i
     }

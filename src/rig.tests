@@ -55,3 +55,8 @@ test "each of two fans stays on its own measured curve, and they add up" (
     expect gaps.all(gap => gap.abs() < 1e-6)
   }
 }
+
+test "a curve that only falls is still cut at a stall that's in its readings" {
+  fan = samples.with_cliff(8)
+  expect stabilities(each(Rig.one(fan), Rig.two(:parallel, fan, fan))) == [false, true]
+}

@@ -40,4 +40,14 @@ const fitted: List<Fan> = Model.all.map(model => model.fit())
 
 pub fn Model.fan(self) -> Fan { fitted[Int(self)] }
 
+// A fan whose pressure jumps by about 50 Pa between the readings at 440 and 460 m³/h.
+pub fn with_cliff(steps: Int) -> Fan {
+  readings = (List.filled_by(steps + 1, i => F64(i) / F64(steps)) + [0.44, 0.46]).map(x => {
+    loss = if x < 0.45 { 130.0 * x } else { 0.0 }
+    Point { flow: 1000.0 * x, pressure: 400.0 - 150.0 * x - 240.0 * x * x - loss, power: 300.0 }
+  })
+
+  fan.fit(Bench { rpm: F64(bench_rpm), readings }) catch e { panic("{e.message}") }
+}
+
 pub type Speed = Int where 300 <= it <= 3000
