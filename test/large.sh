@@ -1,0 +1,23 @@
+#!/bin/sh
+# Runs the built program on a logger's worth of readings, and on a drive with hundreds of speeds.
+set -eu
+
+awk 'BEGIN {
+  print "rpm,flow_m3h,pressure_pa,power_w"
+  for (i = 0; i <= 200000; i++) {
+    q = 3 * i / 200000
+    scatter = i % 2 ? 2 : -2
+    print 1000 "," 1000 * q "," 450 - 480 * q + 360 * q * q - 80 * q * q * q + scatter "," 200 + 50 * q
+  }
+}' > log.csv
+
+# The duct meets the curve at 2,500 m³/h and 250 Pa, at 1,000 rpm.
+"$PROGRAM" log.csv --speeds 900,1000,1100 --duct 2500@250 --need 2400 -o one.svg > out
+grep -qF 'Recommended: 1,000 rpm, which gives 2,500 m³/h at 250 Pa, for 325 W.' out
+test "$(wc -c < one.svg)" -lt 500000
+
+# Two of the fans give 2,900 m³/h each at 134.48 Pa, so 5,790 m³/h takes 998.3 rpm.
+"$PROGRAM" log.csv --parallel log.csv --speeds "$(seq -s, 700 1200)" \
+  --duct 5800@134.48 --need 5790 -o two.svg > out
+grep -qF 'Recommended: 999 rpm' out
+test "$(grep -c 'class="stable_crossing"' two.svg)" = 1001
