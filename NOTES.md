@@ -20,3 +20,25 @@
 4. No curve or duty point claims an airflow beyond what was measured, scaled to that speed.
 5. At another speed, flow goes with the speed, pressure with its square and power with its cube.
 6. A reading that can't be right is refused, and never quietly left out of the chart.
+
+## Other rules
+- The fit is a smoothing spline, which is as stiff as a parabola unless the readings call for more.
+- A fit that misses a reading by over 3% of the largest gets a warning, in the report and the chart.
+  If it's the pressure's, the unstable stretch also covers the last rise of over 3% in the readings
+  themselves. So very scattered readings err toward unstable.
+- A file needs readings at three clearly different airflows, and a pressure that changes.
+- A file is refused if a reading or the fit is over 100% efficient, or if the fit swings by over 20%
+  of the largest reading between two neighboring ones.
+- A curve ends early if its fitted pressure reaches zero. The file is refused if that would leave
+  out a reading of over 5% of the highest pressure.
+- The peak itself counts as unstable, and the required airflow has no tolerance.
+- Of two adequate speeds that use the same power, the slower is recommended.
+- Two fans have a curve only where both were measured, and are refused if that's nowhere. Their
+  state is unstable if either fan's is.
+- Two crossings that only swap two fans of the same model are shown as one.
+- Efficiency is shaded on the stable stretch only, at six round levels below the best. With one
+  speed, the shading runs along the curve.
+- A label that has no room is left out of the plot. Every crossing keeps its mark and its table row.
+- Speeds are whole numbers up to 1,000,000 rpm. Any other amount that isn't 0 is from 0.000001 to
+  1,000,000,000.
+- A fan is named after its file, and the chart is never saved over a file of readings.
