@@ -93,7 +93,7 @@ fn Chart.draw_islands(edit self, study: Study) {
         }
       )
 
-      for shore in island.shores { shores.push((level, shore)) }
+      for shore in island.shores { shores.push((island.level, shore)) }
     }
   }
 
