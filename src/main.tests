@@ -144,3 +144,59 @@ test "a chart that can't be saved is an error" with scenarios {
 test "whatever fails, there's a whole chart or none" with scenarios {
   with_tool(() => check_all_or_nothing("hump.csv --speeds 900 -o chart.svg"))
 }
+
+// Runs the command with one file of readings, which is called fan.csv.
+fn with_rows(rows: [Str], scene: fn()) {
+  text = "rpm,flow_m3h,pressure_pa,power_w\n{rows.join("\n")}\n"
+  scenarios.run(main, autostart: false, files: [("fan.csv", text.bytes)], scene)
+}
+
+test "a smooth fan is stable right up to its last reading" with scenarios {
+  rows = [
+    "1450,620.7,469,444",
+    "1450,1309.0,415,487",
+    "1450,1997.3,341,530",
+    "1450,2685.6,247,573",
+    "1450,3373.9,133,616",
+  ]
+  expected = """
+    fan: 5 readings, fitted to within 0.0% in pressure and 0.0% in power.
+
+      rpm   stable m³/h  best at m³/h   Pa    W  eff.
+    1,450  621 to 3,374         2,043  335  533   36%
+
+    """
+  with_rows(rows, () => {
+    expect run_command("fan.csv --speeds 1450") == CommandResult { stdout: expected }
+  })
+}
+
+test "a smooth fan whose flows have a decimal place gets a recommendation" with scenarios {
+  rows = [
+    "1450,1510.7,406,530",
+    "1450,2072.8,349,565",
+    "1450,2634.9,281,600",
+    "1450,3197.0,202,635",
+    "1450,3759.1,112,670",
+  ]
+  expected = """
+    fan: 5 readings, fitted to within 0.0% in pressure and 0.0% in power.
+
+      rpm     stable m³/h  best at m³/h   Pa    W  eff.
+      950    990 to 2,463         1,444  143  161   36%
+    1,450  1,511 to 3,759         2,204  334  573   36%
+
+    The duct takes 281 Pa at 2,635 m³/h. 2,500 m³/h is needed.
+
+      rpm   m³/h   Pa    W  eff.
+      950  1,726  121  169   34%  774 m³/h short
+    1,450  2,635  281  600   34%  recommended
+
+    Recommended: 1,450 rpm, which gives 2,635 m³/h at 281 Pa, for 600 W.
+
+    """
+  with_rows(rows, () => {
+    expect run_command("fan.csv --speeds 950,1450 --duct 2634.9@281 --need 2500")
+      == CommandResult { stdout: expected }
+  })
+}
