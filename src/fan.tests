@@ -117,3 +117,20 @@ test "the scatter in a long log isn't taken for a stall" {
 
   expect fitted.misfit.is_poor() and fitted.at(1000).stall_flow is none
 }
+
+test "a fan that falls smoothly is accepted, and is stable from its first reading to its last" {
+  var rng = random.new(1)
+  for _ in 0..500 {
+    (count, first, step) = (rng.between(3, 12), rng.below(20_000), rng.between(1000, 9000))
+    (top, drop, bow) = (200.0 + 600.0 * rng.float(), 0.3 + 0.6 * rng.float(), 0.7 * rng.float())
+    pairs = List.filled_by(count, i => {
+      x = F64(i) / F64(count - 1)
+      (F64(first + i * step) / 10.0, top * (1.0 - drop * x * (1.0 - bow + bow * x)))
+    })
+
+    curve = fit_rows(pairs.map(((flow, pressure)) => (flow, pressure, 9000.0))).at(1000)
+    expect curve.stall_flow is none
+    expect curve.points[0].flow == pairs[0].0
+    expect curve.points[curve.points.size - 1].flow == pairs[count - 1].0
+  }
+}
