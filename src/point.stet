@@ -34,7 +34,7 @@ pub fn between(from: F64, to: F64, share: F64) -> F64 {
   // Nor does rounding leave a line short of its end.
   claim if share == 1.0 and not to.is_nan() { result == to }
 
-  mixed = from + (to - from) * share
+  mixed = if share == 1.0 { to } else { from + (to - from) * share }
   (low, high) = if from <= to { (from, to) } else { (to, from) }
   if mixed >= high { high } else if mixed >= low { mixed } else { low }
 }
