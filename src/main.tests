@@ -200,3 +200,124 @@ test "a smooth fan whose flows have a decimal place gets a recommendation" with 
       == CommandResult { stdout: expected }
   })
 }
+
+// The readings of a fan that takes 200 W at 1,400 rpm, at each 1,000 m³/h from 0.
+fn with_pressures(pressures: [Int], scene: fn()) {
+  rows = List.filled_by(pressures.size, i => "1400,{1000 * i},{pressures[i]},200")
+  with_rows(rows.map(row => row[..]), scene)
+}
+
+test "a fan that levels out in its tail is stable until it does" with scenarios {
+  expected = """
+    fan: 5 readings, fitted to within 0.0% in pressure and 0.0% in power.
+
+      rpm  stable m³/h  best at m³/h   Pa    W  eff.
+    1,400   0 to 3,800         1,300  161  200   29%
+
+    The duct takes 86 Pa at 2,000 m³/h. 1,900 m³/h is needed.
+
+      rpm   m³/h  Pa    W  eff.
+    1,400  2,000  86  200   24%  recommended
+
+    Recommended: 1,400 rpm, which gives 2,000 m³/h at 86 Pa, for 200 W.
+
+    """
+  with_pressures([366, 201, 86, 21, 6], () => {
+    expect run_command("fan.csv --speeds 1400 --duct 2000@86 --need 1900")
+      == CommandResult { stdout: expected }
+  })
+}
+
+test "two such fans end where each levels out, at every speed" with scenarios {
+  expected = """
+    fan: 5 readings, fitted to within 0.0% in pressure and 0.0% in power.
+
+    fan (A) and fan (B) in parallel
+
+      rpm  stable m³/h  best at m³/h    Pa    W  eff.
+      700   0 to 3,800         1,300  40.3   50   29%
+    1,400   0 to 7,600         2,600   161  400   29%
+
+    The duct takes 86 Pa at 4,000 m³/h. 3,800 m³/h is needed.
+
+      rpm   m³/h    Pa    W  eff.
+      700  2,000  21.5   50   24%  1,800 m³/h short
+                                     A: 1,000 m³/h at 21.5 Pa, for 25 W
+                                     B: 1,000 m³/h at 21.5 Pa, for 25 W
+    1,400  4,000    86  400   24%  recommended
+                                     A: 2,000 m³/h at 86 Pa, for 200 W
+                                     B: 2,000 m³/h at 86 Pa, for 200 W
+
+    Recommended: 1,400 rpm, which gives 4,000 m³/h at 86 Pa, for 400 W.
+
+    """
+  with_pressures([366, 201, 86, 21, 6], () => {
+    expect run_command("fan.csv --parallel fan.csv --speeds 700,1400 --duct 4000@86 --need 3800")
+      == CommandResult { stdout: expected }
+  })
+}
+
+const none_adequate = "fancurves: no speed is adequate\n"
+
+test "nothing is crossed beyond where a fan levels out" with scenarios {
+  expected = """
+    fan: 5 readings, fitted to within 0.0% in pressure and 0.0% in power.
+
+      rpm  stable m³/h  best at m³/h   Pa    W  eff.
+    1,400   0 to 3,800         1,300  161  200   29%
+
+    The duct takes 5.2 Pa at 3,900 m³/h. 3,900 m³/h is needed.
+
+      rpm  m³/h  Pa  W  eff.
+    1,400                     no crossing in the measured range
+
+    No speed gives the airflow that's needed and is sure to be stable.
+
+    """
+  with_pressures([366, 201, 86, 21, 6], () => {
+    expect run_command("fan.csv --speeds 1400 --duct 3900@5.2")
+      == CommandResult { exit_code: 1, stdout: expected, stderr: none_adequate }
+  })
+}
+
+test "a rise in the last readings that stays in the tail isn't a stall" with scenarios {
+  expected = """
+    fan: 5 readings, fitted to within 0.0% in pressure and 0.0% in power.
+
+      rpm  stable m³/h  best at m³/h   Pa    W  eff.
+    1,400   0 to 3,400         1,150  205  200   33%
+
+    The duct takes 81 Pa at 2,000 m³/h. 1,900 m³/h is needed.
+
+      rpm   m³/h  Pa    W  eff.
+    1,400  2,000  81  200   22%  recommended
+
+    Recommended: 1,400 rpm, which gives 2,000 m³/h at 81 Pa, for 200 W.
+
+    """
+  with_pressures([465, 233, 81, 9, 17], () => {
+    expect run_command("fan.csv --speeds 1400 --duct 2000@81 --need 1900")
+      == CommandResult { stdout: expected }
+  })
+}
+
+test "a rise in the last readings that goes above the tail is a stall" with scenarios {
+  expected = """
+    fan: 5 readings, fitted to within 0.0% in pressure and 0.0% in power.
+
+      rpm  stable m³/h  best at m³/h  Pa  W  eff.
+    1,400         none
+
+    The duct takes 77 Pa at 2,000 m³/h. 1,900 m³/h is needed.
+
+      rpm   m³/h  Pa    W  eff.
+    1,400  2,000  77  200   21%  unstable
+
+    No speed gives the airflow that's needed and is sure to be stable.
+
+    """
+  with_pressures([517, 247, 77, 7, 37], () => {
+    expect run_command("fan.csv --speeds 1400 --duct 2000@77 --need 1900")
+      == CommandResult { exit_code: 1, stdout: expected, stderr: none_adequate }
+  })
+}
