@@ -160,3 +160,17 @@ test "two fans that are alike share one mark" {
   expect shapes(study, "share").map(mark => mark[0].1.round()) == [300.0]
   expect draw(study).contains(">A, B<")
 }
+
+test "nothing is drawn beyond where a fan levels out, apart from its readings" {
+  fan = samples.with_tail()
+  study = study_of(:one(fan), [500, 1000])
+  expect spans(shapes(study, "stable")) == [(0.0, 1900.0), (0.0, 3800.0)]
+  expect shapes(study, "unstable") == [] and shapes(study, "hatching") == []
+  expect spans(shapes(study, "reading")).last() == (4000.0, 4000.0)
+
+  for (arrangement, end) in [(rig.Arrangement.series, 3800.0), (:parallel, 7600.0)] {
+    pair = study_of(:two(arrangement, fan, fan), [500, 1000])
+    expect spans(shapes(pair, "stable")) == [(0.0, end / 2.0), (0.0, end)]
+    expect shapes(pair, "unstable") == []
+  }
+}

@@ -134,3 +134,67 @@ test "a fan that falls smoothly is accepted, and is stable from its first readin
     expect curve.points[curve.points.size - 1].flow == pairs[count - 1].0
   }
 }
+
+// `dip` peaks at 1,100 m³/h, and `cliff` jumps by 100 Pa at 1,000, which the fit can't follow.
+type Stall = no_stall | dip | cliff
+
+// This is 400 Pa at no flow. It's down to 20 Pa at 2,579 m³/h, and is a level 8 Pa from 3,125.
+fn Stall.true_pressure(self, flow: F64) -> F64 {
+  sound = 8.0 + 392.0 * max(0.0, 1.0 - flow / 3125.0).powi(2)
+  match self {
+    :no_stall => sound
+    :dip => sound - 150.0 * (-((flow - 750.0) / 200.0).powi(2)).exp()
+    :cliff => if flow < 1000.0 { sound - 0.1 * flow } else { sound }
+  }
+}
+
+test "scatter in the tail neither makes a stall nor hides one" {
+  (stall, steps, scatter) = (each(Stall.all), each(40, 60, 200), each(0.0, 2.0, 7.5))
+  var rng = random.new(steps)
+  for _ in 0..20 {
+    pairs = List.filled_by(steps + 1, i => {
+      flow = 5000.0 * F64(i) / F64(steps)
+      error = if flow < 3125.0 { 0.0 } else { scatter * F64(rng.between(-1, 1)) }
+      (flow, stall.true_pressure(flow) + error)
+    })
+
+    curve = fit_rows(at_900_watts(pairs)).at(1000)
+    if stall == :no_stall {
+      expect curve.stall_flow is none
+    } else {
+      expect curve.stall_flow is some(flow) and 1000.0 <= flow < 1250.0
+    }
+
+    // Only the tail is ever left off.
+    expect curve.points.last() is some(last) and last.flow > 2579.0 and last.pressure < 20.0
+  }
+}
+
+fn fit_evenly(pressures: [F64]) -> Fan {
+  fit_rows(List.filled_by(pressures.size, i => (1000.0 * F64(i), pressures[i], 900.0)))
+}
+
+test "a rise to just 5% is in the tail, and one that goes any higher is a stall" {
+  (top, percent) = (each(100.0, 240.0, 400.0, 517.0, 900.0), each(4.99, 5.0, 5.01))
+
+  // This parabola is lowest at 3,500 m³/h, and rises from there to `percent` of its top.
+  bend = top * (1.0 - percent / 100.0) / 12.0
+  curve = fit_evenly([0.0, 1.0, 2.0, 3.0, 4.0].map(q => top + bend * q * (q - 7.0))).at(1000)
+  ending = (curve.points[curve.points.size - 1].flow, curve.stall_flow)
+  expect ending == if percent <= 5.0 { (3500.0, none) } else { (4000.0, some(4000.0)) }
+}
+
+test "a rise in the readings that the fit misses is a stall only if it goes above the tail" {
+  peak = each(18.0, 23.0)
+  fitted = fit_evenly(
+    [400.0, 351.0, 306.0, 264.0, 225.0, 189.0, 156.0, 127.0, 100.0, 77.0, 57.0, 40.0, 26.0, 18.0]
+      + [0.0, peak, 0.0, 0.0, 0.0, 0.0]
+  )
+  expect fitted.misfit.is_poor()
+  expect (fitted.at(1000).stall_flow is none) == (peak < 20.0)
+}
+
+test "a curve ends in the first of its tail's valleys" {
+  points = fit_evenly([400.0, 260.0, 150.0, 70.0, 24.0, 8.0, 16.0, 12.0, 2.0, 14.0]).points
+  expect 4000.0 < points[points.size - 1].flow < 6000.0
+}

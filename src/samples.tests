@@ -51,3 +51,13 @@ pub fn with_cliff(steps: Int) -> Fan {
 }
 
 pub type Speed = Int where 300 <= it <= 3000
+
+// A fan that's measured up to 4,000 m³/h, and levels out at 5 Pa and 3,800 m³/h.
+pub fn with_tail() -> Fan {
+  readings = List.filled_by(5, i => {
+    flow = 1000.0 * F64(i)
+    Point { flow, pressure: 5.0 + ((flow - 3800.0) / 200.0).powi(2), power: 200.0 }
+  })
+
+  fan.fit(Bench { rpm: F64(bench_rpm), readings }) catch e { panic("{e.message}") }
+}
