@@ -5,8 +5,13 @@
   along a parabola through the origin, so its contours can't close by themselves. For now an island
   is closed by the slowest and the fastest speed, and power is whatever the bench measured.
 - **Where does the unstable stretch begin?** For now it's every airflow up to the last peak of the
-  fitted pressure. That includes the falling part on the left of a stall dip, where the fan is
-  already stalled.
+  fitted pressure that isn't a rise within the tail. That includes the falling part on the left of a
+  stall dip, where the fan is already stalled.
+- **Is a rise that begins just before the tail a stall, if it stays under 5%?** For now it may be,
+  since only a rise that lies within the tail is let off. An example is readings of 400, 352, 210, 0
+  and 18 Pa, where the fit is still above 5% at the reading of 0.
+- **Should the tail count toward how well the fit matches?** For now it does. So scatter there can
+  bring the poor-fit warning, and with it the stricter look at rises in the readings above the tail.
 - **May a speed be recommended if it has one good crossing and some unstable ones?** For now it may
   not, since nothing makes the fan settle at the good one.
 - **May two fans run at different speeds?** For now they may be different models, in parallel or in
@@ -20,12 +25,15 @@
 4. No curve or duty point claims an airflow beyond what was measured, scaled to that speed.
 5. At another speed, flow goes with the speed, pressure with its square and power with its cube.
 6. A reading that can't be right is refused, and never quietly left out of the chart.
+7. A file is never refused for a reason that isn't true of it.
+8. Scatter in a fan's tail never makes the rest of its curve unstable, and a real stall above the
+   tail is still hatched and never recommended.
 
 ## Other rules
 - The fit is a smoothing spline, which is as stiff as a parabola unless the readings call for more.
 - A fit that misses a reading by over 3% of the largest gets a warning, in the report and the chart.
   If it's the pressure's, the unstable stretch also covers the last rise of over 3% in the readings
-  themselves. So very scattered readings err toward unstable.
+  themselves, unless it's within the tail. So very scattered readings err toward unstable.
 - A file needs readings at three clearly different airflows, and a pressure that changes.
 - A file is refused if a reading or the fit is over 100% efficient, or if the fit swings by over 20%
   of the largest reading between two neighboring ones.

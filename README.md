@@ -37,6 +37,13 @@ It prints a report of the fit, each speed's stable range and each crossing. The 
 speed is adequate (the chart is still made), 2 for bad input and 3 if the output can't be written.
 NOTES.md has the choices that were made where the spec is silent.
 
+## A fan's tail
+Readings can't settle what happens near free delivery. A fan's *tail* is the stretch at its
+high-flow end where its fitted pressure and its readings all stay at or under 5% of its highest
+fitted pressure. A rise within the tail is never a stall, but one that reaches above 5% is judged
+like any other. If the fitted pressure stops falling in the tail, the curve ends at the first place
+where it does. Nothing is drawn or crossed beyond that, though the readings there keep their marks.
+
 ## What's proved
 - The recommended speed is one of those offered. Its duty point gives at least the required airflow,
   with each fan past the end of its unstable stretch.
@@ -47,7 +54,8 @@ NOTES.md has the choices that were made where the spec is silent.
 These take the crossings and the unstable stretch as given. Finding them is only tested.
 
 ## What's only tested
-- The fit, the fan laws and the unstable stretch, against fans whose true curves are known.
+- The fit, the fan laws, the unstable stretch, the tail and where a curve ends, against fans whose
+  true curves are known.
 - That every crossing is found and none is false. One fan is compared with a fine scan of its true
   curve, two in parallel with Newton's method, and two in series with a worked example.
 - That two fans together each stay inside their measured range.

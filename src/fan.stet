@@ -28,12 +28,13 @@ const tolerable_percent = 3.0
 
 pub fn Misfit.is_poor(self) -> Bool { max(@pressure, @power) > tolerable_percent }
 
-// Returns the flow at the top of the last clear rise in the sorted readings. If there are many,
-// neighbors are averaged, so that scatter isn't taken for a rise.
-fn last_rise(readings: [Point], highest_pressure: F64) -> F64? {
+// Returns the flow at the top of the last clear rise in the sorted readings that isn't within the
+// tail. If there are many, neighbors are averaged, so that scatter isn't taken for a rise.
+fn last_rise(readings: [Point], highest_pressure: F64, tail_flow: F64) -> F64? {
   count = 1 + readings.size / 50
   least_rise = F64(count) * highest_pressure * tolerable_percent / 100.0
   for i in reverse count..readings.size - count + 1 {
+    if readings[i - 1].flow > tail_flow { continue }
     var rise = 0.0
     for j in 0..count {
       rise += readings[i + j].pressure - readings[i + j - count].pressure
@@ -63,41 +64,66 @@ fn fit_samples(samples: [Sample]) -> spline.Spline {
   fitted
 }
 
-// Near free delivery, a fit may dip below zero pressure. The curve ends where it gets there.
 fn trace_fit(low: F64, high: F64, pressure: spline.Spline, power: spline.Spline) -> List<Point> {
   claim if low <= high {
     every point in result { low <= point.flow <= high }
   }
 
-  var points = List<Point>()
-  for i in 0..=segments {
+  List.filled_by(segments + 1, i => {
     x = F64(i) / F64(segments)
-    next = Point { flow: between(low, high, x), pressure: pressure.at(x), power: power.at(x) }
-    if next.pressure < 0.0 {
-      if points.last() is some(last) {
-        points.push(last.toward(next, last.pressure / (last.pressure - next.pressure)))
-      }
+    Point { flow: between(low, high, x), pressure: pressure.at(x), power: power.at(x) }
+  })
+}
 
-      break
+fn top_pressure(points: [Point]) -> F64 { points.map(point => point.pressure).max() else 0.0 }
+
+// Returns 5% of the highest fitted pressure. The extra millionth keeps a pressure of just 5% from
+// going over by the fit's rounding.
+fn tail_limit(fitted: [Point]) -> F64 { (0.05 + 1e-6) * top_pressure(fitted) }
+
+// Returns the point between two others at which the pressure has fallen to `level`.
+fn fall_to(level: F64, above: Point, below: Point) -> Point {
+  above.toward(below, (above.pressure - level) / (above.pressure - below.pressure))
+}
+
+// Returns the flow beyond which the fit and the sorted readings all stay at or under `tail_limit`.
+// That stretch is the fan's tail, and may be empty.
+fn find_tail(fitted: [Point], readings: [Point]) -> F64 {
+  limit = tail_limit(fitted)
+  last_high = fitted.find_last_where(point => point.pressure > limit) else return fitted[0].flow
+  next = fitted.get(last_high + 1) else return fitted[last_high].flow
+  fit_flow = fall_to(limit, fitted[last_high], next).flow
+  reading = readings.last_where(reading => reading.pressure > limit) else return fit_flow
+  max(fit_flow, reading.flow)
+}
+
+// A curve ends early where its pressure reaches zero, or where it first stops falling in the tail.
+fn end_curve(fitted: [Point], tail_flow: F64) -> List<Point> {
+  for i, point in fitted {
+    if point.pressure < 0.0 {
+      return if i == 0 { [] } else { fitted[..i] + [fall_to(0.0, fitted[i - 1], point)] }
     }
 
-    points.push(next)
+    stops_falling = 0 < i < fitted.size - 1
+      and fitted[i - 1].pressure > point.pressure
+      and fitted[i + 1].pressure >= point.pressure
+    if stops_falling and point.flow > tail_flow { return fitted[..i + 1] }
   }
 
-  points
+  fitted
 }
 
 fn check_is_physical(points: [Point], readings: [Point]) {
-  pressures = points.map(point => point.pressure)
-  top = pressures.max() else 0.0
-  if not pressures.any(pressure => pressure < 0.999 * top) {
+  top = top_pressure(points)
+  if not points.any(point => point.pressure < 0.999 * top) {
     fail BadReadings {
       message: "the pressure has to start above zero, and change with the airflow",
     }
   }
 
-  last_flow = points[points.size - 1].flow
-  if readings.any(reading => reading.flow > last_flow and reading.pressure > 0.05 * top) {
+  // A curve that ends in its tail leaves out no reading over the limit, so this one reached zero.
+  (last_flow, limit) = (points[points.size - 1].flow, tail_limit(points))
+  if readings.any(reading => reading.flow > last_flow and reading.pressure > limit) {
     fail BadReadings { message: "the fit reaches zero pressure before the readings do" }
   }
 
@@ -120,11 +146,13 @@ pub fn fit(take bench: Bench) -> Fan {
   }
 
   (pressure, power) = (fit_samples(pressures), fit_samples(powers))
-  points = trace_fit(low, high, pressure, power)
+  fitted = trace_fit(low, high, pressure, power)
+  tail_flow = find_tail(fitted, in_order)
+  points = end_curve(fitted, tail_flow)
   check_is_physical(points, in_order)
   misfit = Misfit { pressure: worst_miss(pressure, pressures), power: worst_miss(power, powers) }
   cliff_flow = if misfit.pressure > tolerable_percent {
-    last_rise(in_order, spline.largest(pressures))
+    last_rise(in_order, spline.largest(pressures), tail_flow)
   } else {
     none
   }
