@@ -198,3 +198,8 @@ test "a curve ends in the first of its tail's valleys" {
   points = fit_evenly([400.0, 260.0, 150.0, 70.0, 24.0, 8.0, 16.0, 12.0, 2.0, 14.0]).points
   expect 4000.0 < points[points.size - 1].flow < 6000.0
 }
+
+test "readings that start above zero aren't blamed for a fit that doesn't" {
+  expect refusal(at_900_watts([(200.0, 19.0), (500.0, 20.0), (1200.0, 158.0), (3000.0, 9.0)]))
+    == "the fitted pressure has to start above zero, and change with the airflow"
+}

@@ -321,3 +321,20 @@ test "a rise in the last readings that goes above the tail is a stall" with scen
       == CommandResult { exit_code: 1, stdout: expected, stderr: none_adequate }
   })
 }
+
+// Each file's rows are a flow and a pressure. The second fan was measured at half the speed.
+fn with_pair(first: [(Int, Int)], second: [(Int, Int)], scene: fn()) {
+  header = "rpm,flow_m3h,pressure_pa,power_w\n"
+  a = header + first.map(((flow, pressure)) => "1000,{flow},{pressure},900\n").join("")
+  b = header + second.map(((flow, pressure)) => "500,{flow},{pressure},900\n").join("")
+  scenarios.run(main, autostart: false, files: [("a.csv", a.bytes), ("b.csv", b.bytes)], scene)
+}
+
+const ends_at_3800 = [(0, 366), (1000, 201), (2000, 86), (3000, 21), (4000, 6)]
+
+test "readings that overlap past a curve's end aren't said not to overlap" with scenarios {
+  with_pair(ends_at_3800, [(1950, 50), (2250, 40), (2500, 20)], () => {
+    expect run_command("a.csv --series b.csv --speeds 1000")
+      == refused("the two fans' fitted curves don't overlap, as they must in series")
+  })
+}
