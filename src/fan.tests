@@ -203,3 +203,28 @@ test "readings that start above zero aren't blamed for a fit that doesn't" {
   expect refusal(at_900_watts([(200.0, 19.0), (500.0, 20.0), (1200.0, 158.0), (3000.0, 9.0)]))
     == "the fitted pressure has to start above zero, and change with the airflow"
 }
+
+test "what a refusal says of the pressure is true of the readings or of the fit" {
+  var rng = random.new(1), reasons = Set<Text>()
+  for _ in 0..500 {
+    pressures = List.filled_by(rng.between(3, 8), _ => {
+      F64(if rng.chance(0.5) { rng.below(3) } else { rng.below(400) })
+    })
+
+    reason = refusal(List.filled_by(pressures.size, i => (1000.0 * F64(i), pressures[i], 900.0)))
+    curve = spline.fit(List.filled_by(pressures.size, i => {
+      Sample { x: F64(i) / F64(pressures.size - 1), y: pressures[i] }
+    }))
+
+    reasons.add(reason)
+    if reason.starts_with("the pressure has to start") {
+      expect pressures[0] == 0.0 or pressures.min() == pressures.max()
+    } else if reason.starts_with("the fitted pressure has to start") {
+      expect curve.at(0.0) <= 0.0
+    } else if reason.starts_with("the fit reaches zero") {
+      expect any i in 0..=2400 { curve.at(F64(i) / 2400.0) <= 0.0 }
+    }
+  }
+
+  expect reasons.count(reason => reason.contains("pressure")) == 3
+}

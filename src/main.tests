@@ -338,3 +338,27 @@ test "readings that overlap past a curve's end aren't said not to overlap" with 
       == refused("the two fans' fitted curves don't overlap, as they must in series")
   })
 }
+
+test "two fans are refused for what doesn't overlap, and only if something doesn't" with scenarios {
+  // The first fan's readings go up to 4,000 m³/h and 410 Pa, and its curve to 3,800 and 366.
+  first = [(0, 410), (0, 322), (1000, 201), (2000, 86), (3000, 21), (4000, 6)]
+  (arrangement, flow, pressure, apart) = each(
+    ("series", 3700, 200, ""),
+    ("series", 3900, 200, "fitted curves"),
+    ("series", 4100, 200, "readings"),
+    ("parallel", 0, 360, ""),
+    ("parallel", 0, 400, "fitted curves"),
+    ("parallel", 0, 420, "readings"),
+  )
+
+  // At the first fan's speed, the second's readings go up from `flow` and `pressure`.
+  second = [0, 1, 2].map(i => (flow / 2 + 200 * i, pressure / 4 + 20 * (2 - i)))
+  with_pair(first, second, () => {
+    result = run_command("a.csv --{arrangement} b.csv --speeds 700")
+    if apart.is_empty() {
+      expect result.exit_code == 0
+    } else {
+      expect result == refused("the two fans' {apart} don't overlap, as they must in {arrangement}")
+    }
+  })
+}
