@@ -34,15 +34,16 @@
 - A fit that misses a reading by over 3% of the largest gets a warning, in the report and the chart.
   If it's the pressure's, the unstable stretch also covers the last rise of over 3% in the readings
   themselves, unless it's within the tail. So very scattered readings err toward unstable.
-- A file needs readings at three clearly different airflows, and a pressure that changes.
+- A file needs readings at three clearly different airflows, and a fitted pressure that starts above
+  zero and changes by over 0.1%.
 - A file is refused if a reading or the fit is over 100% efficient, or if the fit swings by over 20%
   of the largest reading between two neighboring ones.
 - A curve ends early if its fitted pressure reaches zero. The file is refused if that would leave
   out a reading of over 5% of the highest pressure.
 - The peak itself counts as unstable, and the required airflow has no tolerance.
 - Of two adequate speeds that use the same power, the slower is recommended.
-- Two fans have a curve only where both were measured, and are refused if that's nowhere. Their
-  state is unstable if either fan's is.
+- Two fans have a curve only where each has its own, and are refused if that's nowhere. Their state
+  is unstable if either fan's is.
 - Two crossings that only swap two fans of the same model are shown as one.
 - Efficiency is shaded on the stable stretch only, at six round levels below the best. With one
   speed, the shading runs along the curve.

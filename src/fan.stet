@@ -113,11 +113,17 @@ fn end_curve(fitted: [Point], tail_flow: F64) -> List<Point> {
   fitted
 }
 
-fn check_is_physical(points: [Point], readings: [Point]) {
+fn pressure_changes(points: [Point]) -> Bool {
   top = top_pressure(points)
-  if not points.any(point => point.pressure < 0.999 * top) {
+  points.any(point => point.pressure < 0.999 * top)
+}
+
+fn check_is_physical(points: [Point], readings: [Point]) {
+  if not pressure_changes(points) {
+    are_readings_sound = readings[0].pressure > 0.0 and pressure_changes(readings)
+    culprit = if are_readings_sound { "fitted pressure" } else { "pressure" }
     fail BadReadings {
-      message: "the pressure has to start above zero, and change with the airflow",
+      message: "the {culprit} has to start above zero, and change with the airflow",
     }
   }
 

@@ -81,8 +81,9 @@ fn load_study(options: Options) -> Study {
   (arrangement, file) = options.second_fan() else return Study([name], :one(first), speeds, demand)
   pair = Study([name, fan_name(file)], :two(arrangement, first, load_fan(file)), speeds, demand)
   if pair.speeds.any(speed => speed.branches.is_empty()) {
+    apart = if pair.rig.readings_overlap() { "fitted curves" } else { "readings" }
     fail Failure.bad_input(
-      "the two fans' readings don't overlap, as they must in {arrangement.name}"
+      "the two fans' {apart} don't overlap, as they must in {arrangement.name}"
     )
   }
 

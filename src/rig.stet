@@ -129,7 +129,7 @@ fn Arrangement.branches(self, first: Curve, second: Curve) -> List<Branch> {
   found
 }
 
-// This is empty if two fans' measurements have no pressure, or no flow, that they could share.
+// This is empty if two fans' curves have no pressure, or no flow, that they could share.
 pub fn Rig.branches(self, rpm: Rpm) -> List<Branch> {
   match self {
     :one(only) => pieces(only.at(rpm)).map(piece => {
@@ -137,4 +137,17 @@ pub fn Rig.branches(self, rpm: Rpm) -> List<Branch> {
     })
     :two(arrangement, first, second) => arrangement.branches(first.at(rpm), second.at(rpm))
   }
+}
+
+// Returns the common quantity of each of a fan's readings, sorted, and scaled to 1 rpm.
+fn Arrangement.measured(self, fan: Fan) -> List<F64> {
+  points = fan.bench.readings.map(reading => reading.scaled(1.0 / fan.bench.rpm))
+  points.map(point => @common(Share { point, stall_flow: none })).sorted()
+}
+
+// Readings can overlap where the curves don't, since a curve may miss them or end early.
+pub fn Rig.readings_overlap(self) -> Bool {
+  :two(arrangement, first, second) = self else return true
+  (a, b) = (arrangement.measured(first), arrangement.measured(second))
+  max(a[0], b[0]) < min(a[a.size - 1], b[b.size - 1])
 }
