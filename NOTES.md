@@ -12,6 +12,9 @@
   and 18 Pa, where the fit is still above 5% at the reading of 0.
 - **Should the tail count toward how well the fit matches?** For now it does. So scatter there can
   bring the poor-fit warning, and with it the stricter look at rises in the readings above the tail.
+- **Are two different pressures at one airflow a stall, or scatter?** A stalling fan can give both,
+  so for now, with a poor fit, they count as a rise if they would in any order. In a file of 50
+  readings or more they're averaged, as neighbors are.
 - **May a speed be recommended if it has one good crossing and some unstable ones?** For now it may
   not, since nothing makes the fan settle at the good one.
 - **May two fans run at different speeds?** For now they may be different models, in parallel or in
@@ -28,6 +31,7 @@
 7. A file is never refused for a reason that isn't true of it.
 8. Scatter in a fan's tail never makes the rest of its curve unstable, and a real stall above the
    tail is still hatched and never recommended.
+9. The order of a file's rows changes nothing in the report or the chart.
 
 ## Other rules
 - The fit is a smoothing spline, which is as stiff as a parabola unless the readings call for more.

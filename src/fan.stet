@@ -33,17 +33,43 @@ pub fn Misfit.is_poor(self) -> Bool { max(@pressure, @power) > tolerable_percent
 fn last_rise(readings: [Point], highest_pressure: F64, tail_flow: F64) -> F64? {
   count = 1 + readings.size / 50
   least_rise = F64(count) * highest_pressure * tolerable_percent / 100.0
+  if count == 1 { return last_jump(readings, least_rise, tail_flow) }
+  pressures = average_repeats(readings)
   for i in reverse count..readings.size - count + 1 {
     if readings[i - 1].flow > tail_flow { continue }
     var rise = 0.0
-    for j in 0..count {
-      rise += readings[i + j].pressure - readings[i + j - count].pressure
-    }
-
+    for j in 0..count { rise += pressures[i + j] - pressures[i + j - count] }
     if rise > least_rise { return readings[i + count - 1].flow }
   }
 
   none
+}
+
+// Readings at one flow are in no order, so a rise may go from the lowest of them to the highest,
+// or to the highest at the next flow.
+fn last_jump(readings: [Point], least_rise: F64, tail_flow: F64) -> F64? {
+  groups = readings.chunks_by(reading => reading.flow)
+  for i, group in reverse groups {
+    top = group[group.size - 1]
+    for foot in [group[0], groups[max(i - 1, 0)][0]] {
+      if foot.flow <= tail_flow and top.pressure - foot.pressure > least_rise { return top.flow }
+    }
+  }
+
+  none
+}
+
+// Returns, for each of the sorted readings, the average pressure of all those at its flow.
+// Otherwise the sorting alone would turn their scatter into a rise.
+fn average_repeats(readings: [Point]) -> List<F64> {
+  var pressures = List<F64>()
+  for group in readings.chunks_by(reading => reading.flow) {
+    var total = 0.0
+    for reading in group { total += reading.pressure }
+    pressures.grow_by(group.size, total / F64(group.size))
+  }
+
+  pressures
 }
 
 fn worst_miss(fitted: spline.Spline, samples: [Sample]) -> F64 {
@@ -141,10 +167,12 @@ fn check_is_physical(points: [Point], readings: [Point]) {
 }
 
 pub fn fit(take bench: Bench) -> Fan {
+  // Ties are sorted too, so that nothing below can depend on the order of the file's rows.
+  bench.readings.sort_by(reading => (reading.flow, reading.pressure, reading.power))
   first = bench.readings.min_by(reading => reading.flow) else panic("a bench has readings")
   last = bench.readings.max_by(reading => reading.flow) else panic("a bench has readings")
   (low, high) = (first.flow, last.flow)
-  in_order = bench.readings.sorted_by(reading => reading.flow)
+  in_order = bench.readings
   pressures = in_order.map(r => Sample { x: (r.flow - low) / (high - low), y: r.pressure })
   powers = in_order.map(r => Sample { x: (r.flow - low) / (high - low), y: r.power })
   if not (low < high and high - low >= 0.01 * high and spline.can_fit(pressures)) {

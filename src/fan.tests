@@ -34,6 +34,42 @@ test "readings may come in any order, and be repeated" {
   expect fit_rows(rows).points[60].pressure.is_near(37.5, 1e-3)
 }
 
+// A bench that's set to a few airflows, and read `repeats` times at each with some scatter.
+fn stepped_rows(seed: u8, repeats: Int, scatter: F64) -> List<(F64, F64, F64)> {
+  var rng = random.new(Int(seed))
+  List.filled_by(8 * repeats, i => {
+    step = F64(i / repeats)
+    pressure = 400.0 - 10.0 * step - 4.0 * step * step + scatter * F64(rng.between(-2, 2))
+    (500.0 * step, pressure, 900.0 + F64(rng.below(20)))
+  })
+}
+
+test "shuffling the readings changes nothing about a fan" (seed: u8) {
+  var rows = stepped_rows(seed, each(2, 3, 9), scatter: each(1.0, 7.0))
+  before = fit_rows(rows)
+  var rng = random.new(Int(seed))
+  rng.shuffle(edit rows)
+  expect fit_rows(rows) == before
+}
+
+test "repeated readings count as a rise if any order of them would" {
+  (at_1000, at_2000, stall_flow) = each(
+    ([330.0], [280.0, 330.0], some(2000.0)),
+    ([290.0, 340.0], [298.0, 306.0], some(2000.0)),
+    ([290.0, 340.0], [294.0, 300.0], some(1000.0)),
+  )
+  pairs = [(0.0, 400.0), (3000.0, 220.0), (4000.0, 60.0)]
+    + at_1000.map(pressure => (1000.0, pressure))
+    + at_2000.map(pressure => (2000.0, pressure))
+  expect fit_rows(at_900_watts(each(pairs, pairs.reversed()))).at(1000).stall_flow == stall_flow
+}
+
+test "the scatter at each airflow of a long log isn't taken for a stall, however it's sorted" {
+  rows = stepped_rows(each(1, 2, 3), 100, scatter: 12.0).sorted_by(row => row.1)
+  fitted = fit_rows(each(rows, rows.reversed()))
+  expect fitted.misfit.is_poor() and fitted.at(1000).stall_flow is none
+}
+
 test "a curve ends where its pressure reaches zero" {
   rows = [
     (0.0, 40.0, 9.0),

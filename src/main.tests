@@ -362,3 +362,21 @@ test "two fans are refused for what doesn't overlap, and only if something doesn
     }
   })
 }
+
+test "two readings at one airflow give the same answer in either order" with scenarios {
+  (first, second) = each((280, 330), (330, 280))
+  rows: List<Text> = [
+    "1400,0,400,200",
+    "1400,1000,330,260",
+    "1400,2000,{first},320",
+    "1400,2000,{second},320",
+    "1400,3000,250,350",
+    "1400,4000,60,350",
+  ]
+  with_rows(rows.map(row => row[..]), () => {
+    result = run_command("fan.csv --speeds 1400 --duct 1800@300")
+    expect (result.exit_code, result.stderr) == (1, none_adequate)
+    expect result.stdout.contains("1,400  2,000 to 4,000 ")
+    expect result.stdout.contains("1,400  1,828  309  311   50%  unstable\n")
+  })
+}
