@@ -15,6 +15,8 @@
 - **Are two different pressures at one airflow a stall, or scatter?** A stalling fan can give both,
   so for now, with a poor fit, they count as a rise if they would in any order. In a file of 50
   readings or more they're averaged, as neighbors are.
+- **Does a duct through the last reading cross, if the fit misses that reading?** For now only the
+  fitted curve is crossed. If it ends above the reading by more than rounding, there's no crossing.
 - **May a speed be recommended if it has one good crossing and some unstable ones?** For now it may
   not, since nothing makes the fan settle at the good one.
 - **May two fans run at different speeds?** For now they may be different models, in parallel or in
@@ -48,6 +50,8 @@
 - Of two adequate speeds that use the same power, the slower is recommended.
 - Two fans have a curve only where each has its own, and are refused if that's nowhere. Their state
   is unstable if either fan's is.
+- The fans' curve meets the duct's if they're within a millionth of the fans' highest pressure, which
+  allows for the fit's rounding. Neighboring points that are all that close are one crossing.
 - Two crossings that only swap two fans of the same model are shown as one.
 - Efficiency is shaded on the stable stretch only, at six round levels below the best. With one
   speed, the shading runs along the curve.

@@ -28,6 +28,35 @@ test "there's no crossing beyond either end of the measurements" {
   expect flows(:one(Model.weak.fan()), Duct { flow: 1700.0, pressure: 10.0 }) == []
 }
 
+test "a duct through either end of a curve crosses it there, once, at any speed" (
+  arrangement: rig.Arrangement?,
+  rpm: Speed,
+) {
+  model = each(Model.all)
+  flow = each(model.lowest_flow, model.highest_flow)
+  if flow == 0.0 { return }
+  (fan, pressure) = (model.fan(), model.true_pressure(flow))
+  (installed, duct) = match arrangement {
+    none => (Rig.one(fan), Duct { flow, pressure })
+    some(:parallel) => (Rig.two(:parallel, fan, fan), Duct { flow: 2.0 * flow, pressure })
+    some(:series) => (Rig.two(:series, fan, fan), Duct { flow, pressure: 2.0 * pressure })
+  }
+
+  expected = duct.flow * F64(rpm) / F64(bench_rpm)
+  expect flows(installed, duct, rpm).count(found => found.is_near(expected, 0.01)) == 1
+}
+
+test "a duct that passes just beyond the end of a curve doesn't cross it" {
+  expect flows(:one(Model.falling.fan()), Duct { flow: 3000.0, pressure: 9.999 }) == []
+}
+
+test "a duct through the peak is unstable at any speed, however the fit rounds" (rpm: Speed) {
+  (model, flow) = each((Model.dip, 2000.0), (Model.rising, 800.0))
+  duct = Duct { flow, pressure: model.true_pressure(flow) }
+  expect duct.crossings(Rig.one(model.fan()).branches(rpm)).map(found => found.is_stable())
+    == [false]
+}
+
 fn line(ends: [(F64, F64)]) -> Branch {
   points = ends.map(((flow, pressure)) => Point { flow, pressure, power: 1.0 })
   Branch {
@@ -52,6 +81,11 @@ test "a crossing at a corner or an end is found once" {
   expect line_flows([line([(1.0, 5.0), (2.0, 4.0), (3.0, 1.0)])]) == [2.0]
   expect line_flows([line([(1.0, 0.0), (2.0, 4.0)]), line([(2.0, 4.0), (3.0, 1.0)])]) == [2.0]
   expect line_flows([line([(0.05, 5.0), (0.1, 0.01)])]) == [0.1]
+}
+
+test "two corners that only rounding tells apart are one crossing" {
+  expect line_flows([line([(1.0, 5.0), (2.0, 4.0), (2.0 + 1e-12, 4.0 - 1e-12), (3.0, 1.0)])])
+    == [2.0]
 }
 
 // Ducts through the part of the chart where the sample fans have their peaks and valleys.

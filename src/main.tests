@@ -70,6 +70,14 @@ test "if no speed will do, the report says why and the exit code is 1" with scen
   })
 }
 
+test "a duct through the last reading crosses the curve there" with scenarios {
+  with_tool(() => {
+    result = run_command("hump.csv --speeds 1000 --duct 3000@150")
+    expect result.exit_code == 0
+    expect result.stdout.ends_with("1,000 rpm, which gives 3,000 m³/h at 150 Pa, for 350 W.\n")
+  })
+}
+
 test "a poor fit gets a warning" with scenarios {
   with_tool(() => {
     expect run_command("jagged.csv --speeds 1000").stdout.contains("14.3% in pressure")
