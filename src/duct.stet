@@ -1,4 +1,6 @@
 // A duct's resistance, and the points where it crosses a rig's curve.
+part duct_rules
+
 import ./point { Amount, Point, Positive }
 import ./rig { Branch, State }
 
@@ -24,12 +26,24 @@ type Segment { from: Point, to: Point }
 const last_step = 1 << 53
 type Step = Int where 0 <= it <= last_step
 
-fn part_at(step: Step) -> F64 { F64(step) / F64(last_step) }
+fn part_at(step: Step) -> F64 {
+  claim result == F64(step) / F64(1 << 53)
+
+  F64(step) / F64(last_step)
+}
 
 fn Segment.at(self, step: Step) -> Point { @from.toward(@to, part_at(step)) }
 
 // Returns how far the fit's rounding may have moved a pressure: a millionth of the highest.
 fn rounding_slack(branches: [Branch]) -> F64 {
+  claim result == 0.0 or any branch in branches {
+    any state in branch.states { result == 1e-6 * state.total.pressure }
+  }
+
+  claim every branch in branches {
+    every state in branch.states { not (1e-6 * state.total.pressure > result) }
+  }
+
   var slack = 0.0
   for branch in branches {
     for state in branch.states {
@@ -64,9 +78,16 @@ fn Duct.turning_step(self, segment: Segment) -> Step {
 
 // Returns the step just before the one crossing between two steps on opposite sides of the duct.
 fn Duct.bisect(self, segment: Segment, start: Step, end: Step) -> Step {
+  proved require start < end and are_across(self, segment.at(start), segment.at(end))
+  claim result < end and are_across(self, segment.at(result), segment.at(result + 1))
+
   starts_above = @surplus(segment.at(start)) > 0.0
   var low = start, high = end
   while high - low > 1 {
+    invariant low < high <= end
+    invariant (height(self, segment.at(low)) > 0.0) == starts_above
+    invariant (height(self, segment.at(high)) > 0.0) != starts_above
+
     middle = (low + high) / 2
     if (@surplus(segment.at(middle)) > 0.0) == starts_above { low = middle } else { high = middle }
   }
@@ -77,12 +98,19 @@ fn Duct.bisect(self, segment: Segment, start: Step, end: Step) -> Step {
 // Returns where the fans reach the duct's curve, after `start` and up to `end`. If they're on it
 // already, that's still the crossing that came before.
 fn Duct.arrival(self, segment: Segment, start: Step, end: Step, slack: F64) -> Step? {
+  proved require start <= end
+  claim if result is some(step) { meets(self, segment.from, segment.to, step, slack) }
+  claim (result is not none) == reaches(self, segment.at(start), segment.at(end), slack)
+
   (before, after) = (@side(segment.at(start), slack), @side(segment.at(end), slack))
   if before == :on or before == after { return none }
   if after == :on { end } else { @bisect(segment, start, end) }
 }
 
 fn Duct.segment_crossings(self, from: State, to: State, slack: F64) -> List<State> {
+  claim every crossing in result { is_crossing(self, crossing, from, to, slack) }
+  claim if reaches(self, from.total, to.total, slack) { result.size > 0 }
+
   segment = Segment { from: from.total, to: to.total }
   turn = @turning_step(segment)
   var found = List<State>()
@@ -94,24 +122,66 @@ fn Duct.segment_crossings(self, from: State, to: State, slack: F64) -> List<Stat
   found
 }
 
-fn Duct.branch_crossings(self, states: [State], slack: F64) -> List<State> {
+fn Duct.branch_crossings(self, branch: Branch, slack: F64) -> List<State> {
+  claim every crossing in result { is_on_branch(self, crossing, branch, slack) }
+  claim every i in 1..branch.states.size {
+    if must_cross(self, branch, i, slack) {
+      any crossing in result {
+        is_crossing(self, crossing, branch.states[i - 1], branch.states[i], slack)
+      }
+    }
+  }
+
+  states = branch.states
   var found = List<State>()
-  if @side(states[0].total, slack) == :on { found.push(states[0]) }
+  if @side(states[0].total, slack) == :on { found.push(states[0].toward(states[1], part_at(0))) }
+  prove if touches(self, states[0].total, slack) {
+    is_crossing(self, found[0], states[0], states[1], slack)
+  }
+
   for i in 1..states.size {
+    invariant if touches(self, states[0].total, slack) {
+      found.size > 0 and is_crossing(self, found[0], states[0], states[1], slack)
+    }
+
+    invariant every j in 1..i {
+      if reaches(self, states[j - 1].total, states[j].total, slack) {
+        any crossing in found { is_crossing(self, crossing, states[j - 1], states[j], slack) }
+      }
+    }
+
     found.append(@segment_crossings(states[i - 1], states[i], slack))
   }
 
   found
 }
 
-// Returns every state in which the fans give just the pressure that the duct takes, by flow.
-pub fn Duct.crossings(self, branches: [Branch]) -> List<State> {
-  slack = rounding_slack(branches)
-  var found = List<State>()
-  for branch in branches {
-    // Branches share their ends, so two of them may find the same crossing.
-    for crossing in @branch_crossings(branch.states, slack) { found.push_unique(crossing) }
+// Branches share their ends, so two of them may find the same crossing.
+fn in_order_once(states: [State]) -> List<State> {
+  claim every kept in result {
+    any state in states { identical(kept, state) }
   }
 
-  found.sorted_by(crossing => crossing.total.flow)
+  claim every state in states { lists(result, state) }
+
+  var found = List<State>()
+  for state in states { found.push_unique(state) }
+  found.sorted_by(state => state.total.flow)
+}
+
+// Returns every state in which the fans give just the pressure that the duct takes, by flow.
+pub fn Duct.crossings(self, branches: [Branch]) -> List<State> {
+  // No crossing is false: each is on both the fans' curve and the duct's.
+  claim every crossing in result {
+    any branch in branches {
+      is_on_branch(self, crossing, branch, rounding_slack(branches))
+    }
+  }
+
+  // None is lost where the fans' curve reaches the duct's or passes through it. Two crossings on
+  // one segment, whose ends are then on the same side, are only tested.
+  claim every branch in branches { covers(self, result, branch, rounding_slack(branches)) }
+
+  slack = rounding_slack(branches)
+  in_order_once(branches.flat_map(branch => @branch_crossings(branch, slack)))
 }

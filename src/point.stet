@@ -31,15 +31,33 @@ pub fn between(from: F64, to: F64, share: F64) -> F64 {
   claim if from <= to { from <= result <= to }
   claim if to <= from { to <= result <= from }
 
-  // Nor does rounding leave a line short of its end.
-  claim if share == 1.0 and not to.is_nan() { result == to }
+  // Nor does rounding leave a line short of either end.
+  claim if share == 0.0 { identical(result, from) }
+  claim if share == 1.0 { identical(result, to) }
 
-  mixed = if share == 1.0 { to } else { from + (to - from) * share }
+  // Between them, the line is straight.
+  spec straight = from + (to - from) * share
+  claim if 0.0 < share < 1.0 and (from <= straight <= to or to <= straight <= from) {
+    result == straight
+  }
+
+  if share == 0.0 { return from }
+  if share == 1.0 { return to }
+  mixed = from + (to - from) * share
   (low, high) = if from <= to { (from, to) } else { (to, from) }
   if mixed >= high { high } else if mixed >= low { mixed } else { low }
 }
 
+// The point is `share` of the way along the straight line between two others.
+pub spec fn Point.is_along(self, from: Point, to: Point, share: F64) -> Bool {
+  identical(@flow, between(from.flow, to.flow, share))
+    and identical(@pressure, between(from.pressure, to.pressure, share))
+    and identical(@power, between(from.power, to.power, share))
+}
+
 pub fn Point.toward(self, other: Point, share: F64) -> Point {
+  claim result.is_along(self, other, share)
+
   Point {
     flow: between(@flow, other.flow, share),
     pressure: between(@pressure, other.pressure, share),

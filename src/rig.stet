@@ -30,7 +30,19 @@ pub data State { total: Point, shares: List<Share> }
 
 pub fn State.is_stable(self) -> Bool { @shares.all(share => share.is_stable()) }
 
+// The total and each fan's share are all `part` of the way from one state to another.
+pub spec fn State.is_along(self, from: State, to: State, part: F64) -> Bool {
+  @total.is_along(from.total, to.total, part)
+    and @shares.size == from.shares.size <= to.shares.size
+    and every i, share in @shares {
+      share.point.is_along(from.shares[i].point, to.shares[i].point, part)
+        and identical(share.stall_flow, from.shares[i].stall_flow)
+    }
+}
+
 pub fn State.toward(self, other: State, part: F64) -> State {
+  claim result.is_along(self, other, part)
+
   State {
     total: @total.toward(other.total, part),
     shares: List.filled_by(@shares.size, i => @shares[i].toward(other.shares[i], part)),
