@@ -7,7 +7,7 @@ import ./spline { Sample }
 // is exactly where the chart shows it.
 const segments = 240
 
-// `points` are at the bench's speed, in order of flow.
+// `points` are at the bench's speed.
 pub type Fan {
   pub readonly bench: Bench,
   pub readonly lowest_flow: F64,
@@ -20,6 +20,13 @@ pub type Fan {
   claim @bench.readings.any(reading => reading.flow == @lowest_flow)
   claim @bench.readings.any(reading => reading.flow == @highest_flow)
   claim every point in @points { @lowest_flow <= point.flow <= @highest_flow }
+  claim @points.size > 0 and is_in_order(@points)
+
+pub spec fn is_in_order(points: [Point]) -> Bool {
+  every j in 0..points.size {
+    every i in 0..j { points[i].flow <= points[j].flow }
+  }
+}
 
 // How far each fit is from its worst reading, in percent of the largest reading.
 pub data Misfit { pressure: F64, power: F64 }
@@ -92,13 +99,23 @@ fn fit_samples(samples: [Sample]) -> spline.Spline {
 
 fn trace_fit(low: F64, high: F64, pressure: spline.Spline, power: spline.Spline) -> List<Point> {
   claim if low <= high {
-    every point in result { low <= point.flow <= high }
+    is_in_order(result) and every point in result { low <= point.flow <= high }
   }
 
-  List.filled_by(segments + 1, i => {
+  points = List.filled_by(segments + 1, i => {
     x = F64(i) / F64(segments)
     Point { flow: between(low, high, x), pressure: pressure.at(x), power: power.at(x) }
   })
+
+  prove every j in 0..=segments {
+    every i in 0..j {
+      if low <= high { points[i].flow <= points[j].flow }
+    }
+  } by {
+    point.further_is_no_less(low, high, F64(i) / F64(segments), F64(j) / F64(segments))
+  }
+
+  points
 }
 
 fn top_pressure(points: [Point]) -> F64 { points.map(point => point.pressure).max() else 0.0 }
@@ -125,6 +142,8 @@ fn find_tail(fitted: [Point], readings: [Point]) -> F64 {
 
 // A curve ends early where its pressure reaches zero, or where it first stops falling in the tail.
 fn end_curve(fitted: [Point], tail_flow: F64) -> List<Point> {
+  claim if is_in_order(fitted) { is_in_order(result) }
+
   for i, point in fitted {
     if point.pressure < 0.0 {
       return if i == 0 { [] } else { fitted[..i] + [fall_to(0.0, fitted[i - 1], point)] }
@@ -145,6 +164,8 @@ fn pressure_changes(points: [Point]) -> Bool {
 }
 
 fn check_is_physical(points: [Point], readings: [Point]) {
+  claim if succeeds { points.size > 0 }
+
   if not pressure_changes(points) {
     are_readings_sound = readings[0].pressure > 0.0 and pressure_changes(readings)
     culprit = if are_readings_sound { "fitted pressure" } else { "pressure" }
@@ -194,31 +215,139 @@ pub fn fit(take bench: Bench) -> Fan {
   Fan { bench, lowest_flow: low, highest_flow: high, points, misfit, cliff_flow }
 }
 
-// A fan at one speed. Its points are in order of flow, and no two neighbors have the same pressure.
-// Every flow up to and including `stall_flow` is unstable, and that's the flow of a point.
-pub data Curve { points: List<Point>, stall_flow: F64? }
+// A fan at one speed. No two neighboring points have the same pressure. Every flow up to and
+// including `stall_flow` is unstable, and that's the flow of a point.
+pub type Curve { pub readonly points: List<Point>, pub readonly stall_flow: F64? }
+  claim @points.size > 0 and is_in_order(@points)
 
-pub fn Fan.at(self, rpm: Rpm) -> Curve {
-  spec scale = F64(rpm) / @bench.rpm
+  // Wherever the pressure rises with the flow, the fan is unstable up to the top of that rise.
+  claim every i in 1..@points.size {
+    if is_rise(@points, i) {
+      @stall_flow is some(stall_flow) and @points[i].flow <= stall_flow
+    }
+  }
 
-  // The curve never extends beyond the scaled range of the measurements.
-  claim every point in result.points { @lowest_flow * scale <= point.flow <= @highest_flow * scale }
+pub spec fn is_rise(points: [Point], i: Int) -> Bool {
+  1 <= i < points.size and points[i].pressure > points[i - 1].pressure
+}
 
-  ratio = F64(rpm) / @bench.rpm
-  var points = List<Point>()
-  for fitted in @points {
-    point = fitted.scaled(ratio)
-    if points.last() is some(last) and last.pressure == point.pressure { continue }
-    points.push(point)
+// `cliff_flow` is the top of a stall that the points may not show.
+fn Curve.new(take points: List<Point>, cliff_flow: F64?) -> Curve {
+  proved require points.size > 0 and is_in_order(points)
+  claim identical(result.points, points)
+  claim if cliff_flow is some(cliff) {
+    every point in points {
+      if point.flow <= cliff {
+        result.stall_flow is some(stall_flow) and point.flow <= stall_flow
+      }
+    }
+  }
+
+  // Without a cliff, nothing past the last rise is called unstable.
+  claim if cliff_flow is none and result.stall_flow is some(stall_flow) {
+    any i in 1..points.size { is_rise(points, i) and identical(points[i].flow, stall_flow) }
   }
 
   var last_unstable = last_peak(points)
-  if @cliff_flow is some(flow) {
-    cliff = points.find_where(point => point.flow >= flow * ratio) else points.size - 1
+  if cliff_flow is some(flow) {
+    cliff = points.find_where(point => point.flow >= flow) else points.size - 1
     last_unstable = max(cliff, last_unstable else 0)
   }
 
   Curve { points, stall_flow: last_unstable.map(i => points[i].flow) }
+}
+
+// The flow is inside the range of the measurements, scaled to this speed.
+pub spec fn Fan.was_measured(self, rpm: Rpm, flow: F64) -> Bool {
+  scale = F64(rpm) / @bench.rpm
+  @lowest_flow * scale <= flow <= @highest_flow * scale
+}
+
+spec fn obeys_fan_laws(point: Point, fitted: Point, scale: F64) -> Bool {
+  identical(point.flow, fitted.flow * scale)
+    and identical(point.pressure, fitted.pressure * scale * scale)
+    and identical(point.power, fitted.power * scale * scale * scale)
+}
+
+pub fn Fan.at(self, rpm: Rpm) -> Curve {
+  spec scale = F64(rpm) / @bench.rpm
+  claim never panics
+
+  // The curve never extends beyond the scaled range of the measurements.
+  claim every point in result.points { @was_measured(rpm, point.flow) }
+
+  // Its points are the fitted ones, moved by the fan laws, and every fitted pressure is there.
+  claim every point in result.points {
+    any fitted in @points { obeys_fan_laws(point, fitted, scale) }
+  }
+
+  claim every fitted in @points { has_pressure(result.points, fitted.pressure * scale * scale) }
+
+  // A stall that was found in the readings is unstable too. If there's none, only the rises are.
+  claim if @cliff_flow is some(cliff) {
+    every point in result.points {
+      if point.flow <= cliff * scale {
+        result.stall_flow is some(stall_flow) and point.flow <= stall_flow
+      }
+    }
+  }
+
+  claim if @cliff_flow is none and result.stall_flow is some(stall_flow) {
+    any i in 1..result.points.size {
+      is_rise(result.points, i) and identical(result.points[i].flow, stall_flow)
+    }
+  }
+
+  ratio = F64(rpm) / @bench.rpm
+  prove every fitted in @points { @was_measured(rpm, fitted.flow * ratio) } by {
+    scaling_keeps_order(@lowest_flow, fitted.flow, ratio)
+    scaling_keeps_order(fitted.flow, @highest_flow, ratio)
+  }
+
+  Curve(without_level_steps(scale_all(@points, ratio)), @cliff_flow.map(flow => flow * ratio))
+}
+
+proof fn scaling_keeps_order(low: F64, high: F64, ratio: F64) {
+  require low <= high, 1e-7 <= ratio <= 1e7
+  claim low * ratio <= high * ratio
+}
+
+fn scale_all(points: [Point], ratio: F64) -> List<Point> {
+  proved require 1e-7 <= ratio <= 1e7
+  claim result.size == points.size
+    and every i, point in result { obeys_fan_laws(point, points[i], ratio) }
+  claim if is_in_order(points) { is_in_order(result) }
+
+  points.map(point => point.scaled(ratio))
+}
+
+spec fn has_pressure(points: [Point], pressure: F64) -> Bool {
+  any point in points {
+    point.pressure == pressure or identical(point.pressure, pressure)
+  }
+}
+
+fn without_level_steps(points: [Point]) -> List<Point> {
+  claim if is_in_order(points) { is_in_order(result) }
+  claim every kept in result {
+    any point in points { identical(kept, point) }
+  }
+
+  claim every point in points { has_pressure(result, point.pressure) }
+
+  var kept = List<Point>()
+  for i, point in points {
+    invariant every earlier in kept {
+      any j in 0..i { identical(earlier, points[j]) }
+    }
+
+    invariant if is_in_order(points) { is_in_order(kept) }
+
+    if kept.last() is some(last) and last.pressure == point.pressure { continue }
+    kept.push(point)
+  }
+
+  kept
 }
 
 // Returns the index of the last point that the pressure rises to, if it rises at all.

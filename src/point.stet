@@ -48,6 +48,11 @@ pub fn between(from: F64, to: F64, share: F64) -> F64 {
   if mixed >= high { high } else if mixed >= low { mixed } else { low }
 }
 
+pub proof fn further_is_no_less(from: F64, to: F64, near: F64, far: F64) {
+  require from <= to, 0.0 <= near <= far <= 1.0
+  claim between(from, to, near) <= between(from, to, far)
+}
+
 // The point is `share` of the way along the straight line between two others.
 pub spec fn Point.is_along(self, from: Point, to: Point, share: F64) -> Bool {
   identical(@flow, between(from.flow, to.flow, share))
