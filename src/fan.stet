@@ -24,7 +24,7 @@ pub type Fan {
 
 pub spec fn is_in_order(points: [Point]) -> Bool {
   every j in 0..points.size {
-    every i in 0..j { points[i].flow <= points[j].flow }
+    every i in 0..=j { points[i].flow <= points[j].flow }
   }
 }
 
@@ -108,7 +108,7 @@ fn trace_fit(low: F64, high: F64, pressure: spline.Spline, power: spline.Spline)
   })
 
   prove every j in 0..=segments {
-    every i in 0..j {
+    every i in 0..=j {
       if low <= high { points[i].flow <= points[j].flow }
     }
   } by {

@@ -1,4 +1,6 @@
 // What's installed in the duct, and all the ways that it can run at one speed.
+part rig_rules
+
 import ./fan { Curve, Fan }
 import ./point { Point, Rpm }
 
@@ -64,9 +66,27 @@ pub fn Branch.most_efficient(self) -> Point {
 // Cuts a curve at each peak and valley, and where it becomes stable. The pieces on both sides have
 // the point at the cut.
 fn pieces(curve: Curve) -> List<List<Share>> {
+  claim every piece in result { is_part_of(piece, curve) }
+  claim every piece in result {
+    every j in 1..piece.size { is_segment_of(curve, piece[j - 1].point, piece[j].point) }
+  }
+
+  claim every i in 1..curve.points.size {
+    any piece in result { has_segment(piece, curve, i) }
+  }
+
   shares = curve.points.map(point => Share { point, stall_flow: curve.stall_flow })
   var found = List<List<Share>>(), start = 0
   for i in 1..shares.size {
+    invariant 0 <= start < i and (i < shares.size or start == i - 1)
+    invariant every piece in found {
+      every j in 1..piece.size { is_segment_of(curve, piece[j - 1].point, piece[j].point) }
+    }
+
+    invariant every k in 1..=start {
+      any piece in found { has_segment(piece, curve, k) }
+    }
+
     is_end = i == shares.size - 1
       or rises_to(curve.points, i) != rises_to(curve.points, i + 1)
       or shares[i].is_stable() != shares[i + 1].is_stable()
@@ -91,6 +111,10 @@ fn Arrangement.common(self, share: Share) -> F64 {
 
 // Returns where a fan runs when the common quantity is `value`, which the sorted piece must cover.
 fn Arrangement.share_at(self, piece: [Share], value: F64) -> Share {
+  claim every curve: Curve {
+    if is_part_of(piece, curve) { result.is_within(curve) }
+  }
+
   next = piece.partition_point(share => @common(share) < value)
   high = @common(piece[next])
   if high == value { return piece[next] }
@@ -99,6 +123,17 @@ fn Arrangement.share_at(self, piece: [Share], value: F64) -> Share {
 }
 
 fn Arrangement.state_at(self, first: [Share], second: [Share], value: F64) -> State {
+  claim @adds_up(result)
+  claim every one: Curve {
+    every other: Curve {
+      if is_part_of(first, one)
+          and is_part_of(second, other)
+          and (self == :parallel or (spans(one, value) and spans(other, value))) {
+        @allows(one, other, result)
+      }
+    }
+  }
+
   shares: List<Share> = [@share_at(first, value), @share_at(second, value)]
   (a, b) = (shares[0].point, shares[1].point)
   total = match self {
@@ -111,6 +146,18 @@ fn Arrangement.state_at(self, first: [Share], second: [Share], value: F64) -> St
 
 // Joins a piece of each fan's curve, as far as both were measured.
 fn Arrangement.join(self, first: [Share], second: [Share]) -> Branch? {
+  claim if result is some(branch) {
+    every state in branch.states { @adds_up(state) }
+  }
+
+  claim every one: Curve {
+    every other: Curve {
+      if is_part_of(first, one) and is_part_of(second, other) and result is some(branch) {
+        every state in branch.states { @allows(one, other, state) }
+      }
+    }
+  }
+
   (a, b) = (first.sorted_by(share => @common(share)), second.sorted_by(share => @common(share)))
   low = max(@common(a[0]), @common(b[0]))
   high = min(@common(a[a.size - 1]), @common(b[b.size - 1]))
@@ -127,6 +174,14 @@ fn Arrangement.join(self, first: [Share], second: [Share]) -> Branch? {
 // In parallel, one fan can be stalled while the other isn't, even if they're the same model. So
 // every piece of one curve is tried with every piece of the other.
 fn Arrangement.branches(self, first: Curve, second: Curve) -> List<Branch> {
+  claim every branch in result {
+    every state in branch.states { @adds_up(state) }
+  }
+
+  claim every branch in result {
+    every state in branch.states { @allows(first, second, state) }
+  }
+
   are_alike = first == second
   second_pieces = pieces(second)
   var found = List<Branch>()
@@ -141,12 +196,36 @@ fn Arrangement.branches(self, first: Curve, second: Curve) -> List<Branch> {
   found
 }
 
+fn branches_alone(curve: Curve) -> List<Branch> {
+  claim retraces(result, curve)
+  claim every branch in result {
+    every state in branch.states { runs_alone(curve, state) }
+  }
+
+  pieces(curve).map(piece => {
+    Branch { states: piece.map(share => State { total: share.point, shares: [share] }) }
+  })
+}
+
 // This is empty if two fans' curves have no pressure, or no flow, that they could share.
 pub fn Rig.branches(self, rpm: Rpm) -> List<Branch> {
+  // One fan's branches are its curve, with no segment added or left out.
+  claim if self is :one(only) { retraces(result, only.at(rpm)) }
+
+  // Two fans' shares add up. That each is on its own curve, and that no pair is missed, is only
+  // tested.
+  claim if self is :two(arrangement, _, _) {
+    every branch in result {
+      every state in branch.states { arrangement.adds_up(state) }
+    }
+  }
+
+  claim every branch in result {
+    every state in branch.states { @allows(rpm, state) }
+  }
+
   match self {
-    :one(only) => pieces(only.at(rpm)).map(piece => {
-      Branch { states: piece.map(share => State { total: share.point, shares: [share] }) }
-    })
+    :one(only) => branches_alone(only.at(rpm))
     :two(arrangement, first, second) => arrangement.branches(first.at(rpm), second.at(rpm))
   }
 }
