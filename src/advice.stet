@@ -23,7 +23,7 @@ spec fn is_good(duty: State, need: F64) -> Bool {
 }
 
 // The fans may settle at any of the crossings, so all of them have to be good.
-spec fn is_adequate(outcome: Outcome, need: F64) -> Bool {
+pub spec fn is_adequate(outcome: Outcome, need: F64) -> Bool {
   outcome.crossings.size > 0 and every crossing in outcome.crossings { is_good(crossing, need) }
 }
 
@@ -65,6 +65,13 @@ fn most_economical(outcomes: [Outcome], need: F64) -> Recommendation? {
   best
 }
 
+fn Outcome.new(rig: Rig, rpm: Rpm, duct: Duct) -> Outcome {
+  claim result.rpm == rpm and identical(result.crossings, duct.crossings(rig.branches(rpm)))
+  claim every crossing in result.crossings { rig.allows(rpm, crossing) }
+
+  Outcome { rpm, crossings: duct.crossings(rig.branches(rpm)) }
+}
+
 pub fn advise(rig: Rig, speeds: [Rpm], demand: Demand) -> Advice {
   // The customer is never sent to a speed that the motor lacks, that starves the duct of air or
   // that stalls a fan.
@@ -79,6 +86,21 @@ pub fn advise(rig: Rig, speeds: [Rpm], demand: Demand) -> Advice {
     }
   }
 
-  outcomes = speeds.map(rpm => Outcome { rpm, crossings: demand.duct.crossings(rig.branches(rpm)) })
+  // What's judged is the crossings of this duct with this rig.
+  claim identical(result.demand, demand)
+  claim every outcome in result.outcomes {
+    identical(outcome.crossings, demand.duct.crossings(rig.branches(outcome.rpm)))
+      and every crossing in outcome.crossings { rig.allows(outcome.rpm, crossing) }
+  }
+
+  claim if result.best is some(best) {
+    any outcome in result.outcomes {
+      outcome.rpm == best.rpm
+        and is_adequate(outcome, demand.need)
+        and identical(outcome.crossings[0], best.duty)
+    }
+  }
+
+  outcomes = speeds.map(rpm => Outcome(rig, rpm, demand.duct))
   Advice { demand, outcomes, best: most_economical(outcomes, demand.need) }
 }

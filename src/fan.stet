@@ -257,10 +257,14 @@ fn Curve.new(take points: List<Point>, cliff_flow: F64?) -> Curve {
   Curve { points, stall_flow: last_unstable.map(i => points[i].flow) }
 }
 
-// The flow is inside the range of the measurements, scaled to this speed.
-pub spec fn Fan.was_measured(self, rpm: Rpm, flow: F64) -> Bool {
+// The lowest and the highest flow that were measured, scaled to this speed.
+pub spec fn Fan.measured_range(self, rpm: Rpm) -> (F64, F64) {
   scale = F64(rpm) / @bench.rpm
-  @lowest_flow * scale <= flow <= @highest_flow * scale
+  (@lowest_flow * scale, @highest_flow * scale)
+}
+
+pub spec fn Fan.was_measured(self, rpm: Rpm, flow: F64) -> Bool {
+  @measured_range(rpm).0 <= flow <= @measured_range(rpm).1
 }
 
 spec fn obeys_fan_laws(point: Point, fitted: Point, scale: F64) -> Bool {

@@ -76,6 +76,21 @@ fn Options.second_fan(self) -> (Arrangement, cli.File)? {
 }
 
 fn load_study(options: Options) -> Study {
+  // The study is of the speeds, the duct and the airflow that the command line gives.
+  claim if succeeds {
+    (every rpm in options.speeds.rpms {
+      any speed in result.speeds { speed.rpm == rpm }
+    }) and every speed in result.speeds { options.speeds.rpms.has(speed.rpm) }
+  }
+
+  claim if succeeds and options.duct is some(point) {
+    result.advice is some(given)
+      and given.demand.duct.flow == point.flow
+      and given.demand.duct.pressure == point.pressure
+      and given.demand.duct.fixed == (options.fixed else 0.0)
+      and given.demand.need == (options.need else point.flow)
+  }
+
   (speeds, demand) = (options.speeds.rpms, options.demand())
   (name, first) = (fan_name(options.bench), load_fan(options.bench))
   (arrangement, file) = options.second_fan() else return Study([name], :one(first), speeds, demand)

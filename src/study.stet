@@ -1,5 +1,5 @@
 // All that's worked out for one run of the command. The report and the chart both show a Study.
-import ./advice { Advice, Demand }
+import ./advice { Advice, Demand, is_adequate }
 import ./fan { Fan }
 import ./point { Point, Rpm }
 import ./rig { Branch, Rig }
@@ -7,10 +7,64 @@ import ./rig { Branch, Rig }
 pub data Speed { rpm: Rpm, branches: List<Branch> }
 
 // `names` has one name for each of the rig's fans. `speeds` go from the slowest to the fastest.
-pub data Study { names: List<Text>, rig: Rig, speeds: List<Speed>, advice: Advice? }
+pub type Study {
+  pub readonly names: List<Text>,
+  pub readonly rig: Rig,
+  pub readonly speeds: List<Speed>,
+  pub readonly advice: Advice?,
+}
+  // No curve or crossing claims an airflow beyond what was measured, scaled to its speed.
+  claim every speed in @speeds {
+    every branch in speed.branches {
+      every state in branch.states { @rig.was_measured(speed.rpm, state) }
+    }
+  }
+
+  claim if @advice is some(given) {
+    every outcome in given.outcomes {
+      every crossing in outcome.crossings { @rig.was_measured(outcome.rpm, crossing) }
+    }
+  }
+
+  // Wherever the fans settle at the recommended speed, there's enough air and none of them stalls.
+  claim if @advice is some(given) and given.best is some(best) {
+    any outcome in given.outcomes {
+      outcome.rpm == best.rpm
+        and outcome.crossings.size > 0
+        and identical(outcome.crossings[0], best.duty)
+        and is_adequate(outcome, given.demand.need)
+        and every crossing in outcome.crossings { @rig.is_past_peaks(best.rpm, crossing) }
+    }
+  }
+
+  // No adequate speed is passed over for nothing, or for a dearer one.
+  claim if @advice is some(given) {
+    every outcome in given.outcomes {
+      if is_adequate(outcome, given.demand.need) {
+        given.best is some(best) and not (outcome.crossings[0].total.power < best.duty.total.power)
+      }
+    }
+  }
 
 pub fn Study.new(take names: List<Text>, take rig: Rig, offered: [Rpm], demand: Demand?) -> Study {
+  claim identical(result.rig, rig) and identical(result.advice?.demand, demand)
+
+  // Each speed that's offered is shown and judged, and no other.
+  claim every rpm in offered {
+    any speed in result.speeds { speed.rpm == rpm }
+  }
+
+  claim every speed in result.speeds {
+    offered.has(speed.rpm) and identical(speed.branches, result.rig.branches(speed.rpm))
+  }
+
   claim if result.advice is some(given) and given.best is some(best) { offered.has(best.rpm) }
+  claim if result.advice is some(given) {
+    given.outcomes.size == result.speeds.size and every i, outcome in given.outcomes {
+      outcome.rpm == result.speeds[i].rpm
+        and identical(outcome.crossings, given.demand.duct.crossings(result.speeds[i].branches))
+    }
+  }
 
   var rpms = offered.sorted()
   rpms.dedup()
