@@ -30,9 +30,23 @@ test "a reading that can't be right is refused with its line" {
     "900,NaN,10,3",
     "900,100,,3",
     "900,100,10",
+    "900,1,000,10,3",
+    "#900,100,10,3",
     "900,3600,301,300",
   )
   expect refusal("{header}900,100,10,3\n{row}\n").contains("line 3")
+}
+
+type RowFlow = Int where 0 <= it <= 2
+
+test "every row becomes a reading, even a repeated one" (first: RowFlow, rest: List<RowFlow>) {
+  flows = [first] + rest
+  text = header + flows.map(flow => "900,{flow},10,3\n").join("")
+  expect parse(text).readings.map(reading => reading.flow) == flows.map(flow => F64(flow))
+}
+
+test "a row isn't refused as over 100% efficient unless it is" {
+  expect refusal("{header}900,3600,300,300\n") == "accepted"
 }
 
 test "a file with no readings, or without a column, is refused" {

@@ -83,6 +83,10 @@ test "a crossing at a corner or an end is found once" {
   expect line_flows([line([(0.05, 5.0), (0.1, 0.01)])]) == [0.1]
 }
 
+test "crossings are in order of flow, whatever the order of the branches" {
+  expect line_flows([line([(3.0, 9.0), (4.0, 1.0)]), line([(2.0, 4.0), (3.0, 1.0)])]) == [2.0, 3.0]
+}
+
 test "two corners that only rounding tells apart are one crossing" {
   expect line_flows([line([(1.0, 5.0), (2.0, 4.0), (2.0 + 1e-12, 4.0 - 1e-12), (3.0, 1.0)])])
     == [2.0]

@@ -154,6 +154,21 @@ test "the scatter in a long log isn't taken for a stall" {
   expect fitted.misfit.is_poor() and fitted.at(1000).stall_flow is none
 }
 
+test "a poor fit of the power gets a warning, but doesn't make a stall of the pressure's scatter" {
+  fitted = fit_rows(List.filled_by(40, i => {
+    (flow, sign) = (25.0 * F64(i), if i % 2 == 0 { 1.0 } else { -1.0 })
+    (flow, 400.0 - 0.1 * flow + 9.0 * sign, 300.0 + 30.0 * sign)
+  }))
+
+  expect fitted.misfit.pressure < 3.0 and fitted.misfit.is_poor()
+  expect fitted.at(1000).stall_flow is none
+}
+
+test "a fit whose power would go below zero is refused" {
+  rows = [(0.0, 40.0, 900.0), (0.001, 30.0, 10.0), (0.002, 10.0, 1.0)]
+  expect refusal(rows).contains("100%")
+}
+
 test "a fan that falls smoothly is accepted, and is stable from its first reading to its last" {
   var rng = random.new(1)
   for _ in 0..500 {

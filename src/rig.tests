@@ -1,3 +1,4 @@
+import ./bench { Bench }
 import ./samples { Model, Speed, bench_rpm, true_power }
 
 fn stabilities(rig: Rig) -> List<Bool> { rig.branches(1000).map(branch => branch.is_stable()) }
@@ -23,6 +24,16 @@ test "two fans that are alike have a branch for each way that one or both can st
 
 test "fans whose measurements share no pressure can't be put in parallel" {
   expect stabilities(:two(:parallel, Model.weak.fan(), Model.rising.fan())) == []
+}
+
+test "two fans have a branch even where their curves barely overlap" {
+  // The weak fan's curve ends at 1,600 m³/h and 20.8 Pa.
+  readings = [(1599.0, 20.9), (2000.0, 15.0), (2400.0, 5.0)].map(((flow, pressure)) => {
+    Point { flow, pressure, power: 200.0 }
+  })
+
+  other = fan.fit(Bench { rpm: F64(bench_rpm), readings })
+  expect stabilities(:two(each(Arrangement.all), Model.weak.fan(), other)) == [true]
 }
 
 test "each of two fans stays on its own measured curve, and they add up" (
