@@ -15,9 +15,17 @@ fn attribute(tag: Str, name: Str) -> Str {
 
 fn number(text: Str) -> F64 { text.to_float() else panic("that's not a number") }
 
-// Returns the corners of each shape of a kind that's in the pressure plot, as flows and pressures.
 fn shapes(study: Study, kind: Str) -> List<List<(F64, F64)>> {
-  plot = Chart(study).pressure
+  shapes_in(Chart(study).pressure, -F64.infinity(), study, kind)
+}
+
+fn power_shapes(study: Study, kind: Str) -> List<List<(F64, F64)>> {
+  chart = Chart(study)
+  shapes_in(chart.power, chart.pressure.spot(0.0, 0.0).y + 1.0, study, kind)
+}
+
+// Returns the corners of each shape of a kind that's in a plot, in the units of its axes.
+fn shapes_in(plot: Plot, least_y: F64, study: Study, kind: Str) -> List<List<(F64, F64)>> {
   (origin, corner) = (plot.spot(0.0, 0.0), plot.spot(plot.across.limit(), plot.up.limit()))
   var found = List<List<(F64, F64)>>()
   for tag in draw(study).split('<') {
@@ -33,7 +41,8 @@ fn shapes(study: Study, kind: Str) -> List<List<(F64, F64)>> {
       Spot { x: number(x), y: number(y) }
     })
 
-    if spots[0].x > corner.x + 1.0 or spots[0].y > origin.y + 1.0 { continue }
+    if spots[0].x > corner.x + 1.0 or not (least_y < spots[0].y <= origin.y + 1.0) { continue }
+
     found.push(
       spots.map(
         spot => (
@@ -63,6 +72,13 @@ test "a drawn curve is the true one, and stays inside the scaled measurements" {
     expect 1.5 * model.lowest_flow - 0.1 <= flow <= 1.5 * model.highest_flow + 0.1
     expect pressure.is_near(2.25 * model.true_pressure(flow / 1.5), 0.1)
   }
+}
+
+test "a drawn power curve is the true one, times the cube of the speed" {
+  study = study_of(:one(Model.falling.fan()), [1500])
+  [line] = power_shapes(study, "stable") else panic("there's one curve")
+  expect spans([line]) == [(0.0, 4500.0)]
+  for (flow, power) in line { expect power.is_near(3.375 * true_power(flow / 1.5), 0.1) }
 }
 
 test "each speed is hatched up to its last peak, and labeled" {
@@ -152,6 +168,36 @@ test "each of two fans is marked on its own curve" {
   expect spans(shapes(study, "recommended")) == [(4600.0, 4600.0)]
   expect spans(shapes(study, "share")) == [(2600.0, 2600.0), (2000.0, 2000.0)]
   expect spans(shapes(study, "alone")) == [(1000.0, 3500.0), (0.0, 3000.0)]
+}
+
+// Returns the words beside the plots, with a bar after each piece.
+fn side_text(study: Study) -> Text {
+  pieces = draw(study).split('<').filter(tag => {
+    tag.starts_with("text ") and number(attribute(tag, "x")) > right + 40.0
+  })
+
+  pieces.map(tag => "{tag.cut('>').1 else panic("a tag ends")}|").join("")
+}
+
+test "the chart gives two fans' recommended speed and duty, in words and on the power plot" {
+  // At 1,000 rpm and 222 Pa, the fans take 330 W for 2,600 m³/h and 299 W for 1,988.
+  demand = Demand { duct: Duct { flow: 4588.0, pressure: 222.0 }, need: 4000.0 }
+  rig = Rig.two(:parallel, Model.hump.fan(), Model.falling.fan())
+  study = study_of(rig, [500, 1000, 2000], demand)
+  words = side_text(study)
+  expect words.starts_with("Recommended speed|1,000 rpm|4,588 m³/h at 222 Pa, for 629 W|")
+  expect words.contains("|A: 2,600 m³/h at 222 Pa, for 330 W|B: 1,988 m³/h at 222 Pa, for 299 W|")
+  expect words.contains("|1|500|2,294|55.5|78.7|45%|1,706 m³/h short|")
+  expect words.contains("|2|1,000|4,588|222|629|45%|recommended|")
+  expect words.contains("|3|2,000|9,176|888|5,035|45%|adequate|")
+
+  marks = power_shapes(study, "recommended")
+  expect marks.map(mark => (mark[0].0.round(), mark[0].1.round())) == [(4588.0, 629.0)]
+}
+
+test "the chart warns of a poor fit, and of no other" {
+  expect side_text(study_of(:one(samples.with_cliff(8)), [1000])).contains("Warning:")
+  expect not side_text(study_of(:one(Model.dip.fan()), [1000])).contains("Warning:")
 }
 
 test "two fans that are alike share one mark" {

@@ -388,3 +388,50 @@ test "two readings at one airflow give the same answer in either order" with sce
     expect result.stdout.contains("1,400  1,828  309  311   50%  unstable\n")
   })
 }
+
+// Readings at 1,000 rpm and each `step` of flow from 0, with a power of 200 + 0.05 Q.
+fn bench_file(step: Int, pressures: [Int]) -> Text {
+  rows =
+    List.filled_by(pressures.size, i => "1000,{step * i},{pressures[i]},{200 + step * i / 20}\n")
+  "rpm,flow_m3h,pressure_pa,power_w\n{rows.join("")}"
+}
+
+test "two different fans have every crossing listed, with the one that's stalled named"
+    with scenarios {
+  // At 270 Pa, the first fan gives about 630, 1,500 or 2,370 m³/h, and the second 1,682.
+  a = bench_file(500, [450, 290, 250, 270, 290, 250, 90])
+  b = bench_file(1000, [400, 350, 220, 10])
+  expected = """
+    a: 7 readings, fitted to within 0.0% in pressure and 0.0% in power.
+    b: 4 readings, fitted to within 0.0% in pressure and 0.0% in power.
+
+    a (A) and b (B) in parallel
+
+      rpm     stable m³/h  best at m³/h   Pa      W  eff.
+    1,000  3,550 to 5,662         3,853  282    593   51%
+    1,200  4,260 to 6,794         4,624  406  1,024   51%
+
+    The duct takes 270 Pa at 3,000 m³/h, of which 270 Pa is fixed. 4,000 m³/h is needed.
+
+      rpm   m³/h   Pa      W  eff.
+    1,000  2,312  270    516   34%  unstable
+                                      A: 630 m³/h at 270 Pa, for 231 W, unstable
+                                      B: 1,682 m³/h at 270 Pa, for 284 W
+    1,000  3,182  270    559   43%  unstable
+                                      A: 1,500 m³/h at 270 Pa, for 275 W, unstable
+                                      B: 1,682 m³/h at 270 Pa, for 284 W
+    1,000  4,052  270    603   50%  may not settle here
+                                      A: 2,370 m³/h at 270 Pa, for 319 W
+                                      B: 1,682 m³/h at 270 Pa, for 284 W
+    1,200  5,919  270  1,117   40%  recommended
+                                      A: 3,299 m³/h at 270 Pa, for 583 W
+                                      B: 2,620 m³/h at 270 Pa, for 534 W
+
+    Recommended: 1,200 rpm, which gives 5,919 m³/h at 270 Pa, for 1,117 W.
+
+    """
+  scenarios.run(main, autostart: false, files: [("a.csv", a.bytes), ("b.csv", b.bytes)], () => {
+    options = "--speeds 1000,1200 --duct 3000@270.001 --fixed 270 --need 4000"
+    expect run_command("./a.csv --parallel b.csv {options}") == CommandResult { stdout: expected }
+  })
+}
