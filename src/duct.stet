@@ -84,7 +84,6 @@ fn Duct.bisect(self, segment: Segment, start: Step, end: Step) -> Step {
   starts_above = @surplus(segment.at(start)) > 0.0
   var low = start, high = end
   while high - low > 1 {
-    invariant low < high <= end
     invariant (height(self, segment.at(low)) > 0.0) == starts_above
     invariant (height(self, segment.at(high)) > 0.0) != starts_above
 

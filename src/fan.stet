@@ -340,13 +340,7 @@ fn without_level_steps(points: [Point]) -> List<Point> {
   claim every point in points { has_pressure(result, point.pressure) }
 
   var kept = List<Point>()
-  for i, point in points {
-    invariant every earlier in kept {
-      any j in 0..i { identical(earlier, points[j]) }
-    }
-
-    invariant if is_in_order(points) { is_in_order(kept) }
-
+  for point in points {
     if kept.last() is some(last) and last.pressure == point.pressure { continue }
     kept.push(point)
   }

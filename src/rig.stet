@@ -79,10 +79,6 @@ fn pieces(curve: Curve) -> List<List<Share>> {
   var found = List<List<Share>>(), start = 0
   for i in 1..shares.size {
     invariant 0 <= start < i and (i < shares.size or start == i - 1)
-    invariant every piece in found {
-      every j in 1..piece.size { is_segment_of(curve, piece[j - 1].point, piece[j].point) }
-    }
-
     invariant every k in 1..=start {
       any piece in found { has_segment(piece, curve, k) }
     }

@@ -73,6 +73,7 @@ pub proof fn allowed_was_measured(rig: Rig, rpm: Rpm, state: State) {
   match rig {
     :one(only) => span_was_measured(only, rpm)
     :two(arrangement, first, second) => {
+      // Each curve is inside its measured range, and so their sum is inside the ranges' sum.
       span_was_measured(first, rpm)
       span_was_measured(second, rpm)
       if arrangement == :parallel {
