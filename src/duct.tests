@@ -141,6 +141,36 @@ test "two fans in series cross the duct where their pressures add up to its" {
   expect are_near(flows(rig, Duct { flow: 2000.0, pressure: 520.0 }), [2000.0], 0.1)
 }
 
+test "two fans in series have the crossings that a scan of their true curves finds" (
+  first: Model,
+  second: Model,
+  drawn: AnyDuct,
+) {
+  duct = drawn.at_speed(1.5)
+  found = flows(:two(:series, first.fan(), second.fan()), duct)
+  low = max(first.lowest_flow, second.lowest_flow)
+  high = min(first.highest_flow, second.highest_flow)
+
+  // The two fits together are within 0.1 Pa of the truth.
+  var last_clear: (F64, Bool)? = none
+  for i in 0..=1000 {
+    flow = low + (high - low) * F64(i) / 1000.0
+    surplus = true_surplus(duct, flow, first.true_pressure(flow) + second.true_pressure(flow))
+    if surplus.abs() < 0.1 { continue }
+    if last_clear is some((from, was_above)) {
+      count = found.count(crossing => from < crossing < flow)
+      expect (count % 2 == 1) == (was_above != (surplus > 0.0))
+    }
+
+    last_clear = (flow, surplus > 0.0)
+  }
+
+  for flow in found {
+    expect true_surplus(duct, flow, first.true_pressure(flow) + second.true_pressure(flow)).abs()
+      < 0.1
+  }
+}
+
 test "of two fans in parallel that are alike, one may be stalled, which is listed once" {
   rig = Rig.two(:parallel, Model.dip.fan(), Model.dip.fan())
 
