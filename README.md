@@ -45,19 +45,42 @@ like any other. If the fitted pressure stops falling in the tail, the curve ends
 where it does. Nothing is drawn or crossed beyond that, though the readings there keep their marks.
 
 ## What's proved
-- The recommended speed is one of those offered. Its duty point gives at least the required airflow,
-  with each fan past the end of its unstable stretch.
-- If any speed has crossings, and all of them are stable and give enough air, then a speed is
-  recommended, and no such speed uses less power.
-- One fan's curve, at any speed, stays between two of its measured airflows scaled to that speed.
+A *curve* here is the fit as the program keeps it: up to 240 straight segments for each fan. The
+proofs go from there to the results that the report and the chart are made from.
 
-These take the crossings and the unstable stretch as given. Finding them is only tested.
+- **The advice.** It's for the duct and the airflow on the command line, and every speed given there
+  is judged. The recommended speed is one of them. Each of its crossings gives at least the required
+  airflow, with each fan past the last peak of its own curve at that speed. If any speed has
+  crossings, and all of them are stable and give enough air, then a speed is recommended, and no
+  such speed uses less power at its first crossing.
+- **The unstable stretch.** It covers every rise of a fan's curve. It goes no further, unless a stall
+  was found in the readings themselves, and then it covers the curve's points up to that stall too.
+- **No false crossing.** Each is on a segment of the fans' curve. There it's within a millionth of
+  the fans' highest pressure from the duct's curve, or the two change sides within the next 2⁻⁵³ of
+  that segment.
+- **No lost crossing.** A segment has a crossing if it starts clear of the duct's curve, and ends on
+  it or on its other side. So does the first segment of a curve that starts on the duct's.
+- **The measured range.** At every corner of the fans' curve and at every crossing, each fan's
+  airflow is between two of its measured ones, scaled to that speed. So is the duct's airflow, or
+  for two fans in parallel it's between the sums of those. (That sum is proved for airflows from 0
+  to 10⁵⁰, which is far more than a file may hold.)
+- **The fan laws.** Each point of a fan's curve is a fitted one with its flow, pressure and power
+  scaled by the speed, its square and its cube, and no fitted pressure is left out.
+- **The fans' curve.** For one fan, it has just the segments of that fan's own. At each corner of two
+  fans' curve their powers add up, and so do their flows in parallel or their pressures in series.
 
 ## What's only tested
-- The fit, the fan laws, the unstable stretch, the tail and where a curve ends, against fans whose
-  true curves are known.
-- That every crossing is found and none is false. One fan is compared with a fine scan of its true
-  curve, two in parallel with Newton's method, and two in series with a worked example.
-- That two fans together each stay inside their measured range.
-- The chart, by reading its curves, contours and marks back from the SVG.
-- The report, reading the input, and refusing what can't be right.
+- The fit, the tail, where a curve ends and finding a stall in the readings, against fans whose true
+  curves are known. Also that the order of the rows changes nothing.
+- That two fans' curve has every way that they can run, with each fan on its own curve and both at
+  one pressure or flow. Parallel is compared with Newton's method, and series with a fine scan.
+- A duct that touches a segment, or crosses it twice, between two ends that are on the same side.
+- That a duct through the first or the last reading crosses there, if the fit goes through it.
+- That crossings are in order of flow and listed once, and that a tie goes to the slower speed.
+- The chart, by reading its curves, contours, marks and words back from the SVG.
+- The report, reading the input, and refusing what can't be right. The proofs don't rule out a panic
+  or a NaN either.
+
+## What's checked as it runs
+Every number in a file or an option is checked against its range as it's read. Each fit is checked
+for swinging between readings and for being over 100% efficient, and the file is refused if it is.
