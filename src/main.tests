@@ -435,3 +435,18 @@ test "two different fans have every crossing listed, with the one that's stalled
     expect run_command("./a.csv --parallel b.csv {options}") == CommandResult { stdout: expected }
   })
 }
+
+test "ditto marks in a column of notes don't hide the readings between them" with scenarios {
+  text = """
+    rpm,flow_m3h,pressure_pa,power_w,note
+    1000,0,400,200,damper on
+    1000,1000,300,250,"
+    1000,1500,350,250,surging
+    1000,2000,300,300,"
+    1000,3000,150,350,damper off
+    """
+  scenarios.run(main, autostart: false, files: [("fan.csv", text.bytes)], () => {
+    expect run_command("fan.csv --speeds 1000 --duct 1200@290")
+      == refused("fan.csv: line 3: a quote runs over lines that look like readings, so remove it")
+  })
+}
