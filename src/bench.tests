@@ -45,6 +45,30 @@ test "every row becomes a reading, even a repeated one" (first: RowFlow, rest: L
   expect parse(text).readings.map(reading => reading.flow) == flows.map(flow => F64(flow))
 }
 
+// Returns a file with `notes[0]` in its header, and a row for each of the other notes.
+fn with_notes(column: Int, notes: [Str]) -> Text {
+  var text = ""
+  for i, note in notes {
+    line: Text = if i == 0 { header.trim() } else { "900,{i},10,3" }
+    var cells = line.split(',').list()
+    cells.insert(column, note)
+    text.add("{cells.join(",")}\n")
+  }
+
+  text
+}
+
+test "whatever quotes are in the notes, a file is refused or every row is a reading" {
+  notes = List.filled_by(4, _ => each("ok", "\"", "\"open", "shut\""))
+  read = parse(with_notes(each(0..=4), notes)) catch _ { return }
+  expect read.readings.map(reading => reading.flow) == [1.0, 2.0, 3.0]
+}
+
+test "a note in quotes may have commas, numbers and several lines" {
+  note = each("\"1,2,3,4,5\"", "\"belt, seals, motor,\nguard, and duct 2, all ok\"", "\"20\r\n21\"")
+  expect parse(with_notes(each(0..=4), [note, note, "", note])).readings.size == 3
+}
+
 test "a row isn't refused as over 100% efficient unless it is" {
   expect refusal("{header}900,3600,300,300\n") == "accepted"
 }
