@@ -42,6 +42,8 @@
   themselves, unless it's within the tail. So very scattered readings err toward unstable.
 - A file needs readings at three clearly different airflows, and a fitted pressure that starts above
   zero and changes by over 0.1%.
+- A quoted cell may have several lines. But if three numbers stand alone between its commas and line
+  breaks, it's taken for rows between two stray quotes, and the file is refused.
 - A file is refused if a reading or the fit is over 100% efficient, or if the fit swings by over 20%
   of the largest reading between two neighboring ones.
 - A curve ends early if its fitted pressure reaches zero. The file is refused if that would leave

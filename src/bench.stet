@@ -18,9 +18,26 @@ fn Row.point(self) -> Point {
   Point { flow: @flow_m3h, pressure: @pressure_pa, power: @power_w }
 }
 
+const cell_ends = ascii_set(",\n")
+
+// Two stray quotes, such as ditto marks, make one cell of the rows between them. A row has four
+// numbers, so a cell of several lines with three is taken for rows, even if one is mistyped.
+fn check_hides_no_row(cells: [Text], line: Int) {
+  for cell in cells {
+    if not cell.has('\n') { continue }
+    if cell.split_in(cell_ends).count(piece => piece.trim().to_float() is not none) >= 3 {
+      fail BadReadings {
+        message: "line {line}: a quote runs over lines that look like readings, so remove it",
+      }
+    }
+  }
+}
+
 fn read_rows(text: Str) -> List<Row> {
   var reader = csv.named_reader(text, ','), rows = List<Row>()
+  check_hides_no_row(reader.names, reader.line)
   while reader.next() {
+    check_hides_no_row(reader.row, reader.line)
     row = reader.decode<Row>(csv.RecordOptions { trim_cells: true })
     if row.point().efficiency() > 100.0 {
       fail BadReadings {
