@@ -309,6 +309,13 @@ test "a rise in the last readings that stays in the tail isn't a stall" with sce
   })
 }
 
+test "one reading in the tail doesn't make a whole fan unstable" with scenarios {
+  with_pressures([400, 352, 210, 0, each(0, 18)], () => {
+    result = run_command("fan.csv --speeds 1400 --duct 2000@200 --need 1500")
+    expect result.exit_code == 0 and result.stdout.contains("Recommended: 1,400 rpm")
+  })
+}
+
 test "a rise in the last readings that goes above the tail is a stall" with scenarios {
   expected = """
     fan: 5 readings, fitted to within 0.0% in pressure and 0.0% in power.
