@@ -38,6 +38,9 @@ pub fn Misfit.is_poor(self) -> Bool { max(@pressure, @power) > tolerable_percent
 // Returns the flow at the top of the last clear rise in the sorted readings that isn't within the
 // tail. If there are many, neighbors are averaged, so that scatter isn't taken for a rise.
 fn last_rise(readings: [Point], highest_pressure: F64, tail_flow: F64) -> F64? {
+  // No reading in the tail is ever the top of a stall.
+  claim if result is some(flow) { flow <= tail_flow }
+
   count = 1 + readings.size / 50
   least_rise = F64(count) * highest_pressure * tolerable_percent / 100.0
   if count == 1 { return last_jump(readings, least_rise, tail_flow) }
