@@ -7,9 +7,9 @@
 - **Where does the unstable stretch begin?** For now it's every airflow up to the last peak of the
   fitted pressure that isn't a rise within the tail. That includes the falling part on the left of a
   stall dip, where the fan is already stalled.
-- **Is a rise that begins just before the tail a stall, if it stays under 5%?** For now it may be,
-  since only a rise that lies within the tail is let off. An example is readings of 400, 352, 210, 0
-  and 18 Pa, where the fit is still above 5% at the reading of 0.
+- **Is a rise among readings under 5% a stall, if the fit there is above 5%?** For now it is, since
+  that isn't the tail. Last readings of 82, 9, 18 and 0 Pa, of 400, can lift the fit to 21 Pa, and
+  then all that's before them is unstable. The tail could be judged by the readings alone.
 - **Should the tail count toward how well the fit matches?** For now it does. So scatter there can
   bring the poor-fit warning, and with it the stricter look at rises in the readings above the tail.
 - **Are two different pressures at one airflow a stall, or scatter?** A stalling fan can give both,
@@ -39,7 +39,7 @@
 - The fit is a smoothing spline, which is as stiff as a parabola unless the readings call for more.
 - A fit that misses a reading by over 3% of the largest gets a warning, in the report and the chart.
   If it's the pressure's, the unstable stretch also covers the last rise of over 3% in the readings
-  themselves, unless it's within the tail. So very scattered readings err toward unstable.
+  themselves, unless its top is in the tail. So very scattered readings err toward unstable.
 - A file needs readings at three clearly different airflows, and a fitted pressure that starts above
   zero and changes by over 0.1%.
 - A quoted cell may have several lines. But if three numbers stand alone between its commas and line

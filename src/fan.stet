@@ -35,8 +35,8 @@ const tolerable_percent = 3.0
 
 pub fn Misfit.is_poor(self) -> Bool { max(@pressure, @power) > tolerable_percent }
 
-// Returns the flow at the top of the last clear rise in the sorted readings that isn't within the
-// tail. If there are many, neighbors are averaged, so that scatter isn't taken for a rise.
+// Returns the flow at the top of the last clear rise in the sorted readings before the tail. If
+// there are many, neighbors are averaged, so that scatter isn't taken for a rise.
 fn last_rise(readings: [Point], highest_pressure: F64, tail_flow: F64) -> F64? {
   // No reading in the tail is ever the top of a stall.
   claim if result is some(flow) { flow <= tail_flow }
@@ -46,7 +46,7 @@ fn last_rise(readings: [Point], highest_pressure: F64, tail_flow: F64) -> F64? {
   if count == 1 { return last_jump(readings, least_rise, tail_flow) }
   pressures = average_repeats(readings)
   for i in reverse count..readings.size - count + 1 {
-    if readings[i - 1].flow > tail_flow { continue }
+    if not (readings[i + count - 1].flow <= tail_flow) { continue }
     var rise = 0.0
     for j in 0..count { rise += pressures[i + j] - pressures[i + j - count] }
     if rise > least_rise { return readings[i + count - 1].flow }
@@ -58,11 +58,13 @@ fn last_rise(readings: [Point], highest_pressure: F64, tail_flow: F64) -> F64? {
 // Readings at one flow are in no order, so a rise may go from the lowest of them to the highest,
 // or to the highest at the next flow.
 fn last_jump(readings: [Point], least_rise: F64, tail_flow: F64) -> F64? {
+  claim if result is some(flow) { flow <= tail_flow }
+
   groups = readings.chunks_by(reading => reading.flow)
   for i, group in reverse groups {
     top = group[group.size - 1]
     for foot in [group[0], groups[max(i - 1, 0)][0]] {
-      if foot.flow <= tail_flow and top.pressure - foot.pressure > least_rise { return top.flow }
+      if top.flow <= tail_flow and top.pressure - foot.pressure > least_rise { return top.flow }
     }
   }
 
