@@ -457,3 +457,14 @@ test "ditto marks in a column of notes don't hide the readings between them" wit
       == refused("fan.csv: line 3: a quote runs over lines that look like readings, so remove it")
   })
 }
+
+test "a stall that climbs back over two readings isn't recommended" with scenarios {
+  // From 5,000 to 7,000 m³/h, the pressure rises by 5% of the highest.
+  pressures = [400, 394, 382, 367, 349, 262, 272, 282, 256, 228, 199, 168, 135, 101, 66, 0]
+  rows = List.filled_by(pressures.size, i => "1400,{1000 * i},{pressures[i]},900")
+  with_rows(rows.map(row => row[..]), () => {
+    result = run_command("fan.csv --speeds 1400 --duct 6000@272 --need 5500")
+    expect (result.exit_code, result.stderr) == (1, none_adequate)
+    expect result.stdout.contains("1,400  7,000 to 15,000 ")
+  })
+}
