@@ -279,3 +279,26 @@ test "what a refusal says of the pressure is true of the readings or of the fit"
 
   expect reasons.count(reason => reason.contains("pressure")) == 3
 }
+
+test "with a poor fit, a rise of over 3% is unstable to its top, however many readings it takes" {
+  var rng = random.new(1), poor_fits = 0
+  for _ in 0..400 {
+    // The pressure drops suddenly, and climbs back over `steps` readings.
+    (count, steps, climb) = (rng.between(12, 45), rng.between(1, 4), F64(rng.between(4, 30)))
+    peak = rng.between(steps + 2, count - 4)
+    pressures = List.filled_by(count, i => {
+      sound = 400.0 - 340.0 * (F64(i) / F64(count - 1)).powi(2)
+      at_peak = 400.0 - 340.0 * (F64(peak) / F64(count - 1)).powi(2)
+      if peak - steps <= i < peak { at_peak - climb * F64(peak - i) } else { sound }
+    })
+
+    fitted = fit_rows(List.filled_by(count, i => (100.0 * F64(i), pressures[i], 900.0)))
+    if fitted.misfit.pressure <= 3.0 { continue }
+    poor_fits += 1
+    stall_flow = fitted.at(1000).stall_flow else 0.0
+    expect stall_flow < 100.0 * F64(peak + 2)
+    if climb * F64(steps) > 12.0 { expect stall_flow >= 100.0 * F64(peak) }
+  }
+
+  expect poor_fits > 100
+}
