@@ -39,7 +39,8 @@
 - The fit is a smoothing spline, which is as stiff as a parabola unless the readings call for more.
 - A fit that misses a reading by over 3% of the largest gets a warning, in the report and the chart.
   If it's the pressure's, the unstable stretch also covers the last rise of over 3% in the readings
-  themselves, unless its top is in the tail. So very scattered readings err toward unstable.
+  themselves, however many it's spread over, unless its top is in the tail. So very scattered
+  readings err toward unstable.
 - A file needs readings at three clearly different airflows, and a fitted pressure that starts above
   zero and changes by over 0.1%.
 - A quoted cell may have several lines. But if three numbers stand alone between its commas and line

@@ -35,40 +35,44 @@ const tolerable_percent = 3.0
 
 pub fn Misfit.is_poor(self) -> Bool { max(@pressure, @power) > tolerable_percent }
 
-// Returns the flow at the top of the last clear rise in the sorted readings before the tail. If
-// there are many, neighbors are averaged, so that scatter isn't taken for a rise.
+// Returns the flow at the top of the last clear rise in the sorted readings before the tail,
+// however many of them it's spread over.
 fn last_rise(readings: [Point], highest_pressure: F64, tail_flow: F64) -> F64? {
   // No reading in the tail is ever the top of a stall.
   claim if result is some(flow) { flow <= tail_flow }
 
   count = 1 + readings.size / 50
-  least_rise = F64(count) * highest_pressure * tolerable_percent / 100.0
-  if count == 1 { return last_jump(readings, least_rise, tail_flow) }
-  pressures = average_repeats(readings)
-  for i in reverse count..readings.size - count + 1 {
-    if not (readings[i + count - 1].flow <= tail_flow) { continue }
-    var rise = 0.0
-    for j in 0..count { rise += pressures[i + j] - pressures[i + j - count] }
-    if rise > least_rise { return readings[i + count - 1].flow }
+  points = if count == 1 { in_any_order(readings) } else { moving_average(readings, count) }
+  before_tail = points.filter(point => point.flow <= tail_flow)
+  least_rise = highest_pressure * tolerable_percent / 100.0
+  var top = try before_tail.last()
+  for _, foot in reverse before_tail {
+    if foot.pressure > top.pressure { top = foot }
+    if top.pressure - foot.pressure > least_rise { return top.flow }
   }
 
   none
 }
 
-// Readings at one flow are in no order, so a rise may go from the lowest of them to the highest,
-// or to the highest at the next flow.
-fn last_jump(readings: [Point], least_rise: F64, tail_flow: F64) -> F64? {
-  claim if result is some(flow) { flow <= tail_flow }
+// Readings at one flow are in no order, so the lowest is put both before and after the others.
+fn in_any_order(readings: [Point]) -> List<Point> {
+  readings.chunks_by(reading => reading.flow).flat_map(group => group + [group[0]])
+}
 
-  groups = readings.chunks_by(reading => reading.flow)
-  for i, group in reverse groups {
-    top = group[group.size - 1]
-    for foot in [group[0], groups[max(i - 1, 0)][0]] {
-      if top.flow <= tail_flow and top.pressure - foot.pressure > least_rise { return top.flow }
+// Averages each `count` neighbors, so that a long log's scatter isn't taken for a rise. An average
+// is put at the last of its flows.
+fn moving_average(readings: [Point], count: Int) -> List<Point> {
+  pressures = average_repeats(readings)
+  var averages = List<Point>(), total = 0.0
+  for i, reading in readings {
+    total += pressures[i]
+    if i >= count { total -= pressures[i - count] }
+    if i >= count - 1 {
+      averages.push(Point { ..reading, pressure: total / F64(count) })
     }
   }
 
-  none
+  averages
 }
 
 // Returns, for each of the sorted readings, the average pressure of all those at its flow.

@@ -296,7 +296,8 @@ test "with a poor fit, a rise of over 3% is unstable to its top, however many re
     if fitted.misfit.pressure <= 3.0 { continue }
     poor_fits += 1
     stall_flow = fitted.at(1000).stall_flow else 0.0
-    expect stall_flow < 100.0 * F64(peak + 2)
+    expect fitted.cliff_flow
+      == if climb * F64(steps) > 12.0 { some(100.0 * F64(peak)) } else { none }
     if climb * F64(steps) > 12.0 { expect stall_flow >= 100.0 * F64(peak) }
   }
 
