@@ -468,3 +468,17 @@ test "a stall that climbs back over two readings isn't recommended" with scenari
     expect result.stdout.contains("1,400  7,000 to 15,000 ")
   })
 }
+
+test "a logger that's left running at one airflow doesn't hide a stall at another" with scenarios {
+  // The pressure jumps from 223 Pa at 1,800 m³/h to 278 Pa at 2,000.
+  sweep = List.filled_by(21, i => {
+    x = F64(i) / 20.0
+    "1400,{200 * i},{400.0 - 100.0 * x - 290.0 * x * x - if i < 10 { 163.0 * x } else { 0.0 }},900"
+  })
+
+  rows = sweep + List.filled_by(each(0, 2000), i => "1400,3000,{148 + 28 * (i % 2)},900")
+  with_rows(rows.map(row => row[..]), () => {
+    result = run_command("fan.csv --speeds 1400 --duct 1500@255 --need 1000")
+    expect (result.exit_code, result.stderr) == (1, none_adequate)
+  })
+}
