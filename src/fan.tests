@@ -303,3 +303,29 @@ test "with a poor fit, a rise of over 3% is unstable to its top, however many re
 
   expect poor_fits > 100
 }
+
+test "wherever a long log's readings are crowded, its stall is found and none is made up" {
+  (jump, extra, spread) = (each(0.0, 90.0), each(100, 1000), each(0.0, 0.05, 0.3))
+  var rng = random.new(extra)
+  for _ in 0..10 {
+    // A sweep has a reading at each 200 m³/h, and the scattered ones crowd around `crowd`.
+    (cliff, crowd) = (0.05 * F64(rng.between(6, 12)) - 0.01, (1.0 - spread) * rng.float())
+    places = List.filled_by(21, i => (F64(i) / 20.0, 0.0)) + List.filled_by(extra, i => {
+      (crowd + spread * F64(i) / F64(extra), if i % 2 == 0 { 14.0 } else { -14.0 })
+    })
+
+    fitted = fit_rows(places.map(((x, error)) => {
+      loss = if x < cliff { jump * x / cliff } else { 0.0 }
+      (4000.0 * x, 400.0 - 100.0 * x - 250.0 * x * x - loss + error, 900.0)
+    }))
+
+    if jump == 0.0 {
+      expect fitted.at(1000).stall_flow is none
+    } else {
+      expect fitted.at(1000).stall_flow is some(flow) and flow >= 4000.0 * cliff
+
+      // The fit may have a later peak of its own, but the readings don't.
+      if fitted.cliff_flow is some(flow) { expect flow < 4000.0 * (cliff + 0.05) }
+    }
+  }
+}
