@@ -41,6 +41,8 @@
   If it's the pressure's, the unstable stretch also covers the last rise of over 3% in the readings
   themselves, however many it's spread over, unless its top is in the tail. So very scattered
   readings err toward unstable.
+- From 50 readings up, that rise is sought in averages of neighbors: a fiftieth of the readings plus
+  one, but never over more than 2.5% of the measured flows.
 - A file needs readings at three clearly different airflows, and a fitted pressure that starts above
   zero and changes by over 0.1%.
 - A quoted cell may have several lines. But if three numbers stand alone between its commas and line

@@ -59,17 +59,29 @@ fn in_any_order(readings: [Point]) -> List<Point> {
   readings.chunks_by(reading => reading.flow).flat_map(group => group + [group[0]])
 }
 
-// Averages each `count` neighbors, so that a long log's scatter isn't taken for a rise. An average
+// An average spans at most this share of the measured flows, which is a little more than in any
+// evenly spaced log. Where a log is sparse, a wider one would smooth a stall away.
+const widest_average = 0.025
+
+// Averages up to `count` neighbors, so that a long log's scatter isn't taken for a rise. An average
 // is put at the last of its flows.
 fn moving_average(readings: [Point], count: Int) -> List<Point> {
   pressures = average_repeats(readings)
-  var averages = List<Point>(), total = 0.0
-  for i, reading in readings {
-    total += pressures[i]
-    if i >= count { total -= pressures[i - count] }
-    if i >= count - 1 {
-      averages.push(Point { ..reading, pressure: total / F64(count) })
+  width = widest_average * (readings[readings.size - 1].flow - readings[0].flow)
+  var averages = List<Point>(), total = 0.0, end = 0
+  for start, first in readings {
+    old_end = end
+    while end < min(start + count, readings.size) and readings[end].flow <= first.flow + width {
+      total += pressures[end]
+      end += 1
     }
+
+    // With no new reading, it would only be a noisier part of the average before it.
+    if end > old_end {
+      averages.push(Point { ..readings[end - 1], pressure: total / F64(end - start) })
+    }
+
+    total -= pressures[start]
   }
 
   averages

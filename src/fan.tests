@@ -329,3 +329,11 @@ test "wherever a long log's readings are crowded, its stall is found and none is
     }
   }
 }
+
+test "an average is of close neighbors only, and is put at the last of them" {
+  readings = [(0.0, 9.0), (10.0, 6.0), (20.0, 3.0), (24.0, 0.0), (500.0, 7.0), (1000.0, 1.0)].map(
+    ((flow, pressure)) => Point { flow, pressure, power: 1.0 }
+  )
+  expect moving_average(readings, 3).map(point => (point.flow, point.pressure))
+    == [(20.0, 6.0), (24.0, 3.0), (500.0, 7.0), (1000.0, 1.0)]
+}
