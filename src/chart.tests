@@ -207,6 +207,15 @@ test "two fans that are alike share one mark" {
   expect draw(study).contains(">A, B<")
 }
 
+test "two fans with the same readings at different speeds each have their own mark" {
+  // At 223 Pa, the first fan gives 2,592 m³/h and the second 2,058.
+  demand = Demand { duct: Duct { flow: 4400.0, pressure: 200.0 }, need: 4000.0 }
+  study =
+    study_of(:two(:parallel, Model.hump.fan(), Model.hump.measured_at(1100.0)), [1000], demand)
+  expect spans(shapes(study, "share")) == [(2600.0, 2600.0), (2100.0, 2100.0)]
+  expect not draw(study).contains(">A, B<")
+}
+
 test "nothing is drawn beyond where a fan levels out, apart from its readings" {
   fan = samples.with_tail()
   study = study_of(:one(fan), [500, 1000])

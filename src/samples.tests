@@ -40,6 +40,11 @@ const fitted: List<Fan> = Model.all.map(model => model.fit())
 
 pub fn Model.fan(self) -> Fan { fitted[Int(self)] }
 
+// Another fan, which gave the same readings at a different speed.
+pub fn Model.measured_at(self, rpm: bench.MeasuredRpm) -> Fan {
+  fan.fit(Bench { ..@fan().bench, rpm }) catch e { panic("{e.message}") }
+}
+
 // A fan whose pressure jumps by about 50 Pa between the readings at 440 and 460 m³/h.
 pub fn with_cliff(steps: Int) -> Fan {
   readings = (List.filled_by(steps + 1, i => F64(i) / F64(steps)) + [0.44, 0.46]).map(x => {
