@@ -216,6 +216,25 @@ test "two fans with the same readings at different speeds each have their own ma
   expect not draw(study).contains(">A, B<")
 }
 
+test "whichever two fans are recommended, each is marked where it runs, on its own curve" {
+  (first, second) = (each(Model.hump, Model.falling), each(Model.hump, Model.falling))
+  fans = [first.fan(), second.measured_at(each(900.0, 1000.0, 1100.0))]
+  (arrangement, duct) = each(
+    (rig.Arrangement.parallel, Duct { flow: 4400.0, pressure: 200.0 }),
+    (rig.Arrangement.series, Duct { flow: 2200.0, pressure: 450.0 }),
+  )
+  study = study_of(:two(arrangement, fans[0], fans[1]), [1000], Demand { duct, need: 100.0 })
+  best = study.advice?.best else panic("these ducts suit the fans")
+  (marks, curves) = (shapes(study, "share"), shapes(study, "alone"))
+  for i, share in best.duty.shares {
+    own = fans[i].at(1000).points
+    expect any k, mark in marks {
+      (mark[0].0 - share.point.flow).hypot(mark[0].1 - share.point.pressure) < 0.5
+        and curves[k][curves[k].size - 1].0.is_near(own[own.size - 1].flow, 0.5)
+    }
+  }
+}
+
 test "nothing is drawn beyond where a fan levels out, apart from its readings" {
   fan = samples.with_tail()
   study = study_of(:one(fan), [500, 1000])
