@@ -98,7 +98,7 @@ pub fn Study.solos(self) -> List<Solo> {
   :two(_, first, second) = @rig else return []
   best = @advice?.best else return []
   (a, b) = (best.duty.shares[0].point, best.duty.shares[1].point)
-  if first.points == second.points { return [solo("A, B", first, best.rpm, a)] }
+  if first.at(best.rpm) == second.at(best.rpm) { return [solo("A, B", first, best.rpm, a)] }
   [solo("A", first, best.rpm, a), solo("B", second, best.rpm, b)]
 }
 
