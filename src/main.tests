@@ -482,3 +482,15 @@ test "a logger that's left running at one airflow doesn't hide a stall at anothe
     expect (result.exit_code, result.stderr) == (1, none_adequate)
   })
 }
+
+test "a duct with next to no resistance crosses at an efficiency of 0%, with no minus sign"
+    with scenarios {
+  rows = [
+    "1000,0,400,900", "1000,1000,308,900", "1000,2000,180,900", "1000,2900,0,900",
+    "1000,3000,0,900",
+  ]
+  with_rows(rows, () => {
+    result = run_command("fan.csv --speeds 1000 --duct 3000@0.000001 --need 100")
+    expect result.stdout.contains(" 900    0%  recommended\n")
+  })
+}
