@@ -165,6 +165,9 @@ fn find_tail(fitted: [Point], readings: [Point]) -> F64 {
 fn end_curve(fitted: [Point], tail_flow: F64) -> List<Point> {
   claim if is_in_order(fitted) { is_in_order(result) }
 
+  // No pressure is below zero, even by rounding.
+  claim every point in result { not (point.pressure < 0.0) }
+
   for i, point in fitted {
     if point.pressure < 0.0 {
       return if i == 0 { [] } else { fitted[..i] + [fall_to(0.0, fitted[i - 1], point)] }
