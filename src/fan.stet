@@ -147,7 +147,8 @@ fn tail_limit(fitted: [Point]) -> F64 { (0.05 + 1e-6) * top_pressure(fitted) }
 
 // Returns the point between two others at which the pressure has fallen to `level`.
 fn fall_to(level: F64, above: Point, below: Point) -> Point {
-  above.toward(below, (above.pressure - level) / (above.pressure - below.pressure))
+  share = (above.pressure - level) / (above.pressure - below.pressure)
+  Point { ..above.toward(below, share), pressure: level }
 }
 
 // Returns the flow beyond which the fit and the sorted readings all stay at or under `tail_limit`.
