@@ -1,6 +1,15 @@
 # Notes
 
 ## Open questions
+- **Is a rise of 3 to 6% in the readings a stall, if the fit is good?** For now it isn't, unless the
+  fit rises too, since scatter of 3% each way looks the same. So a small, sudden stall can be
+  recommended with no warning. A long log's averages can hide one of that size from a poor fit too.
+  The alternative is to hatch every rise of over 3%, and with it more fans that are only noisy.
+- **May a speed fall short of the required airflow by rounding?** For now it may not. So a duct
+  through a reading is often "0.0008 m³/h short", even if the fit goes through that reading, and a
+  faster speed is recommended, or none. The alternative is a tolerance, such as 0.001%.
+- **Should `--speeds 1,450` be refused?** For now it's two speeds, 1 and 450 rpm, though the report
+  writes 1,450 for one.
 - **Should efficiency include the motor's losses?** Under the spec's fan laws, efficiency is constant
   along a parabola through the origin, so its contours can't close by themselves. For now an island
   is closed by the slowest and the fastest speed, and power is whatever the bench measured.
@@ -56,7 +65,8 @@
 - Two fans have a curve only where each has its own, and are refused if that's nowhere. Their state
   is unstable if either fan's is.
 - The fans' curve meets the duct's if they're within a millionth of the fans' highest pressure, which
-  allows for the fit's rounding. Neighboring points that are all that close are one crossing.
+  allows for the fit's rounding. Neighboring points that are all that close are one crossing, or
+  sometimes two if a peak, a valley or the end of the unstable stretch is among them.
 - Two crossings that only swap two fans of the same model are shown as one.
 - Efficiency is shaded on the stable stretch only, at six round levels below the best. With one
   speed, the shading runs along the curve.

@@ -40,9 +40,10 @@ NOTES.md has the choices that were made where the spec is silent.
 ## A fan's tail
 Readings can't settle what happens near free delivery. A fan's *tail* is the stretch at its
 high-flow end where its fitted pressure and its readings all stay at or under 5% of its highest
-fitted pressure. A rise within the tail is never a stall, but one that reaches above 5% is judged
-like any other. If the fitted pressure stops falling in the tail, the curve ends at the first place
-where it does. Nothing is drawn or crossed beyond that, though the readings there keep their marks.
+fitted pressure. A rise within the tail is never a stall, and nor is one in the readings that ends
+there, but one that reaches above 5% is judged like any other. If the fitted pressure stops falling
+in the tail, the curve ends at the first place where it does. Nothing is drawn or crossed beyond
+that, though the readings there keep their marks.
 
 ## What's proved
 A *curve* here is the fit as the program keeps it: up to 240 straight segments for each fan. The
@@ -76,11 +77,13 @@ proofs go from there to the results that the report and the chart are made from.
   one pressure or flow. Parallel is compared with Newton's method, and series with a fine scan.
 - A duct that touches a segment, or crosses it twice, between two ends that are on the same side.
 - That a duct through the first or the last reading crosses there, if the fit goes through it.
-- That crossings are in order of flow and listed once, and that a tie goes to the slower speed.
+- That crossings are in order of flow and listed once (NOTES.md has an exception), and that a tie
+  goes to the slower speed.
 - The chart, by reading its curves, contours, marks and words back from the SVG.
 - The report, reading the input, and refusing what can't be right. The proofs don't rule out a panic
   or a NaN either.
 
 ## What's checked as it runs
-Every number in a file or an option is checked against its range as it's read. Each fit is checked
-for swinging between readings and for being over 100% efficient, and the file is refused if it is.
+Every number in a file or an option is checked against its range as it's read, and every cell of
+several lines for rows between stray quotes. Each fit is checked for swinging between readings and
+for being over 100% efficient, and the file is refused if it is.
