@@ -165,6 +165,9 @@ fn find_tail(fitted: [Point], readings: [Point]) -> F64 {
 // A curve ends early where its pressure reaches zero, or where it first stops falling in the tail.
 fn end_curve(fitted: [Point], tail_flow: F64) -> List<Point> {
   claim if is_in_order(fitted) { is_in_order(result) }
+  claim if is_in_order(fitted) {
+    every point in result { fitted[0].flow <= point.flow <= fitted[fitted.size - 1].flow }
+  }
 
   // No pressure is below zero, even by rounding.
   claim every point in result { not (point.pressure < 0.0) }
