@@ -494,3 +494,109 @@ test "a duct with next to no resistance crosses at an efficiency of 0%, with no 
     expect result.stdout.contains(" 900    0%  recommended\n")
   })
 }
+
+fn with_file(name: Str, text: Str, scene: fn()) {
+  scenarios.run(main, autostart: false, files: [(name, text.bytes)], scene)
+}
+
+// Pressure is 400 - 0.000025 Q², so the fit goes through each reading.
+const roof = """
+  rpm,flow_m3h,pressure_pa,power_w
+  1000,0,400,420
+  1000,2000,300,500
+  1000,3600,76,564
+  """
+
+test "a speed that gives just the airflow that's needed is recommended" with scenarios {
+  expected = """
+    roof: 3 readings, fitted to within 0.0% in pressure and 0.0% in power.
+
+      rpm  stable m³/h  best at m³/h   Pa    W  eff.
+    1,000   0 to 3,600         2,160  283  506   34%
+    1,200   0 to 4,320         2,592  408  875   34%
+
+    The duct takes 300 Pa at 2,000 m³/h. 2,000 m³/h is needed.
+
+      rpm   m³/h   Pa    W  eff.
+    1,000  2,000  300  500   33%  recommended
+    1,200  2,400  432  864   33%  adequate
+
+    Recommended: 1,000 rpm, which gives 2,000 m³/h at 300 Pa, for 500 W.
+
+    """
+  with_file("roof.csv", roof, () => {
+    expect run_command("roof.csv --speeds 1000,1200 --duct 2000@300")
+      == CommandResult { stdout: expected }
+  })
+}
+
+test "a speed that's short by under 0.01% is recommended" with scenarios {
+  expected = """
+    roof: 3 readings, fitted to within 0.0% in pressure and 0.0% in power.
+
+      rpm  stable m³/h  best at m³/h   Pa    W  eff.
+    1,000   0 to 3,600         2,160  283  506   34%
+    1,200   0 to 4,320         2,592  408  875   34%
+
+    The duct takes 319 Pa at 1,800 m³/h. 1,800 m³/h is needed.
+
+      rpm   m³/h   Pa    W  eff.
+    1,000  1,800  319  492   32%  recommended
+    1,200  2,160  459  850   32%  adequate
+
+    Recommended: 1,000 rpm, which gives 1,800 m³/h at 319 Pa, for 492 W.
+
+    """
+  with_file("roof.csv", roof, () => {
+    expect run_command("roof.csv --speeds 1000,1200 --duct 1800@319 --need 1800.17")
+      == CommandResult { stdout: expected }
+  })
+}
+
+test "a speed that's short by over 0.01% shows its whole shortfall" with scenarios {
+  expected = """
+    roof: 3 readings, fitted to within 0.0% in pressure and 0.0% in power.
+
+      rpm  stable m³/h  best at m³/h   Pa    W  eff.
+    1,000   0 to 3,600         2,160  283  506   34%
+    1,200   0 to 4,320         2,592  408  875   34%
+
+    The duct takes 319 Pa at 1,800 m³/h. 1,800 m³/h is needed.
+
+      rpm   m³/h   Pa    W  eff.
+    1,000  1,800  319  492   32%  0.19 m³/h short
+    1,200  2,160  459  850   32%  recommended
+
+    Recommended: 1,200 rpm, which gives 2,160 m³/h at 459 Pa, for 850 W.
+
+    """
+  with_file("roof.csv", roof, () => {
+    expect run_command("roof.csv --speeds 1000,1200 --duct 1800@319 --need 1800.19")
+      == CommandResult { stdout: expected }
+  })
+}
+
+test "two fans that give just the airflow that's needed are recommended" with scenarios {
+  expected = """
+    roof: 3 readings, fitted to within 0.0% in pressure and 0.0% in power.
+
+    roof (A) and roof (B) in parallel
+
+      rpm  stable m³/h  best at m³/h   Pa      W  eff.
+    1,000   0 to 7,200         4,320  283  1,013   34%
+
+    The duct takes 300 Pa at 4,000 m³/h. 4,000 m³/h is needed.
+
+      rpm   m³/h   Pa      W  eff.
+    1,000  4,000  300  1,000   33%  recommended
+                                      A: 2,000 m³/h at 300 Pa, for 500 W
+                                      B: 2,000 m³/h at 300 Pa, for 500 W
+
+    Recommended: 1,000 rpm, which gives 4,000 m³/h at 300 Pa, for 1,000 W.
+
+    """
+  with_file("roof.csv", roof, () => {
+    expect run_command("roof.csv --parallel roof.csv --speeds 1000 --duct 4000@300")
+      == CommandResult { stdout: expected }
+  })
+}
