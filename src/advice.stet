@@ -15,19 +15,22 @@ pub data Recommendation { rpm: Rpm, duty: State }
 
 pub data Advice { demand: Demand, outcomes: List<Outcome>, best: Recommendation? }
 
+// The flow is short of the need by at most 0.01% of it. Near that limit, neither step rounds.
+spec fn is_enough(flow: F64, need: Positive) -> Bool { flow >= need or (need - flow) * 1e4 <= need }
+
 // Every fan is past the end of its unstable stretch, and there's enough air.
-spec fn is_good(duty: State, need: F64) -> Bool {
-  duty.total.flow >= need and every share in duty.shares {
+spec fn is_good(duty: State, need: Positive) -> Bool {
+  is_enough(duty.total.flow, need) and every share in duty.shares {
     if share.stall_flow is some(stall_flow) { share.point.flow > stall_flow }
   }
 }
 
 // The fans may settle at any of the crossings, so all of them have to be good.
-pub spec fn is_adequate(outcome: Outcome, need: F64) -> Bool {
+pub spec fn is_adequate(outcome: Outcome, need: Positive) -> Bool {
   outcome.crossings.size > 0 and every crossing in outcome.crossings { is_good(crossing, need) }
 }
 
-pub fn Outcome.verdict(self, need: F64) -> Verdict {
+pub fn Outcome.verdict(self, need: Positive) -> Verdict {
   claim (result == :adequate) == is_adequate(self, need)
 
   if @crossings.is_empty() { return :no_crossing }
@@ -36,7 +39,7 @@ pub fn Outcome.verdict(self, need: F64) -> Verdict {
 }
 
 // Of two speeds that use the same power, this returns the earlier one.
-fn most_economical(outcomes: [Outcome], need: F64) -> Recommendation? {
+fn most_economical(outcomes: [Outcome], need: Positive) -> Recommendation? {
   claim (result is none) == every outcome in outcomes { not is_adequate(outcome, need) }
   claim if result is some(best) {
     any outcome in outcomes {

@@ -8,15 +8,27 @@ fn crossing(flow: F64, power: F64 = 1.0) -> State {
   State { total: point, shares: [Share { point, stall_flow: 100.0 }] }
 }
 
-fn verdict_of(flows: [F64], need: F64) -> Verdict {
+fn verdict_of(flows: [F64], need: Positive) -> Verdict {
   Outcome { rpm: 1000, crossings: flows.map(flow => crossing(flow)) }.verdict(need)
 }
 
 expect verdict_of([], 50.0) == :no_crossing
 expect verdict_of([100.0], 50.0) == :unstable
 expect verdict_of([80.0, 200.0], 50.0) == :unstable
-expect verdict_of([200.0], 200.001) == :too_little_air
-expect verdict_of([200.0], 200.0) == :adequate
+expect verdict_of([200.0], 200.021) == :too_little_air
+expect verdict_of([200.0], each(200.0, 200.001, 200.02)) == :adequate
+
+test "a crossing may be short by just 0.01%, and each of several has to be within that" {
+  expect verdict_of([9999.0], 10_000.0) == :adequate
+  expect verdict_of([9998.999_999_999], 10_000.0) == :too_little_air
+  expect verdict_of([9999.0, 10_500.0], 10_000.0) == :adequate
+  expect verdict_of([9998.0, 10_500.0], 10_000.0) == :too_little_air
+}
+
+test "the unstable stretch gets no tolerance" {
+  expect verdict_of([each(99.999, 100.0)], 100.0) == :unstable
+  expect verdict_of([100.001], 100.005) == :adequate
+}
 
 test "the least power wins even at a higher speed, and a tie goes to the earlier one" {
   outcomes = [
@@ -52,9 +64,10 @@ test "in a plain duct, the advice is what the quadratic formula gives" (
   speeds: List<Rpm> = [500, 750, 1000, 1500]
 
   // The fit is only so exact, and these are too close to call.
-  if q.is_near(1.0, 0.01) or speeds.any(rpm => (q * F64(rpm)).is_near(F64(need), 0.1)) { return }
+  least = 0.9999 * F64(need)
+  if q.is_near(1.0, 0.01) or speeds.any(rpm => (q * F64(rpm)).is_near(least, 0.1)) { return }
 
-  demand = Demand { duct: Duct { flow: 2000.0, pressure: F64(pressure) }, need: F64(need) }
+  demand = Demand { duct: Duct { flow: 2000.0, pressure: F64(pressure) }, need: Positive(need) }
   expect advise(:one(Model.hump.fan()), speeds, demand).best?.rpm
-    == speeds.filter(rpm => q > 1.0 and q * F64(rpm) >= F64(need)).min()
+    == speeds.filter(rpm => q > 1.0 and q * F64(rpm) >= least).min()
 }

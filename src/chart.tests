@@ -195,6 +195,34 @@ test "the chart gives two fans' recommended speed and duty, in words and on the 
   expect marks.map(mark => (mark[0].0.round(), mark[0].1.round())) == [(4588.0, 629.0)]
 }
 
+test "the report and the chart pass a speed over only if it's short by more than 0.01%" (
+  rpm: samples.Speed,
+) {
+  (first, second) = (Model.hump.fan(), Model.falling.fan())
+  (rig, duct) = each(
+    (Rig.one(first), Duct { flow: 2200.0, pressure: 278.0 }),
+    (Rig.two(:parallel, first, second), Duct { flow: 4588.0, pressure: 222.0 }),
+    (Rig.two(:series, first, second), Duct { flow: 2200.0, pressure: 450.0 }),
+  )
+  flow = duct.crossings(rig.branches(rpm))[0].total.flow
+  percent_short = each(0.0, 0.0099, 0.0101)
+  need = flow / (1.0 - percent_short / 100.0)
+  study = study_of(rig, [rpm, 2 * rpm], Demand { duct, need })
+
+  (chosen, remark) = if percent_short <= 0.01 {
+    (rpm, "recommended")
+  } else {
+    (2 * rpm, "{show(need - flow)} m³/h short")
+  }
+
+  (words, printed) = (side_text(study), report.write(study))
+  expect words.starts_with("Recommended speed|{chosen.with_commas()} rpm|")
+  expect words.contains("%|{remark}|2|")
+  expect printed.contains("Recommended: {chosen.with_commas()} rpm")
+  expect printed.lines().first_where(line => line.contains("%  ")) is some(row)
+    and row.ends_with("%  {remark}")
+}
+
 test "the chart warns of a poor fit, and of no other" {
   expect side_text(study_of(:one(samples.with_cliff(8)), [1000])).contains("Warning:")
   expect not side_text(study_of(:one(Model.dip.fan()), [1000])).contains("Warning:")
