@@ -5,9 +5,6 @@
   fit rises too, since scatter of 3% each way looks the same. So a small, sudden stall can be
   recommended with no warning. A long log's averages can hide one of that size from a poor fit too.
   The alternative is to hatch every rise of over 3%, and with it more fans that are only noisy.
-- **May a speed fall short of the required airflow by rounding?** For now it may not. So a duct
-  through a reading is often "0.0008 m³/h short", even if the fit goes through that reading, and a
-  faster speed is recommended, or none. The alternative is a tolerance, such as 0.001%.
 - **Should `--speeds 1,450` be refused?** For now it's two speeds, 1 and 450 rpm, though the report
   writes 1,450 for one.
 - **Should efficiency include the motor's losses?** Under the spec's fan laws, efficiency is constant
@@ -32,9 +29,10 @@
   series, but they share one speed.
 
 ## Rules that must always hold
-1. The speed that I'm told to use is one that my motor offers, gives me the airflow that I need, and
-   doesn't put a fan in its unstable stretch.
-2. No other such speed uses less power, and if there is such a speed, I'm told of one.
+1. The speed that I'm told to use is one that my motor offers, is never short of my airflow by more
+   than 0.01%, and doesn't put a fan in its unstable stretch.
+2. No other such speed uses less power, and if there is such a speed, I'm told of one. So none is
+   passed over for a shortfall within 0.01%.
 3. I see every point where the fans could run in my duct, and no point where they couldn't.
 4. No curve or duty point claims an airflow beyond what was measured, scaled to that speed.
 5. At another speed, flow goes with the speed, pressure with its square and power with its cube.
@@ -60,7 +58,7 @@
   of the largest reading between two neighboring ones.
 - A curve ends early if its fitted pressure reaches zero. The file is refused if that would leave
   out a reading of over 5% of the highest pressure.
-- The peak itself counts as unstable, and the required airflow has no tolerance.
+- The peak itself counts as unstable, and the unstable stretch has no tolerance.
 - Of two adequate speeds that use the same power, the slower is recommended.
 - Two fans have a curve only where each has its own, and are refused if that's nowhere. Their state
   is unstable if either fan's is.

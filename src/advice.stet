@@ -30,12 +30,21 @@ pub spec fn is_adequate(outcome: Outcome, need: Positive) -> Bool {
   outcome.crossings.size > 0 and every crossing in outcome.crossings { is_good(crossing, need) }
 }
 
+// Returns all the airflow that's missing, or none if that's at most 0.01% of the need.
+pub fn shortfall(crossing: State, need: Positive) -> F64? {
+  claim (result is none) == is_enough(crossing.total.flow, need)
+
+  missing = need - crossing.total.flow
+  if missing * 1e4 <= need { none } else { missing }
+}
+
 pub fn Outcome.verdict(self, need: Positive) -> Verdict {
   claim (result == :adequate) == is_adequate(self, need)
 
   if @crossings.is_empty() { return :no_crossing }
   if not @crossings.all(crossing => crossing.is_stable()) { return :unstable }
-  if @crossings.all(crossing => crossing.total.flow >= need) { :adequate } else { :too_little_air }
+  if @crossings.any(crossing => shortfall(crossing, need) is not none) { return :too_little_air }
+  :adequate
 }
 
 // Of two speeds that use the same power, this returns the earlier one.
@@ -79,6 +88,9 @@ pub fn advise(rig: Rig, speeds: [Rpm], demand: Demand) -> Advice {
   // The customer is never sent to a speed that the motor lacks, that starves the duct of air or
   // that stalls a fan.
   claim if result.best is some(best) { speeds.has(best.rpm) and is_good(best.duty, demand.need) }
+
+  // Whatever counts as enough air, the customer gets 99.99% of it. The last digit is for rounding.
+  claim if result.best is some(best) { best.duty.total.flow >= 0.999_899_999_999 * demand.need }
 
   // Every speed is considered, and none that's adequate is passed over for nothing or a dearer one.
   claim result.outcomes.size == speeds.size

@@ -1,6 +1,6 @@
 // A study in words and tables.
 import unicode
-import ./advice { Advice, Demand, Outcome, Recommendation }
+import ./advice { Advice, Demand, Outcome, Recommendation, shortfall }
 import ./fan { Fan }
 import ./numbers { show }
 import ./point { Point }
@@ -58,8 +58,7 @@ fn describe_choice(best: Recommendation?) -> Text {
 // Says why a crossing is recommended or isn't.
 pub fn remark(advice: Advice, outcome: Outcome, crossing: State) -> Text {
   if not crossing.is_stable() { return "unstable" }
-  shortfall = advice.demand.need - crossing.total.flow
-  if shortfall > 0.0 { return "{show(shortfall)} m³/h short" }
+  if shortfall(crossing, advice.demand.need) is some(flow) { return "{show(flow)} m³/h short" }
   if outcome.verdict(advice.demand.need) != :adequate { return "may not settle here" }
   if advice.best?.rpm == outcome.rpm { "recommended" } else { "adequate" }
 }
