@@ -600,3 +600,92 @@ test "two fans that give just the airflow that's needed are recommended" with sc
       == CommandResult { stdout: expected }
   })
 }
+
+// From 600 to 900 m³/h, the pressure climbs from `foot` to `top`.
+fn dip(foot: Int, top: Int) -> Text {
+  pressures = [400, 398, foot, top, 381, 367, 348, 321, 286, 242, 187, 120, 40]
+  rows = List.filled_by(pressures.size, i => "1000,{300 * i},{pressures[i]},{500 + 15 * i}\n")
+  "rpm,flow_m3h,pressure_pa,power_w\n{rows.join("")}"
+}
+
+test "a rise of 3.5% that a good fit smooths away is a stall" with scenarios {
+  expected = """
+    dip: 13 readings, fitted to within 2.3% in pressure and 0.0% in power.
+
+      rpm   stable m³/h  best at m³/h   Pa    W  eff.
+    1,000  900 to 3,600         2,220  308  611   31%
+    1,100  990 to 3,960         2,442  373  813   31%
+
+    The duct takes 390 Pa at 750 m³/h, of which 380 Pa is fixed. 700 m³/h is needed.
+
+      rpm   m³/h   Pa    W  eff.
+    1,000    823  392  541   17%  unstable
+    1,100  1,785  437  773   28%  recommended
+
+    Recommended: 1,100 rpm, which gives 1,785 m³/h at 437 Pa, for 773 W.
+
+    """
+  with_file("dip.csv", dip(386, 400), () => {
+    expect run_command("dip.csv --speeds 1000,1100 --duct 750@390 --fixed 380 --need 700")
+      == CommandResult { stdout: expected }
+  })
+}
+
+test "a rise of under 3% that a good fit smooths away isn't a stall" with scenarios {
+  expected = """
+    dip: 13 readings, fitted to within 1.9% in pressure and 0.0% in power.
+
+      rpm  stable m³/h  best at m³/h   Pa    W  eff.
+    1,000   0 to 3,600         2,220  308  611   31%
+    1,100   0 to 3,960         2,442  373  813   31%
+
+    The duct takes 390 Pa at 750 m³/h, of which 380 Pa is fixed. 700 m³/h is needed.
+
+      rpm   m³/h   Pa    W  eff.
+    1,000    815  392  541   16%  recommended
+    1,100  1,784  437  773   28%  adequate
+
+    Recommended: 1,000 rpm, which gives 815 m³/h at 392 Pa, for 541 W.
+
+    """
+  with_file("dip.csv", dip(387, 398), () => {
+    expect run_command("dip.csv --speeds 1000,1100 --duct 750@390 --fixed 380 --need 700")
+      == CommandResult { stdout: expected }
+  })
+}
+
+test "with a good fit, repeats at one throttle setting aren't a stall" with scenarios {
+  text = """
+    rpm,flow_m3h,pressure_pa,power_w
+    1000,0,400,400
+    1000,600,391,430
+    1000,1200,364,460
+    1000,1800,312,490
+    1000,1820,326,491
+    1000,2400,256,520
+    1000,3000,175,550
+    1000,3600,76,580
+    """
+  expected = """
+    twice: 8 readings, fitted to within 2.1% in pressure and 0.0% in power.
+
+      rpm    stable m³/h  best at m³/h    Pa      W  eff.
+       90    1.35 to 324           192  2.32  0.369   34%
+      900  13.5 to 3,240         1,917   232    369   34%
+    1,000    15 to 3,600         2,130   287    506   34%
+
+    The duct takes 340 Pa at 1,500 m³/h. 1,400 m³/h is needed.
+
+      rpm   m³/h    Pa      W  eff.
+       90    136  2.78  0.347   30%  1,264 m³/h short
+      900  1,357   278    347   30%  42.9 m³/h short
+    1,000  1,508   344    475   30%  recommended
+
+    Recommended: 1,000 rpm, which gives 1,508 m³/h at 344 Pa, for 475 W.
+
+    """
+  with_file("twice.csv", text, () => {
+    expect run_command("twice.csv --speeds 90,900,1000 --duct 1500@340 --need 1400")
+      == CommandResult { stdout: expected }
+  })
+}
