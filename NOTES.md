@@ -1,10 +1,10 @@
 # Notes
 
 ## Open questions
-- **Is a rise of 3 to 6% in the readings a stall, if the fit is good?** For now it isn't, unless the
-  fit rises too, since scatter of 3% each way looks the same. So a small, sudden stall can be
-  recommended with no warning. A long log's averages can hide one of that size from a poor fit too.
-  The alternative is to hatch every rise of over 3%, and with it more fans that are only noisy.
+- **With a good fit, is a rise a stall if its highest reading is too near its foot, but a later one
+  is far enough and still over 3% above the foot?** For now it is, up to the highest such reading.
+  So 353, 368 and 366 Pa at 1,900, 1,920 and 2,050 m³/h are unstable to 2,050, as they would be
+  without the middle reading. The alternative is to call it a narrow rise, and leave it stable.
 - **Should `--speeds 1,450` be refused?** For now it's two speeds, 1 and 450 rpm, though the report
   writes 1,450 for one.
 - **Should efficiency include the motor's losses?** Under the spec's fan laws, efficiency is constant
@@ -41,15 +41,13 @@
 8. Scatter in a fan's tail never makes the rest of its curve unstable, and a real stall above the
    tail is still hatched and never recommended.
 9. The order of a file's rows changes nothing in the report or the chart.
+10. A stall that's found in the readings only adds to the unstable stretch, and never shortens it.
 
 ## Other rules
 - The fit is a smoothing spline, which is as stiff as a parabola unless the readings call for more.
 - A fit that misses a reading by over 3% of the largest gets a warning, in the report and the chart.
-  If it's the pressure's, the unstable stretch also covers the last rise of over 3% in the readings
-  themselves, however many it's spread over, unless its top is in the tail. So very scattered
-  readings err toward unstable.
-- From 50 readings up, that rise is sought in averages of neighbors: a fiftieth of the readings plus
-  one, but never over more than 2.5% of the measured flows.
+- From 50 readings up, a stall in the readings is sought in averages of neighbors: a fiftieth of the
+  readings plus one, but never over more than 2.5% of the measured flows.
 - A file needs readings at three clearly different airflows, and a fitted pressure that starts above
   zero and changes by over 0.1%.
 - A quoted cell may have several lines. But if three numbers stand alone between its commas and line

@@ -39,6 +39,20 @@ A crossing gives *enough air* if it's short of the required airflow by at most 0
 One that's shorter shows its whole shortfall.
 NOTES.md has the choices that were made where the spec is silent.
 
+## Stalls
+A fan is unstable up to the last peak of its fitted pressure. A fit can smooth a stall away, so the
+fan is also unstable up to the top of the last rise in the readings themselves that's over 3% of the
+highest reading, however many readings it's spread over, and whose top isn't in the tail. From 50
+readings up, that's sought in averages of neighbors. Scattered readings err toward unstable.
+
+If the pressure's fit is good, which is within 3%, that rise must also:
+- have its foot in the stretch that the fit calls stable, so a rise that the fit shows moves nothing
+- have its top's airflow above its foot's by more than 2.5% of the measured range, so repeats at one
+  throttle setting aren't a stall.
+
+**A smaller or narrower rise that the fit smooths away isn't found,** and a speed in it can be
+recommended with no warning. The same goes for one that a long log's averages bring to 3% or less.
+
 ## A fan's tail
 Readings can't settle what happens near free delivery. A fan's *tail* is the stretch at its
 high-flow end where its fitted pressure and its readings all stay at or under 5% of its highest

@@ -14,7 +14,7 @@ pub type Fan {
   pub readonly highest_flow: F64,
   pub readonly points: List<Point>,
   pub readonly misfit: Misfit,
-  cliff_flow: F64?,  // the top of a stall that's in the readings, but too abrupt for the fit
+  cliff_flow: F64?,  // the top of a stall that's in the readings, which the fit may smooth away
 }
   // The fit stays between two flows that were really measured.
   claim @bench.readings.any(reading => reading.flow == @lowest_flow)
@@ -35,20 +35,56 @@ const tolerable_percent = 3.0
 
 pub fn Misfit.is_poor(self) -> Bool { max(@pressure, @power) > tolerable_percent }
 
-// Returns the flow at the top of the last clear rise in the sorted readings before the tail,
-// however many of them it's spread over.
-fn last_rise(readings: [Point], highest_pressure: F64, tail_flow: F64) -> F64? {
+// A rise in the readings is a stall if it's over `height` and `width`, and its foot is at a flow
+// past `after` and not past `until`.
+data StallRule {
+  height: F64,
+  width: F64 = -F64.infinity(),
+  after: F64 = -F64.infinity(),
+  until: F64 = F64.infinity(),
+}
+
+// With a good fit, a rise over no more than this share of the measured flows is only scatter.
+const widest_scatter = 0.025
+
+// A poor fit says nothing of where the fan is stable, so any clear rise counts. With a good one, it
+// has to be wide too, and start where the fitted `points` are stable.
+fn StallRule.new(misfit: Misfit, highest_pressure: F64, range: F64, points: [Point]) -> StallRule {
+  height = highest_pressure * tolerable_percent / 100.0
+  if misfit.pressure > tolerable_percent { return StallRule { height } }
+
+  // This keeps a rise that's just at a limit from going over it by the rounding of its decimals.
+  margin = 1.0 + 1e-9
+  StallRule {
+    height: margin * height,
+    width: margin * widest_scatter * range,
+    after: last_peak(points).map(i => points[i].flow) else -F64.infinity(),
+    until: points[points.size - 1].flow,
+  }
+}
+
+// Returns the flow at the top of the last stall in the sorted readings before the tail, however
+// many of them it's spread over.
+fn last_rise(readings: [Point], rule: StallRule, tail_flow: F64) -> F64? {
   // No reading in the tail is ever the top of a stall.
   claim if result is some(flow) { flow <= tail_flow }
 
   count = 1 + readings.size / 50
   points = if count == 1 { in_any_order(readings) } else { moving_average(readings, count) }
   before_tail = points.filter(point => point.flow <= tail_flow)
-  least_rise = highest_pressure * tolerable_percent / 100.0
-  var top = try before_tail.last()
-  for _, foot in reverse before_tail {
-    if foot.pressure > top.pressure { top = foot }
-    if top.pressure - foot.pressure > least_rise { return top.flow }
+
+  // `top` is the highest of the points from `far` on, which are those far enough past the foot.
+  var top = try before_tail.last(), far = before_tail.size
+  for i, foot in reverse before_tail {
+    while far > i and before_tail[far - 1].flow - foot.flow > rule.width {
+      far -= 1
+      if before_tail[far].pressure > top.pressure { top = before_tail[far] }
+    }
+
+    is_stall = top.pressure - foot.pressure > rule.height
+      and top.flow - foot.flow > rule.width
+      and rule.after < foot.flow <= rule.until
+    if is_stall { return top.flow }
   }
 
   none
@@ -234,12 +270,8 @@ pub fn fit(take bench: Bench) -> Fan {
   points = end_curve(fitted, tail_flow)
   check_is_physical(points, in_order)
   misfit = Misfit { pressure: worst_miss(pressure, pressures), power: worst_miss(power, powers) }
-  cliff_flow = if misfit.pressure > tolerable_percent {
-    last_rise(in_order, spline.largest(pressures), tail_flow)
-  } else {
-    none
-  }
-
+  rule = StallRule(misfit, spline.largest(pressures), high - low, points)
+  cliff_flow = last_rise(in_order, rule, tail_flow)
   Fan { bench, lowest_flow: low, highest_flow: high, points, misfit, cliff_flow }
 }
 
