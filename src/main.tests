@@ -689,3 +689,11 @@ test "with a good fit, repeats at one throttle setting aren't a stall" with scen
       == CommandResult { stdout: expected }
   })
 }
+
+test "a speed with a thousands separator is refused" with scenarios {
+  with_file("roof.csv", roof, () => {
+    result = run_command("roof.csv --speeds 960,1,450 --duct 2000@300")
+    expect (result.exit_code, result.stdout) == (2, "")
+    expect result.stderr.contains("no thousands separator")
+  })
+}
