@@ -5,8 +5,6 @@
   is far enough and still over 3% above the foot?** For now it is, up to the highest such reading.
   So 353, 368 and 366 Pa at 1,900, 1,920 and 2,050 m³/h are unstable to 2,050, as they would be
   without the middle reading. The alternative is to call it a narrow rise, and leave it stable.
-- **Should `--speeds 1,450` be refused?** For now it's two speeds, 1 and 450 rpm, though the report
-  writes 1,450 for one.
 - **Should efficiency include the motor's losses?** Under the spec's fan laws, efficiency is constant
   along a parabola through the origin, so its contours can't close by themselves. For now an island
   is closed by the slowest and the fastest speed, and power is whatever the bench measured.

@@ -26,12 +26,15 @@ pressure, but the same for the fan and the duct. The readings in examples/ are m
 
 | Option | Meaning |
 |-|-|
-| `--speeds RPM,RPM` | The speeds that the motor offers. This is required. |
+| `--speeds RPM,RPM` | The speeds that the motor offers, with no thousands separator. This is required. |
 | `--duct FLOW@PRESSURE` | A point on the duct's curve, in m³/h and Pa. Its pressure goes with the square of the flow. |
 | `--fixed PRESSURE` | The part of that pressure which is there at any flow, such as wind on the outlet. |
 | `--need FLOW` | The required airflow, if it isn't the one in `--duct`. |
 | `--parallel BENCH`, `--series BENCH` | A second fan at the same speed, which may be the same model. |
 | `-o FILE` | Saves the SVG chart. `-o -` prints it in place of the report. |
+
+A list of speeds is refused if one digit is followed directly by a comma and just three digits, as in
+`960,1,450`. If you do mean 1 and 450 rpm, write `450,1` or `"1, 450"`.
 
 It prints a report of the fit, each speed's stable range and each crossing. The exit code is 1 if no
 speed is adequate (the chart is still made), 2 for bad input and 3 if the output can't be written.

@@ -5,15 +5,30 @@ import ./point { Positive, Rpm }
 pub data SpeedList { rpms: List<Rpm> }
 
 SpeedList is Shown {
-  fn text(self) -> Text { @rpms.map(rpm => "{rpm}").join(",") }
+  fn text(self) -> Text { @rpms.map(rpm => "{rpm}").join(", ") }
+}
+
+// Returns whether the comma between two words of a list looks like the one in 1,450.
+fn is_thousands_separator(before: Str, after: Str) -> Bool {
+  are_digits(before.trim_start().trim_prefix("+"), 1) and are_digits(after.trim_end(), 3)
+}
+
+fn are_digits(word: Str, count: Int) -> Bool {
+  word.size == count and word.bytes.all(byte => byte.is_digit())
 }
 
 pub SpeedList is FromText {
-  misfit = "must be whole numbers from 1 to 1000000, such as 720,960,1450"
+  misfit =
+    "must be whole numbers from 1 to 1000000, such as 720,960,1450, with no thousands separator"
 
   fn read(text: Str) -> SpeedList? {
+    words = text.split(',').list()
     var rpms = List<Rpm>()
-    for word in text.split(',') { rpms.push(try Rpm.of(try word.trim().to_int())) }
+    for i, word in words {
+      if i > 0 and is_thousands_separator(words[i - 1], word) { return none }
+      rpms.push(try Rpm.of(try word.trim().to_int()))
+    }
+
     SpeedList { rpms }
   }
 }
