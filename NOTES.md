@@ -5,26 +5,6 @@
   is far enough and still over 3% above the foot?** For now it is, up to the highest such reading.
   So 353, 368 and 366 Pa at 1,900, 1,920 and 2,050 m³/h are unstable to 2,050, as they would be
   without the middle reading. The alternative is to call it a narrow rise, and leave it stable.
-- **Should efficiency include the motor's losses?** Under the spec's fan laws, efficiency is constant
-  along a parabola through the origin, so its contours can't close by themselves. For now an island
-  is closed by the slowest and the fastest speed, and power is whatever the bench measured.
-- **Where does the unstable stretch begin?** For now it's every airflow up to the last peak of the
-  fitted pressure that isn't a rise within the tail. That includes the falling part on the left of a
-  stall dip, where the fan is already stalled.
-- **Is a rise among readings under 5% a stall, if the fit there is above 5%?** For now it is, since
-  that isn't the tail. Last readings of 82, 9, 18 and 0 Pa, of 400, can lift the fit to 21 Pa, and
-  then all that's before them is unstable. The tail could be judged by the readings alone.
-- **Should the tail count toward how well the fit matches?** For now it does. So scatter there can
-  bring the poor-fit warning, and with it the stricter look at rises in the readings above the tail.
-- **Are two different pressures at one airflow a stall, or scatter?** A stalling fan can give both,
-  so for now, with a poor fit, they count as a rise if they would in any order. In a file of 50
-  readings or more they're averaged, as neighbors are.
-- **Does a duct through the last reading cross, if the fit misses that reading?** For now only the
-  fitted curve is crossed. If it ends above the reading by more than rounding, there's no crossing.
-- **May a speed be recommended if it has one good crossing and some unstable ones?** For now it may
-  not, since nothing makes the fan settle at the good one.
-- **May two fans run at different speeds?** For now they may be different models, in parallel or in
-  series, but they share one speed.
 
 ## Rules that must always hold
 1. The speed that I'm told to use is one that my motor offers, is never short of my airflow by more
@@ -42,6 +22,25 @@
 10. A stall that's found in the readings only adds to the unstable stretch, and never shortens it.
 
 ## Other rules
+The owner has settled these:
+- Power is whatever the bench measured, and no motor losses are added. Under the fan laws an
+  efficiency contour can't close by itself, so an island is closed by the slowest and fastest speeds.
+- The unstable stretch is every airflow up to the last peak or stall. That includes the falling part
+  on the left of a stall dip, where the fan is already stalled.
+- The tail is judged by the fit and the readings together. So a rise among readings under 5% can be a
+  stall if the fit there is above 5%, as with last readings of 82, 9, 18 and 0 Pa, of 400.
+- The tail counts toward how well the fit matches. So scatter there can bring the poor-fit warning,
+  and with it the stricter look at rises in the readings above the tail.
+- With a poor fit, different pressures at one airflow count as a rise if they would in any order. In
+  a file of 50 readings or more they're averaged, as neighbors are.
+- Only the fitted curve is crossed. If it ends above the last reading by more than rounding, a duct
+  through that reading has no crossing.
+- A speed with one good crossing and some unstable ones isn't recommended, since nothing makes the
+  fan settle at the good one.
+- Two fans may be different models, in parallel or in series, but they share one speed.
+- A duct that grazes a peak may be listed twice.
+
+These fill other gaps in the spec:
 - The fit is a smoothing spline, which is as stiff as a parabola unless the readings call for more.
 - A fit that misses a reading by over 3% of the largest gets a warning, in the report and the chart.
 - From 50 readings up, a stall in the readings is sought in averages of neighbors: a fiftieth of the

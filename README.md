@@ -99,8 +99,8 @@ proofs go from there to the results that the report and the chart are made from.
 - That crossings are in order of flow and listed once (NOTES.md has an exception), and that a tie
   goes to the slower speed.
 - The chart, by reading its curves, contours, marks and words back from the SVG.
-- The report, reading the input, and refusing what can't be right. The proofs don't rule out a panic
-  or a NaN either.
+- The report, with the size of a shortfall, reading the input, and refusing what can't be right.
+  The proofs don't rule out a panic or a NaN either.
 
 ## What's checked as it runs
 Every number in a file or an option is checked against its range as it's read, and every cell of
