@@ -69,10 +69,10 @@ A *curve* here is the fit as the program keeps it: up to 240 straight segments f
 proofs go from there to the results that the report and the chart are made from.
 
 - **The advice.** It's for the duct and the airflow on the command line, and every speed given there
-  is judged. The recommended speed is one of them. Each of its crossings is short of the
-  required airflow by at most 0.01%, with each fan past the last peak of its own curve at that speed.
-  If any speed has crossings, and all of them are stable and within that 0.01% or above it, then a
-  speed is recommended, and no such speed uses less power at its first crossing.
+  is judged. The recommended speed is one of them. Each of its crossings gives at least 99.99% of
+  the required airflow, with each fan past the last peak of its own curve at that speed. If any speed
+  has crossings, and all of them are stable and give that much, then a speed is recommended, and no
+  such speed uses less power at its first crossing.
 - **The unstable stretch.** It covers every rise of a fan's curve. It goes no further, unless a stall
   was found in the readings themselves, and then it covers the curve's points up to that stall too.
 - **No false crossing.** Each is on a segment of the fans' curve. There it's within a millionth of
