@@ -1,16 +1,14 @@
 # Notes
 
 ## Open questions
-- **With a good fit, is a rise a stall if its highest reading is too near its foot, but a later one
-  is far enough and still over 3% above the foot?** For now it is, up to the highest such reading.
-  So 353, 368 and 366 Pa at 1,900, 1,920 and 2,050 m³/h are unstable to 2,050, as they would be
-  without the middle reading. The alternative is to call it a narrow rise, and leave it stable.
+None.
 
 ## Rules that must always hold
 1. The speed that I'm told to use is one that my motor offers, is never short of my airflow by more
-   than 0.01%, and doesn't put a fan in its unstable stretch.
-2. No other such speed uses less power, and if there is such a speed, I'm told of one. So none is
-   passed over for a shortfall within 0.01%.
+   than 0.01%, and never puts a fan in its unstable stretch or overloads a motor by over 0.01%,
+   running or at my cold start.
+2. No speed that passes every check is passed over for nothing, or for one that uses more power in
+   the running air. So none is passed over for a shortfall or an overload within 0.01%.
 3. I see every point where the fans could run in my duct, and no point where they couldn't.
 4. No curve or duty point claims an airflow beyond what was measured, scaled to that speed.
 5. At another speed, flow goes with the speed, pressure with its square and power with its cube.
@@ -20,6 +18,8 @@
    tail is still hatched and never recommended.
 9. The order of a file's rows changes nothing in the report or the chart.
 10. A stall that's found in the readings only adds to the unstable stretch, and never shortens it.
+11. In other air, a fan's pressure and power go with the density, and so does the part of the duct's
+    pressure that isn't fixed. A fan's airflows, efficiency and unstable stretch don't change.
 
 ## Other rules
 The owner has settled these:
@@ -39,6 +39,19 @@ The owner has settled these:
   fan settle at the good one.
 - Two fans may be different models, in parallel or in series, but they share one speed.
 - A duct that grazes a peak may be listed twice.
+- With a good fit, a rise whose highest reading is too near its foot is still a stall if a later one
+  is far enough and over 3% above the foot, up to the highest such reading. So 353, 368 and 366 Pa at
+  1,900, 1,920 and 2,050 m³/h are unstable to 2,050.
+- The report and the chart are in the running air. They say what that is, and that the duct is given
+  in standard air, only with `--temp`, `--altitude` or `--cold`.
+- A running crossing gets the first remark that applies: "unstable", "… m³/h short", "… W over the
+  rating", "may not settle here" (another running crossing fails), "fails a cold start", and then
+  "recommended" or "adequate". A cold one gets "unstable", "… W over the rating" or "fine". The watts
+  are the whole excess of the fan that takes more.
+- With `--motor` or `--cold`, the recommendation is followed by the most that one fan takes at any of
+  that speed's crossings, running or cold. If there's none, "No speed passes every check."
+- The power plot has the recommended speed's cold curve and crossings and, for one fan, the rating as
+  a line if it's within the plot.
 
 These fill other gaps in the spec:
 - The fit is a smoothing spline, which is as stiff as a parabola unless the readings call for more.
