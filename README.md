@@ -24,6 +24,9 @@ The readings are a CSV file with the columns `rpm`, `flow_m3h`, `pressure_pa` an
 may be in any order, each at its own speed, and other columns are ignored. Use static or total
 pressure, but the same for the fan and the duct. The readings in examples/ are made up.
 
+Readings are in *standard air*, which weighs 1.2 kg/m³, unless there's a column `density_kgm3`. Then
+every row needs a density from 0.3 to 3, and is corrected to standard air before the fit.
+
 | Option | Meaning |
 |-|-|
 | `--speeds RPM,RPM` | The speeds that the motor offers, with no thousands separator. This is required. |

@@ -1,15 +1,23 @@
 // Reads a fan's test bench readings from CSV.
 import csv
+import ./air { standard_density }
 import ./point { Amount, Point, Positive }
 
 pub type MeasuredRpm = F64 where 1.0 <= it <= 1e6, "must be from 1 to 1,000,000"
+type MeasuredDensity = F64 where 0.3 <= it <= 3.0, "must be from 0.3 to 3"
 
-data Row { rpm: MeasuredRpm, flow_m3h: Amount, pressure_pa: Amount, power_w: Positive }
+data Row {
+  rpm: MeasuredRpm,
+  flow_m3h: Amount,
+  pressure_pa: Amount,
+  power_w: Positive,
+  density_kgm3: MeasuredDensity = standard_density,
+}
 
 Row is csv.Csv
 
 // A motor slows under load, so each row has its own speed. `readings` are all scaled to `rpm`,
-// which is the fastest of them.
+// which is the fastest of them, and to standard air.
 pub data Bench { rpm: MeasuredRpm, readings: List<Point> }
 
 pub data BadReadings { message: Text }
@@ -17,6 +25,8 @@ pub data BadReadings { message: Text }
 fn Row.point(self) -> Point {
   Point { flow: @flow_m3h, pressure: @pressure_pa, power: @power_w }
 }
+
+fn Row.in_standard_air(self) -> Point { @point().denser(standard_density / @density_kgm3) }
 
 const cell_ends = ascii_set(",\n")
 
@@ -38,7 +48,11 @@ fn read_rows(text: Str) -> List<Row> {
   check_hides_no_row(reader.names, reader.line)
   while reader.next() {
     check_hides_no_row(reader.row, reader.line)
-    row = reader.decode<Row>(csv.RecordOptions { trim_cells: true })
+    row = reader.decode<Row>(csv.RecordOptions {
+      trim_cells: true,
+      allow_missing: ["density_kgm3"],
+    })
+
     if row.point().efficiency() > 100.0 {
       fail BadReadings {
         message: "line {reader.line}: the fan would be over 100% efficient, so check the units",
@@ -61,5 +75,6 @@ pub fn parse(text: Str) -> Bench {
   }
 
   fastest = rows.max_by(row => row.rpm) else fail BadReadings { message: "there are no readings" }
-  Bench { rpm: fastest.rpm, readings: rows.map(row => row.point().scaled(fastest.rpm / row.rpm)) }
+  readings = rows.map(row => row.in_standard_air().scaled(fastest.rpm / row.rpm))
+  Bench { rpm: fastest.rpm, readings }
 }

@@ -78,3 +78,22 @@ test "a file with no readings, or without a column, is refused" {
   expect refusal(header) == "there are no readings"
   expect refusal("rpm,flow_m3h,pressure_pa\n900,100,10\n").contains("power_w")
 }
+
+const density_header = "rpm,flow_m3h,pressure_pa,power_w, density_kgm3\n"
+
+test "each row is corrected to standard air by its own density, as well as to the fastest speed" {
+  text = "{density_header}500,100,10,3,0.6\n1000,0,50,20, 2.4\n1000,50,45,22,1.2\n"
+  expect parse(text).readings == [
+    Point { flow: 200.0, pressure: 80.0, power: 48.0 },
+    Point { flow: 0.0, pressure: 25.0, power: 10.0 },
+    Point { flow: 50.0, pressure: 45.0, power: 22.0 },
+  ]
+}
+
+test "with a column of densities, every row needs one from 0.3 to 3" {
+  expect refusal("{density_header}900,100,10,3,0.3\n900,100,10,3,3\n") == "accepted"
+
+  density = each("", " ", "\"\"", "0", "0.299", "3.001", "-1.2", "NaN", "thin")
+  message = refusal("{density_header}900,100,10,3,1.2\n900,100,10,3,{density}\n")
+  expect message.contains("density_kgm3") and message.contains("line 3")
+}

@@ -15,7 +15,8 @@ import ./rig { Arrangement }
 import ./study { Study }
 
 // Charts a fan from its test bench readings, and finds where it would run in a duct.
-// BENCH is a CSV file with the columns rpm, flow_m3h, pressure_pa and power_w.
+// BENCH is a CSV file with the columns rpm, flow_m3h, pressure_pa and power_w. It may also have
+// density_kgm3, for readings that weren't taken in standard air.
 data Options {
   bench: cli.File,
   out: cli.FileOrDash?,  // save the SVG chart here, or with - print it in place of the report

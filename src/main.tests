@@ -697,3 +697,18 @@ test "a speed with a thousands separator is refused" with scenarios {
     expect result.stderr.contains("no thousands separator")
   })
 }
+
+test "a row with no density is refused if the file has that column" with scenarios {
+  text = """
+    rpm,flow_m3h,pressure_pa,power_w,density_kgm3
+    1000,0,400,420,1.2
+    1000,1000,375,460,
+    1000,2000,300,500,1.2
+    1000,3600,76,564,1.2
+    """
+  with_file("roof.csv", text, () => {
+    result = run_command("roof.csv --speeds 1000")
+    expect (result.exit_code, result.stdout) == (2, "")
+    expect result.stderr.contains("density_kgm3")
+  })
+}

@@ -1,4 +1,4 @@
-// A point on a fan's curve, and the fan laws that move it to another speed.
+// A point on a fan's curve, and the fan laws that move it to another speed or other air.
 
 // These ranges are far wider than any fan needs. They keep all the arithmetic finite.
 pub type Positive = F64 where 1e-6 <= it <= 1e9, "must be from 0.000001 to 1,000,000,000"
@@ -20,6 +20,11 @@ pub fn Point.scaled(self, ratio: F64) -> Point {
     pressure: @pressure * ratio * ratio,
     power: @power * ratio * ratio * ratio,
   }
+}
+
+// Returns the matching point when the air is `ratio` times as dense.
+pub fn Point.denser(self, ratio: F64) -> Point {
+  Point { flow: @flow, pressure: @pressure * ratio, power: @power * ratio }
 }
 
 // Returns the share of the power that reaches the air, in percent.
@@ -73,6 +78,11 @@ pub fn Point.toward(self, other: Point, share: F64) -> Point {
 test "twice the speed gives twice the flow, 4 times the pressure and 8 times the power" {
   expect Point { flow: 100.0, pressure: 10.0, power: 3.0 }.scaled(2.0)
     == Point { flow: 200.0, pressure: 40.0, power: 24.0 }
+}
+
+test "air that's half as dense gives the same flow, at half the pressure and half the power" {
+  expect Point { flow: 100.0, pressure: 10.0, power: 3.0 }.denser(0.5)
+    == Point { flow: 100.0, pressure: 5.0, power: 1.5 }
 }
 
 test "1 m³/s at 300 Pa for 400 W is 75% efficient" {
