@@ -30,10 +30,12 @@ every row needs a density from 0.3 to 3, and is corrected to standard air before
 | Option | Meaning |
 |-|-|
 | `--speeds RPM,RPM` | The speeds that the motor offers, with no thousands separator. This is required. |
-| `--duct FLOW@PRESSURE` | A point on the duct's curve, in m³/h and Pa. Its pressure goes with the square of the flow. |
+| `--duct FLOW@PRESSURE` | A point on the duct's curve in standard air, in m³/h and Pa. Its pressure goes with the square of the flow. |
 | `--fixed PRESSURE` | The part of that pressure which is there at any flow, such as wind on the outlet. |
 | `--need FLOW` | The required airflow, if it isn't the one in `--duct`. |
 | `--parallel BENCH`, `--series BENCH` | A second fan at the same speed, which may be the same model. |
+| `--temp C` | The running air's temperature, from -60 to 600 °C. The default is 20. |
+| `--altitude M` | The height above sea level, from -500 to 5,000 m. The default is 0. |
 | `-o FILE` | Saves the SVG chart. `-o -` prints it in place of the report. |
 
 A list of speeds is refused if one digit is followed directly by a comma and just three digits, as in
@@ -44,6 +46,12 @@ speed is adequate (the chart is still made), 2 for bad input and 3 if the output
 A crossing gives *enough air* if it's short of the required airflow by at most 0.01% of that airflow.
 One that's shorter shows its whole shortfall.
 NOTES.md has the choices that were made where the spec is silent.
+
+## The air
+The report and the chart are in the running air, whose density in kg/m³ is
+1.2 × 293.15 / (273.15 + C) × (1 − 0.0000225577 × M)^5.25588. A fan's pressure and power go with the
+density, and so does the duct's pressure, apart from its fixed part. So thin air can push a fan into
+its unstable stretch, though that stretch doesn't move.
 
 ## Stalls
 A fan is unstable up to the last peak of its fitted pressure. A fit can smooth a stall away, so the

@@ -1,4 +1,5 @@
 // Judges each speed that the motor offers, and recommends the most economical adequate one.
+import ./air { Air, standard_air }
 import ./duct { Duct }
 import ./point { Positive, Rpm }
 import ./rig { Rig, State }
@@ -77,14 +78,18 @@ fn most_economical(outcomes: [Outcome], need: Positive) -> Recommendation? {
   best
 }
 
-fn Outcome.new(rig: Rig, rpm: Rpm, duct: Duct) -> Outcome {
-  claim result.rpm == rpm and identical(result.crossings, duct.crossings(rig.branches(rpm)))
-  claim every crossing in result.crossings { rig.allows(rpm, crossing) }
+fn crossings_in(air: Air, rig: Rig, rpm: Rpm, duct: Duct) -> List<State> {
+  claim identical(result, duct.filled_with(air).crossings(rig.branches_in(air, rpm)))
+  claim every crossing in result { rig.allows(rpm, crossing) }
 
-  Outcome { rpm, crossings: duct.crossings(rig.branches(rpm)) }
+  duct.filled_with(air).crossings(rig.branches_in(air, rpm))
 }
 
-pub fn advise(rig: Rig, speeds: [Rpm], demand: Demand) -> Advice {
+fn Outcome.new(rig: Rig, rpm: Rpm, demand: Demand, air: Air) -> Outcome {
+  Outcome { rpm, crossings: crossings_in(air, rig, rpm, demand.duct) }
+}
+
+pub fn advise(rig: Rig, speeds: [Rpm], demand: Demand, air: Air = standard_air) -> Advice {
   // The customer is never sent to a speed that the motor lacks, that starves the duct of air or
   // that stalls a fan.
   claim if result.best is some(best) { speeds.has(best.rpm) and is_good(best.duty, demand.need) }
@@ -101,11 +106,13 @@ pub fn advise(rig: Rig, speeds: [Rpm], demand: Demand) -> Advice {
     }
   }
 
-  // What's judged is the crossings of this duct with this rig.
+  // What's judged is the crossings of this duct with this rig, both in this air.
   claim identical(result.demand, demand)
   claim every outcome in result.outcomes {
-    identical(outcome.crossings, demand.duct.crossings(rig.branches(outcome.rpm)))
-      and every crossing in outcome.crossings { rig.allows(outcome.rpm, crossing) }
+    identical(
+      outcome.crossings,
+      demand.duct.filled_with(air).crossings(rig.branches_in(air, outcome.rpm)),
+    ) and every crossing in outcome.crossings { rig.allows(outcome.rpm, crossing) }
   }
 
   claim if result.best is some(best) {
@@ -116,6 +123,6 @@ pub fn advise(rig: Rig, speeds: [Rpm], demand: Demand) -> Advice {
     }
   }
 
-  outcomes = speeds.map(rpm => Outcome(rig, rpm, demand.duct))
+  outcomes = speeds.map(rpm => Outcome(rig, rpm, demand, air))
   Advice { demand, outcomes, best: most_economical(outcomes, demand.need) }
 }

@@ -2,6 +2,7 @@
 import markup
 import unicode
 import ./advice { Advice, Demand }
+import ./air { Air }
 import ./islands
 import ./numbers { show }
 import ./panel { Panel }
@@ -19,11 +20,12 @@ const top = 84.0
 
 type Chart { pressure: Plot, power: Plot }
 
-// Returns a single fan's readings, at the speed where they're shown.
+// Returns a single fan's readings, at the speed where they're shown and in the running air.
 fn readings(study: Study) -> List<Point> {
   :one(only) = study.rig else return []
   ratio = F64(study.speed_nearest(only)) / only.bench.rpm
-  only.bench.readings.map(reading => reading.scaled(ratio))
+  density = study.air().relative_density()
+  only.bench.readings.map(reading => reading.scaled(ratio).denser(density))
 }
 
 // Returns a point with the largest flow, pressure and power that have to be on the chart.
@@ -145,8 +147,8 @@ fn cell_of(spot: Spot) -> (Int, Int) {
 }
 
 // The duct's curve runs until it leaves the plot.
-fn Chart.draw_duct(edit self, demand: Demand) {
-  (duct, ceiling) = (demand.duct, @pressure.up.limit())
+fn Chart.draw_duct(edit self, demand: Demand, air: Air) {
+  (duct, ceiling) = (demand.duct.filled_with(air), @pressure.up.limit())
   last_flow = min(duct.flow_at(ceiling), @pressure.across.limit())
   spots = List.filled_by(101, i => {
     flow = between(0.0, last_flow, F64(i) / 100.0)
@@ -205,7 +207,7 @@ pub fn draw(study: Study) -> Text {
   for speed in study.speeds { chart.hatch(speed) }
   for speed in study.speeds { chart.draw_curve(speed, study.recommends(speed)) }
   for solo in study.solos() { chart.draw_solo(solo) }
-  if study.advice is some(advice) { chart.draw_duct(advice.demand) }
+  if study.advice is some(advice) { chart.draw_duct(advice.demand, study.air()) }
   chart.mark_readings(study)
 
   title = report.title(study)

@@ -4,8 +4,8 @@ import ./point { Rpm }
 import ./rig { Rig }
 import ./samples { Model, true_power }
 
-fn study_of(rig: Rig, speeds: [Rpm], demand: Demand? = none) -> Study {
-  Study(rig.fans().map(_ => "model"), rig, speeds, demand)
+fn study_of(rig: Rig, speeds: [Rpm], demand: Demand? = none, air: Air? = none) -> Study {
+  Study(rig.fans().map(_ => "model"), rig, speeds, demand, air)
 }
 
 fn attribute(tag: Str, name: Str) -> Str {
@@ -275,4 +275,47 @@ test "nothing is drawn beyond where a fan levels out, apart from its readings" {
     expect spans(shapes(pair, "stable")) == [(0.0, end / 2.0), (0.0, end)]
     expect shapes(pair, "unstable") == []
   }
+}
+
+// This is just half as dense as standard air.
+const thin = Air { celsius: 313.15, altitude: 0.0 }
+
+test "the curves, the readings and the duct are drawn in the running air" {
+  demand = Demand { duct: Duct { flow: 2000.0, pressure: 300.0, fixed: 50.0 }, need: 100.0 }
+  study = study_of(:one(Model.hump.fan()), [1000], demand, thin)
+  for (kind, count) in [("chosen", 1), ("unstable", 1), ("reading", 31), ("recommended", 1)] {
+    (above, below) = (shapes(study, kind), power_shapes(study, kind))
+    expect above.size == count and below.size == count
+    for (flow, pressure) in above.flat_map(line => line) {
+      expect pressure.is_near(Model.hump.true_pressure(flow) / 2.0, 0.1)
+    }
+
+    for (flow, power) in below.flat_map(line => line) {
+      expect power.is_near(true_power(flow) / 2.0, 0.1)
+    }
+  }
+
+  [line] = shapes(study, "duct") else panic("there's one duct")
+  for (flow, pressure) in line {
+    expect pressure.is_near(50.0 + 125.0 * (flow / 2000.0).powi(2), 0.1)
+  }
+}
+
+test "each of two fans' own curves is drawn in the running air" {
+  demand = Demand { duct: Duct { flow: 4588.0, pressure: 222.0 }, need: 4000.0 }
+  study = study_of(:two(:parallel, Model.hump.fan(), Model.falling.fan()), [1000], demand, thin)
+  expect shapes(study, "share").map(mark => mark[0].1.round()) == [111.0, 111.0]
+  expect shapes(study, "alone").map(line => line[0].1.round()) == [175.0, 200.0]
+}
+
+// Returns the side text as it reads, whatever lines it's broken into.
+fn side_prose(study: Study) -> Text { side_text(study).replace("|", " ") }
+
+test "the side text says what the air is, with a duct or without, but only if it was given" {
+  (fan, demand) = (Rig.one(Model.hump.fan()), Demand { duct: level_duct, need: 100.0 })
+  sentence = "The air is at 313 °C and 0 m, and weighs 0.6 kg/m³."
+  expect side_prose(study_of(fan, [1000], none, thin)).contains(sentence)
+  expect side_prose(study_of(fan, [1000], demand, thin)).contains(sentence)
+  expect side_prose(study_of(fan, [1000], demand, thin)).contains("In standard air the duct takes")
+  expect not side_prose(study_of(fan, [1000], demand)).contains(" air ")
 }

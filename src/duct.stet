@@ -1,14 +1,25 @@
 // A duct's resistance, and the points where it crosses a rig's curve.
 part duct_rules
 
+import ./air { Air }
 import ./point { Amount, Point, Positive }
 import ./rig { Branch, State }
 
-// The duct takes `pressure` to carry `flow`. `fixed` is the part of that pressure which doesn't
-// depend on the flow, and the rest goes with the flow's square.
-pub data Duct { flow: Positive, pressure: Positive, fixed: Amount = 0.0 } where fixed < pressure
+// The duct takes `pressure` to carry `flow` of standard air. `fixed` is the part of that pressure
+// which is always the same. The rest goes with the flow's square, and with the `relative_density`
+// of the air that's in the duct.
+pub data Duct {
+  flow: Positive,
+  pressure: Positive,
+  fixed: Amount = 0.0,
+  relative_density: F64 = 1.0,
+} where fixed < pressure
 
-fn Duct.resistance(self) -> F64 { (@pressure - @fixed) / (@flow * @flow) }
+pub fn Duct.filled_with(self, air: Air) -> Duct {
+  Duct { ..self, relative_density: air.relative_density() }
+}
+
+fn Duct.resistance(self) -> F64 { @relative_density * (@pressure - @fixed) / (@flow * @flow) }
 
 pub fn Duct.pressure_at(self, flow: F64) -> F64 { @fixed + @resistance() * flow * flow }
 

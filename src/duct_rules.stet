@@ -3,7 +3,7 @@ part of duct
 
 // How far a point is above the duct's curve.
 spec fn height(duct: Duct, point: Point) -> F64 {
-  resistance = (duct.pressure - duct.fixed) / (duct.flow * duct.flow)
+  resistance = duct.relative_density * (duct.pressure - duct.fixed) / (duct.flow * duct.flow)
   point.pressure - (duct.fixed + resistance * point.flow * point.flow)
 }
 

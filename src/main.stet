@@ -4,6 +4,7 @@ import io
 import printf
 import system
 import ./advice { Demand }
+import ./air { Air, Altitude, Celsius, standard_air }
 import ./arguments { DuctPoint, SpeedList }
 import ./bench
 import ./chart
@@ -26,6 +27,8 @@ data Options {
   need: Positive?,       // the airflow that's required, if it isn't the one in --duct
   parallel: cli.File?,   // add a second fan beside the first, which may be the same model
   series: cli.File?,     // add a second fan behind the first
+  temp: Celsius?,        // the running air's temperature in °C, if it isn't 20
+  altitude: Altitude?,   // the height above sea level in meters, if it isn't 0
 }
 
 Options is cli.Cli {
@@ -34,10 +37,18 @@ Options is cli.Cli {
   speeds as "--speeds RPM,RPM",
   duct as "--duct FLOW@PRESSURE",
   fixed as "--fixed PRESSURE",
-  need as "--need FLOW"
+  need as "--need FLOW",
+  temp as "--temp C",
+  altitude as "--altitude M"
 }
 
 type Failure = bad_input(Text) | write_failed(Text)
+
+// Returns the running air, or none if the command line says nothing of the air.
+fn Options.air(self) -> Air? {
+  if @temp is none and @altitude is none { return none }
+  Air { celsius: @temp else standard_air.celsius, altitude: @altitude else standard_air.altitude }
+}
 
 fn Options.demand(self) -> Demand? {
   point = @duct else {
@@ -77,11 +88,16 @@ fn Options.second_fan(self) -> (Arrangement, cli.File)? {
 }
 
 fn load_study(options: Options) -> Study {
-  // The study is of the speeds, the duct and the airflow that the command line gives.
+  // The study is of the speeds, the air, the duct and the airflow that the command line gives.
   claim if succeeds {
     (every rpm in options.speeds.rpms {
       any speed in result.speeds { speed.rpm == rpm }
     }) and every speed in result.speeds { options.speeds.rpms.has(speed.rpm) }
+  }
+
+  claim if succeeds {
+    result.air().celsius == (options.temp else 20.0)
+      and result.air().altitude == (options.altitude else 0.0)
   }
 
   claim if succeeds and options.duct is some(point) {
@@ -92,10 +108,13 @@ fn load_study(options: Options) -> Study {
       and given.demand.need == (options.need else point.flow)
   }
 
-  (speeds, demand) = (options.speeds.rpms, options.demand())
+  (speeds, demand, running) = (options.speeds.rpms, options.demand(), options.air())
   (name, first) = (fan_name(options.bench), load_fan(options.bench))
-  (arrangement, file) = options.second_fan() else return Study([name], :one(first), speeds, demand)
-  pair = Study([name, fan_name(file)], :two(arrangement, first, load_fan(file)), speeds, demand)
+  (arrangement, file) =
+    options.second_fan() else return Study([name], :one(first), speeds, demand, running)
+
+  second = load_fan(file)
+  pair = Study([name, fan_name(file)], :two(arrangement, first, second), speeds, demand, running)
   if pair.speeds.any(speed => speed.branches.is_empty()) {
     apart = if pair.rig.readings_overlap() { "fitted curves" } else { "readings" }
     fail Failure.bad_input(

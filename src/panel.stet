@@ -2,6 +2,7 @@
 import markup
 import unicode/wrapping
 import ./advice { Advice }
+import ./air { Air }
 import ./report
 import ./study { Study }
 import ./svg { Font, Mark, Pen, Spot }
@@ -76,11 +77,13 @@ fn Panel.key(edit self, study: Study) {
 
   @shade_key("Efficiency islands: darker is better")
   if study.rig is :one(only) {
-    @mark_key(:reading, "Bench readings, scaled to {study.speed_nearest(only).with_commas()} rpm")
+    rpm = study.speed_nearest(only).with_commas()
+    and_air = if study.given_air is none { "" } else { " and to the running air" }
+    @mark_key(:reading, "Bench readings, scaled to {rpm} rpm{and_air}")
   }
 }
 
-fn Panel.verdict(edit self, advice: Advice) {
+fn Panel.verdict(edit self, advice: Advice, given_air: Air?) {
   @heading("Recommended speed")
   if advice.best is some(best) {
     @paragraph(:verdict, "{best.rpm.with_commas()} rpm")
@@ -92,7 +95,7 @@ fn Panel.verdict(edit self, advice: Advice) {
   }
 
   @skip(6.0)
-  @paragraph(:quiet, report.describe_demand(advice.demand))
+  @paragraph(:quiet, report.describe_demand(advice.demand, given_air))
 }
 
 // The remark follows the last cell, however many there are.
@@ -144,11 +147,13 @@ fn Panel.crossings(edit self, advice: Advice) {
 
 pub fn Panel.new(study: Study, corner: Spot) -> Panel {
   var panel = Panel { cursor: corner }
-  if study.advice is some(advice) {
-    panel.verdict(advice)
-    panel.crossings(advice)
+  if study.advice is some(advice) { panel.verdict(advice, study.given_air) }
+  if study.given_air is some(air) {
+    panel.heading("Running air")
+    panel.paragraph(:quiet, report.describe_air(air))
   }
 
+  if study.advice is some(advice) { panel.crossings(advice) }
   panel.key(study)
   panel.heading("Fit")
   font: Font = if study.rig.fans().any(fan => fan.misfit.is_poor()) { :warning } else { :quiet }

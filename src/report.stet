@@ -1,6 +1,7 @@
 // A study in words and tables.
 import unicode
 import ./advice { Advice, Demand, Outcome, Recommendation, shortfall }
+import ./air { Air }
 import ./fan { Fan }
 import ./numbers { show }
 import ./point { Point }
@@ -37,10 +38,16 @@ fn describe_share(letter: Str, share: Share) -> Text {
   "{letter}: {describe_point(share.point)}{if share.is_stable() { "" } else { ", unstable" }}"
 }
 
-pub fn describe_demand(demand: Demand) -> Text {
+pub fn describe_air(air: Air) -> Text {
+  "The air is at {show(air.celsius)} °C and {show(air.altitude)} m, "
+    + "and weighs {show(air.density())} kg/m³."
+}
+
+pub fn describe_demand(demand: Demand, given_air: Air?) -> Text {
+  subject = if given_air is none { "The duct" } else { "In standard air the duct" }
   duct = demand.duct
   fixed = if duct.fixed > 0.0 { ", of which {show(duct.fixed)} Pa is fixed" } else { "" }
-  "The duct takes {show(duct.pressure)} Pa at {show(duct.flow)} m³/h{fixed}. "
+  "{subject} takes {show(duct.pressure)} Pa at {show(duct.flow)} m³/h{fixed}. "
     + "{show(demand.need)} m³/h is needed."
 }
 
@@ -100,9 +107,10 @@ fn crossing_table(advice: Advice) -> Text {
 pub fn write(study: Study) -> Text {
   var parts: List<Text> = [describe_fits(study).join("\n") + "\n"]
   if study.rig is :two(_, _, _) { parts.push(title(study) + "\n") }
+  if study.given_air is some(air) { parts.push(describe_air(air) + "\n") }
   parts.push(speed_table(study.speeds))
   if study.advice is some(advice) {
-    parts.push(describe_demand(advice.demand) + "\n")
+    parts.push(describe_demand(advice.demand, study.given_air) + "\n")
     parts.push(crossing_table(advice))
     parts.push(describe_choice(advice.best) + "\n")
   }

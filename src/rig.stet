@@ -1,6 +1,7 @@
 // What's installed in the duct, and all the ways that it can run at one speed.
 part rig_rules
 
+import ./air { Air }
 import ./fan { Curve, Fan }
 import ./point { Point, Rpm }
 
@@ -49,6 +50,13 @@ pub fn State.toward(self, other: State, part: F64) -> State {
     total: @total.toward(other.total, part),
     shares: List.filled_by(@shares.size, i => @shares[i].toward(other.shares[i], part)),
   }
+}
+
+fn State.make_denser(edit self, ratio: F64) {
+  claim @follows_density(old self, ratio)
+
+  @total = @total.denser(ratio)
+  for edit share in @shares { share.point = share.point.denser(ratio) }
 }
 
 // A line of states along which each fan's pressure only rises or only falls. A rig has at most one
@@ -203,7 +211,8 @@ fn branches_alone(curve: Curve) -> List<Branch> {
   })
 }
 
-// This is empty if two fans' curves have no pressure, or no flow, that they could share.
+// Returns the branches in standard air. There are none if two fans' curves have no pressure, or no
+// flow, that they could share.
 pub fn Rig.branches(self, rpm: Rpm) -> List<Branch> {
   // One fan's branches are its curve, with no segment added or left out.
   claim if self is :one(only) { retraces(result, only.at(rpm)) }
@@ -224,6 +233,22 @@ pub fn Rig.branches(self, rpm: Rpm) -> List<Branch> {
     :one(only) => branches_alone(only.at(rpm))
     :two(arrangement, first, second) => arrangement.branches(first.at(rpm), second.at(rpm))
   }
+}
+
+// The air is applied last, so that its rounding can't move a peak or part two fans' curves.
+pub fn Rig.branches_in(self, air: Air, rpm: Rpm) -> List<Branch> {
+  claim follow_density(result, @branches(rpm), air.relative_density())
+  claim every branch in result {
+    every state in branch.states { @allows(rpm, state) }
+  }
+
+  ratio = air.relative_density()
+  var branches = @branches(rpm)
+  for edit branch in branches {
+    for edit state in branch.states { state.make_denser(ratio) }
+  }
+
+  branches
 }
 
 // Returns the common quantity of each of a fan's readings, sorted, and scaled to 1 rpm.

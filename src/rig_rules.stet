@@ -161,3 +161,29 @@ spec fn retraces(branches: [Branch], curve: Curve) -> Bool {
       }
     }
 }
+
+spec fn is_denser(point: Point, standard: Point, ratio: F64) -> Bool {
+  identical(point.flow, standard.flow)
+    and identical(point.pressure, standard.pressure * ratio)
+    and identical(point.power, standard.power * ratio)
+}
+
+// Pressures and powers go with the density. Airflows and the unstable stretch don't change.
+spec fn State.follows_density(self, standard: State, ratio: F64) -> Bool {
+  is_denser(@total, standard.total, ratio)
+    and @shares.size == standard.shares.size
+    and every i, share in @shares {
+      is_denser(share.point, standard.shares[i].point, ratio)
+        and identical(share.stall_flow, standard.shares[i].stall_flow)
+    }
+}
+
+spec fn Branch.follows_density(self, standard: Branch, ratio: F64) -> Bool {
+  @states.size == standard.states.size
+    and every i, state in @states { state.follows_density(standard.states[i], ratio) }
+}
+
+spec fn follow_density(branches: [Branch], standard: [Branch], ratio: F64) -> Bool {
+  branches.size == standard.size
+    and every i, branch in branches { branch.follows_density(standard[i], ratio) }
+}

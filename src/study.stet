@@ -1,5 +1,6 @@
 // All that's worked out for one run of the command. The report and the chart both show a Study.
 import ./advice { Advice, Demand, is_adequate }
+import ./air { Air, standard_air }
 import ./fan { Fan }
 import ./point { Point, Rpm }
 import ./rig { Branch, Rig }
@@ -7,9 +8,11 @@ import ./rig { Branch, Rig }
 pub data Speed { rpm: Rpm, branches: List<Branch> }
 
 // `names` has one name for each of the rig's fans. `speeds` go from the slowest to the fastest.
+// They and the advice are in the running air, which is standard unless there's a `given_air`.
 pub type Study {
   pub readonly names: List<Text>,
   pub readonly rig: Rig,
+  pub readonly given_air: Air?,
   pub readonly speeds: List<Speed>,
   pub readonly advice: Advice?,
 }
@@ -46,8 +49,15 @@ pub type Study {
     }
   }
 
-pub fn Study.new(take names: List<Text>, take rig: Rig, offered: [Rpm], demand: Demand?) -> Study {
+pub fn Study.new(
+  take names: List<Text>,
+  take rig: Rig,
+  offered: [Rpm],
+  demand: Demand?,
+  given_air: Air?,
+) -> Study {
   claim identical(result.rig, rig) and identical(result.advice?.demand, demand)
+  claim identical(result.given_air, given_air)
 
   // Each speed that's offered is shown and judged, and no other.
   claim every rpm in offered {
@@ -55,23 +65,31 @@ pub fn Study.new(take names: List<Text>, take rig: Rig, offered: [Rpm], demand: 
   }
 
   claim every speed in result.speeds {
-    offered.has(speed.rpm) and identical(speed.branches, result.rig.branches(speed.rpm))
+    offered.has(speed.rpm)
+      and identical(speed.branches, result.rig.branches_in(result.air(), speed.rpm))
   }
 
   claim if result.advice is some(given) and given.best is some(best) { offered.has(best.rpm) }
   claim if result.advice is some(given) {
     given.outcomes.size == result.speeds.size and every i, outcome in given.outcomes {
       outcome.rpm == result.speeds[i].rpm
-        and identical(outcome.crossings, given.demand.duct.crossings(result.speeds[i].branches))
+        and identical(
+          outcome.crossings,
+          given.demand.duct.filled_with(result.air()).crossings(result.speeds[i].branches),
+        )
     }
   }
 
   var rpms = offered.sorted()
   rpms.dedup()
-  speeds = rpms.map(rpm => Speed { rpm, branches: rig.branches(rpm) })
-  given = demand.map(asked => advice.advise(rig, rpms, asked))
-  Study { names, rig, speeds, advice: given }
+  running = given_air else standard_air
+  speeds = rpms.map(rpm => Speed { rpm, branches: rig.branches_in(running, rpm) })
+  given = demand.map(asked => advice.advise(rig, rpms, asked, running))
+  Study { names, rig, given_air, speeds, advice: given }
 }
+
+// Returns the running air.
+pub fn Study.air(self) -> Air { @given_air else standard_air }
 
 pub fn Speed.stable_branch(self) -> read Branch? {
   @branches.first_where(branch => branch.is_stable())
@@ -98,12 +116,12 @@ pub fn Study.solos(self) -> List<Solo> {
   :two(_, first, second) = @rig else return []
   best = @advice?.best else return []
   (a, b) = (best.duty.shares[0].point, best.duty.shares[1].point)
-  if first.at(best.rpm) == second.at(best.rpm) { return [solo("A, B", first, best.rpm, a)] }
-  [solo("A", first, best.rpm, a), solo("B", second, best.rpm, b)]
+  if first.at(best.rpm) == second.at(best.rpm) { return [@solo("A, B", first, best.rpm, a)] }
+  [@solo("A", first, best.rpm, a), @solo("B", second, best.rpm, b)]
 }
 
-fn solo(letters: Str, fan: Fan, rpm: Rpm, duty: Point) -> Solo {
-  alone = Speed { rpm, branches: Rig.one(fan).branches(rpm) }
+fn Study.solo(self, letters: Str, fan: Fan, rpm: Rpm, duty: Point) -> Solo {
+  alone = Speed { rpm, branches: Rig.one(fan).branches_in(@air(), rpm) }
   stable = alone.stable_branch() else panic("a recommended fan is on its stable branch")
   Solo { letters, curve: stable.totals(), duty }
 }
