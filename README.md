@@ -36,6 +36,7 @@ every row needs a density from 0.3 to 3, and is corrected to standard air before
 | `--parallel BENCH`, `--series BENCH` | A second fan at the same speed, which may be the same model. |
 | `--temp C` | The running air's temperature, from -60 to 600 °C. The default is 20. |
 | `--altitude M` | The height above sea level, from -500 to 5,000 m. The default is 0. |
+| `--motor WATTS` | The rating of each fan's own motor. This needs `--duct`. |
 | `-o FILE` | Saves the SVG chart. `-o -` prints it in place of the report. |
 
 A list of speeds is refused if one digit is followed directly by a comma and just three digits, as in
@@ -44,7 +45,8 @@ A list of speeds is refused if one digit is followed directly by a comma and jus
 It prints a report of the fit, each speed's stable range and each crossing. The exit code is 1 if no
 speed is adequate (the chart is still made), 2 for bad input and 3 if the output can't be written.
 A crossing gives *enough air* if it's short of the required airflow by at most 0.01% of that airflow.
-One that's shorter shows its whole shortfall.
+One that's shorter shows its whole shortfall. A crossing *overloads* a motor if either fan takes over
+0.01% more than the rating, and a speed with such a crossing isn't adequate.
 NOTES.md has the choices that were made where the spec is silent.
 
 ## The air

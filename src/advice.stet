@@ -4,31 +4,45 @@ import ./duct { Duct }
 import ./point { Positive, Rpm }
 import ./rig { Rig, State }
 
-// The customer's duct, and the airflow that's needed through it.
-pub data Demand { duct: Duct, need: Positive }
+// The customer's duct, and the airflow that's needed through it. `motor` is the rating of each
+// fan's own motor, in W.
+pub data Demand { duct: Duct, need: Positive, motor: Positive? = none }
 
-pub type Verdict = no_crossing | unstable | too_little_air | adequate
+pub fn Demand.has_checks(self) -> Bool { @motor is not none }
+
+pub type Verdict = no_crossing | unstable | too_little_air | overloaded | adequate
 
 // What would happen at one speed.
 pub data Outcome { rpm: Rpm, crossings: List<State> }
 
-pub data Recommendation { rpm: Rpm, duty: State }
+// `highest_load` is the most that one fan takes at any of the speed's crossings.
+pub data Recommendation { rpm: Rpm, duty: State, highest_load: F64 }
 
 pub data Advice { demand: Demand, outcomes: List<Outcome>, best: Recommendation? }
 
 // The flow is short of the need by at most 0.01% of it. Near that limit, neither step rounds.
 spec fn is_enough(flow: F64, need: Positive) -> Bool { flow >= need or (need - flow) * 1e4 <= need }
 
-// Every fan is past the end of its unstable stretch, and there's enough air.
-spec fn is_good(duty: State, need: Positive) -> Bool {
-  is_enough(duty.total.flow, need) and every share in duty.shares {
-    if share.stall_flow is some(stall_flow) { share.point.flow > stall_flow }
+// The power is over the rating by at most 0.01% of it.
+spec fn is_bearable(power: F64, rating: Positive) -> Bool {
+  power <= rating or (power - rating) * 1e4 <= rating
+}
+
+// Every fan is past the end of its unstable stretch, and none overloads its motor.
+spec fn is_safe(duty: State, motor: Positive?) -> Bool {
+  every share in duty.shares {
+    (if share.stall_flow is some(stall_flow) { share.point.flow > stall_flow })
+      and if motor is some(rating) { is_bearable(share.point.power, rating) }
   }
 }
 
+spec fn is_good(duty: State, demand: Demand) -> Bool {
+  is_enough(duty.total.flow, demand.need) and is_safe(duty, demand.motor)
+}
+
 // The fans may settle at any of the crossings, so all of them have to be good.
-pub spec fn is_adequate(outcome: Outcome, need: Positive) -> Bool {
-  outcome.crossings.size > 0 and every crossing in outcome.crossings { is_good(crossing, need) }
+pub spec fn is_adequate(outcome: Outcome, demand: Demand) -> Bool {
+  outcome.crossings.size > 0 and every crossing in outcome.crossings { is_good(crossing, demand) }
 }
 
 // Returns all the airflow that's missing, or none if that's at most 0.01% of the need.
@@ -39,29 +53,57 @@ pub fn shortfall(crossing: State, need: Positive) -> F64? {
   if missing * 1e4 <= need { none } else { missing }
 }
 
-pub fn Outcome.verdict(self, need: Positive) -> Verdict {
-  claim (result == :adequate) == is_adequate(self, need)
+// Returns the most power that one fan takes in any of these states.
+fn highest_load(states: [State]) -> F64 {
+  var highest = 0.0
+  for state in states {
+    for share in state.shares {
+      if share.point.power > highest { highest = share.point.power }
+    }
+  }
+
+  highest
+}
+
+// Returns the whole excess of the fan that takes more, or none if that's at most 0.01% of the
+// rating.
+pub fn overload(crossing: State, motor: Positive?) -> F64? {
+  claim (result is none) == every share in crossing.shares {
+    if motor is some(rating) { is_bearable(share.point.power, rating) }
+  }
+
+  rating = try motor
+  if crossing.shares.all(share => (share.point.power - rating) * 1e4 <= rating) { return none }
+  highest_load([crossing]) - rating
+}
+
+pub fn Outcome.verdict(self, demand: Demand) -> Verdict {
+  claim (result == :adequate) == is_adequate(self, demand)
 
   if @crossings.is_empty() { return :no_crossing }
   if not @crossings.all(crossing => crossing.is_stable()) { return :unstable }
-  if @crossings.any(crossing => shortfall(crossing, need) is not none) { return :too_little_air }
+  if @crossings.any(crossing => shortfall(crossing, demand.need) is not none) {
+    return :too_little_air
+  }
+
+  if @crossings.any(crossing => overload(crossing, demand.motor) is not none) { return :overloaded }
   :adequate
 }
 
 // Of two speeds that use the same power, this returns the earlier one.
-fn most_economical(outcomes: [Outcome], need: Positive) -> Recommendation? {
-  claim (result is none) == every outcome in outcomes { not is_adequate(outcome, need) }
+fn most_economical(outcomes: [Outcome], demand: Demand) -> Recommendation? {
+  claim (result is none) == every outcome in outcomes { not is_adequate(outcome, demand) }
   claim if result is some(best) {
     any outcome in outcomes {
       outcome.rpm == best.rpm
-        and is_adequate(outcome, need)
+        and is_adequate(outcome, demand)
         and identical(outcome.crossings[0], best.duty)
     }
   }
 
   claim if result is some(best) {
     every outcome in outcomes {
-      if is_adequate(outcome, need) {
+      if is_adequate(outcome, demand) {
         not (outcome.crossings[0].total.power < best.duty.total.power)
       }
     }
@@ -69,10 +111,10 @@ fn most_economical(outcomes: [Outcome], need: Positive) -> Recommendation? {
 
   var best: Recommendation? = none
   for outcome in outcomes {
-    if outcome.verdict(need) != :adequate { continue }
+    if outcome.verdict(demand) != :adequate { continue }
     duty = outcome.crossings[0]
     if best is some(so_far) and not (duty.total.power < so_far.duty.total.power) { continue }
-    best = Recommendation { rpm: outcome.rpm, duty }
+    best = Recommendation { rpm: outcome.rpm, duty, highest_load: highest_load(outcome.crossings) }
   }
 
   best
@@ -90,9 +132,9 @@ fn Outcome.new(rig: Rig, rpm: Rpm, demand: Demand, air: Air) -> Outcome {
 }
 
 pub fn advise(rig: Rig, speeds: [Rpm], demand: Demand, air: Air = standard_air) -> Advice {
-  // The customer is never sent to a speed that the motor lacks, that starves the duct of air or
-  // that stalls a fan.
-  claim if result.best is some(best) { speeds.has(best.rpm) and is_good(best.duty, demand.need) }
+  // The customer is never sent to a speed that the motor lacks, that starves the duct of air, that
+  // stalls a fan or that overloads a motor.
+  claim if result.best is some(best) { speeds.has(best.rpm) and is_good(best.duty, demand) }
 
   // Whatever counts as enough air, the customer gets 99.99% of it. The last digit is for rounding.
   claim if result.best is some(best) { best.duty.total.flow >= 0.999_899_999_999 * demand.need }
@@ -101,7 +143,7 @@ pub fn advise(rig: Rig, speeds: [Rpm], demand: Demand, air: Air = standard_air) 
   claim result.outcomes.size == speeds.size
   claim every i, outcome in result.outcomes { outcome.rpm == speeds[i] }
   claim every outcome in result.outcomes {
-    if is_adequate(outcome, demand.need) {
+    if is_adequate(outcome, demand) {
       result.best is some(best) and not (outcome.crossings[0].total.power < best.duty.total.power)
     }
   }
@@ -118,11 +160,11 @@ pub fn advise(rig: Rig, speeds: [Rpm], demand: Demand, air: Air = standard_air) 
   claim if result.best is some(best) {
     any outcome in result.outcomes {
       outcome.rpm == best.rpm
-        and is_adequate(outcome, demand.need)
+        and is_adequate(outcome, demand)
         and identical(outcome.crossings[0], best.duty)
     }
   }
 
   outcomes = speeds.map(rpm => Outcome(rig, rpm, demand, air))
-  Advice { demand, outcomes, best: most_economical(outcomes, demand.need) }
+  Advice { demand, outcomes, best: most_economical(outcomes, demand) }
 }

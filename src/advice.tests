@@ -8,8 +8,13 @@ fn crossing(flow: F64, power: F64 = 1.0) -> State {
   State { total: point, shares: [Share { point, stall_flow: 100.0 }] }
 }
 
+// This is for crossings that are made by hand, so its duct doesn't matter.
+fn needing(need: Positive, motor: Positive? = none) -> Demand {
+  Demand { duct: Duct { flow: 1.0, pressure: 1.0 }, need, motor }
+}
+
 fn verdict_of(flows: [F64], need: Positive) -> Verdict {
-  Outcome { rpm: 1000, crossings: flows.map(flow => crossing(flow)) }.verdict(need)
+  Outcome { rpm: 1000, crossings: flows.map(flow => crossing(flow)) }.verdict(needing(need))
 }
 
 expect verdict_of([], 50.0) == :no_crossing
@@ -38,9 +43,9 @@ test "the least power wins even at a higher speed, and a tie goes to the earlier
     Outcome { rpm: 950, crossings: [crossing(400.0, power: 8.0)] },
   ]
 
-  expect most_economical(outcomes, 150.0)?.rpm == 900
-  expect most_economical(outcomes, 500.0) is none
-  expect most_economical([], 1.0) is none
+  expect most_economical(outcomes, needing(150.0))?.rpm == 900
+  expect most_economical(outcomes, needing(500.0)) is none
+  expect most_economical([], needing(1.0)) is none
 }
 
 test "a slower speed that gives enough air is passed over if the fan could stall there" {
@@ -70,4 +75,34 @@ test "in a plain duct, the advice is what the quadratic formula gives" (
   demand = Demand { duct: Duct { flow: 2000.0, pressure: F64(pressure) }, need: Positive(need) }
   expect advise(:one(Model.hump.fan()), speeds, demand).best?.rpm
     == speeds.filter(rpm => q > 1.0 and q * F64(rpm) >= least).min()
+}
+
+// A stable crossing of two fans.
+fn pair_taking(first: F64, second: F64) -> State {
+  shares = crossing(200.0, first).shares + crossing(200.0, second).shares
+  State { total: Point { flow: 400.0, pressure: 1.0, power: first + second }, shares }
+}
+
+test "a motor may be over its rating by just 0.01%, and beyond that the whole excess counts" {
+  expect overload(crossing(200.0, power: each(1.0, 10_000.0, 10_001.0)), 10_000.0) is none
+  expect overload(crossing(200.0, power: 10_001.000_000_001), 10_000.0) is some(watts)
+    and watts.is_near(1.0, 1e-6)
+}
+
+test "each of two fans has its own motor, and the excess is that of the one that takes more" {
+  expect overload(pair_taking(500.0, 500.0), 500.0) is none
+  other = each(100.0, 520.0)
+  expect overload(each(pair_taking(other, 530.0), pair_taking(530.0, other)), 500.0) == 30.0
+}
+
+test "a speed that uses less in all is passed over if it overloads one motor at any crossing" {
+  outcomes = [
+    Outcome { rpm: 800, crossings: [pair_taking(100.0, 400.0), pair_taking(100.0, 501.0)] },
+    Outcome { rpm: 900, crossings: [pair_taking(400.0, 400.0), pair_taking(450.0, 400.0)] },
+  ]
+
+  expect most_economical(outcomes, needing(150.0))?.rpm == 800
+  expect most_economical(outcomes, needing(150.0, motor: 500.0))
+    == Recommendation { rpm: 900, duty: pair_taking(400.0, 400.0), highest_load: 450.0 }
+  expect most_economical(outcomes, needing(150.0, motor: 440.0)) is none
 }

@@ -319,3 +319,16 @@ test "the side text says what the air is, with a duct or without, but only if it
   expect side_prose(study_of(fan, [1000], demand, thin)).contains("In standard air the duct takes")
   expect not side_prose(study_of(fan, [1000], demand)).contains(" air ")
 }
+
+// The hump fan runs here at 1,000 rpm, for 300 W.
+const plain_duct = Duct { flow: 2000.0, pressure: 300.0 }
+
+test "with a rating, the side text has the highest load and each overload" {
+  (fan, demand) =
+    (Rig.one(Model.hump.fan()), Demand { duct: plain_duct, need: 1500.0, motor: 400.0 })
+  words = side_text(study_of(fan, [1000, 2000], demand))
+  expect words.contains(", for 300 W|The highest load on a motor is 300 W.|")
+  expect words.contains("|2|2,000|4,000|1,200|2,400|56%|2,000 W over the rating|")
+  expect side_text(study_of(fan, [2000], demand)).contains("|No speed passes every check.|")
+  expect not side_text(study_of(fan, [1000], Demand { ..demand, motor: none })).contains("motor")
+}

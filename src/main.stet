@@ -29,6 +29,7 @@ data Options {
   series: cli.File?,     // add a second fan behind the first
   temp: Celsius?,        // the running air's temperature in °C, if it isn't 20
   altitude: Altitude?,   // the height above sea level in meters, if it isn't 0
+  motor: Positive?,      // the rating of each fan's own motor, which no speed may overload
 }
 
 Options is cli.Cli {
@@ -39,7 +40,8 @@ Options is cli.Cli {
   fixed as "--fixed PRESSURE",
   need as "--need FLOW",
   temp as "--temp C",
-  altitude as "--altitude M"
+  altitude as "--altitude M",
+  motor as "--motor WATTS"
 }
 
 type Failure = bad_input(Text) | write_failed(Text)
@@ -52,6 +54,10 @@ fn Options.air(self) -> Air? {
 
 fn Options.demand(self) -> Demand? {
   point = @duct else {
+    if @motor is not none {
+      fail Failure.bad_input("--motor only makes sense with --duct")
+    }
+
     if @fixed is none and @need is none { return none }
     fail Failure.bad_input("--fixed and --need only make sense with --duct")
   }
@@ -64,6 +70,7 @@ fn Options.demand(self) -> Demand? {
   Demand {
     duct: Duct { flow: point.flow, pressure: point.pressure, fixed },
     need: @need else point.flow,
+    motor: @motor,
   }
 }
 
@@ -88,7 +95,8 @@ fn Options.second_fan(self) -> (Arrangement, cli.File)? {
 }
 
 fn load_study(options: Options) -> Study {
-  // The study is of the speeds, the air, the duct and the airflow that the command line gives.
+  // The study is of the speeds, the air, the duct, the airflow and the checks that the command line
+  // gives.
   claim if succeeds {
     (every rpm in options.speeds.rpms {
       any speed in result.speeds { speed.rpm == rpm }
@@ -106,6 +114,7 @@ fn load_study(options: Options) -> Study {
       and given.demand.duct.pressure == point.pressure
       and given.demand.duct.fixed == (options.fixed else 0.0)
       and given.demand.need == (options.need else point.flow)
+      and given.demand.motor == options.motor
   }
 
   (speeds, demand, running) = (options.speeds.rpms, options.demand(), options.air())

@@ -803,3 +803,62 @@ test "either option for the air is enough to have it described, even if it's sta
     }
   })
 }
+
+// The same fan as `roof`.
+const roof_of_five = """
+  rpm,flow_m3h,pressure_pa,power_w
+  1000,0,400,420
+  1000,1000,375,460
+  1000,2000,300,500
+  1000,3000,175,540
+  1000,3600,76,564
+  """
+
+test "a speed that's over the motor's rating by under 0.01% is recommended" with scenarios {
+  expected = """
+    roof: 5 readings, fitted to within 0.0% in pressure and 0.0% in power.
+
+      rpm  stable m³/h  best at m³/h   Pa    W  eff.
+    1,000   0 to 3,600         2,160  283  506   34%
+    1,200   0 to 4,320         2,592  408  875   34%
+
+    The duct takes 300 Pa at 2,000 m³/h. 2,000 m³/h is needed.
+
+      rpm   m³/h   Pa    W  eff.
+    1,000  2,000  300  500   33%  recommended
+    1,200  2,400  432  864   33%  364 W over the rating
+
+    Recommended: 1,000 rpm, which gives 2,000 m³/h at 300 Pa, for 500 W.
+    The highest load on a motor is 500 W.
+
+    """
+  with_file("roof.csv", roof_of_five, () => {
+    expect run_command("roof.csv --speeds 1000,1200 --duct 2000@300 --motor 499.96")
+      == CommandResult { stdout: expected }
+  })
+}
+
+test "a speed that's over the rating by more isn't, and a shortfall is named first" with scenarios {
+  with_file("roof.csv", roof, () => {
+    // The fan takes 492 W there, at a corner of its curve. Between corners it's only close.
+    result = run_command("roof.csv --speeds 1000 --duct 1800@319 --motor 491.94")
+    expect (result.exit_code, result.stderr) == (1, none_adequate)
+    expect result.stdout.ends_with("%  0.06 W over the rating\n\nNo speed passes every check.\n")
+    expect run_command("roof.csv --speeds 900 --duct 2000@300 --motor 1").stdout
+      .contains("%  200 m³/h short\n")
+  })
+}
+
+test "a rating needs a duct, and has to be a positive amount" with scenarios {
+  with_tool(() => {
+    for options in ["--motor 500", "--need 5 --motor 500"] {
+      expect run_command("hump.csv --speeds 900 {options}")
+        == refused("--motor only makes sense with --duct")
+    }
+
+    for watts in ["0", "-5", "NaN", "1e10"] {
+      result = run_command("hump.csv --speeds 900 --duct 2000@300 --motor {watts}")
+      expect (result.exit_code, result.stdout) == (2, "") and result.stderr.contains("--motor")
+    }
+  })
+}

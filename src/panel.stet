@@ -90,8 +90,9 @@ fn Panel.verdict(edit self, advice: Advice, given_air: Air?) {
     @skip(3.0)
     @paragraph(:body, report.describe_point(best.duty.total))
     for line in report.describe_shares(best.duty) { @paragraph(:quiet, line) }
+    if advice.demand.has_checks() { @paragraph(:body, report.describe_load(best)) }
   } else {
-    @paragraph(:warning, report.no_choice)
+    @paragraph(:warning, report.no_choice(advice.demand))
   }
 
   @skip(6.0)

@@ -1,6 +1,6 @@
 // A study in words and tables.
 import unicode
-import ./advice { Advice, Demand, Outcome, Recommendation, shortfall }
+import ./advice { Advice, Demand, Outcome, Recommendation, overload, shortfall }
 import ./air { Air }
 import ./fan { Fan }
 import ./numbers { show }
@@ -55,18 +55,31 @@ pub fn describe_point(point: Point) -> Text {
   "{show(point.flow)} m³/h at {show(point.pressure)} Pa, for {show(point.power)} W"
 }
 
-pub const no_choice = "No speed gives the airflow that's needed and is sure to be stable."
+pub fn no_choice(demand: Demand) -> Text {
+  if demand.has_checks() { return "No speed passes every check." }
+  "No speed gives the airflow that's needed and is sure to be stable."
+}
 
-fn describe_choice(best: Recommendation?) -> Text {
-  chosen = best else return no_choice
-  "Recommended: {chosen.rpm.with_commas()} rpm, which gives {describe_point(chosen.duty.total)}."
+pub fn describe_load(best: Recommendation) -> Text {
+  "The highest load on a motor is {show(best.highest_load)} W."
+}
+
+fn describe_choice(advice: Advice) -> Text {
+  best = advice.best else return no_choice(advice.demand)
+  choice =
+    "Recommended: {best.rpm.with_commas()} rpm, which gives {describe_point(best.duty.total)}."
+  if advice.demand.has_checks() { "{choice}\n{describe_load(best)}" } else { choice }
 }
 
 // Says why a crossing is recommended or isn't.
 pub fn remark(advice: Advice, outcome: Outcome, crossing: State) -> Text {
   if not crossing.is_stable() { return "unstable" }
   if shortfall(crossing, advice.demand.need) is some(flow) { return "{show(flow)} m³/h short" }
-  if outcome.verdict(advice.demand.need) != :adequate { return "may not settle here" }
+  if overload(crossing, advice.demand.motor) is some(watts) {
+    return "{show(watts)} W over the rating"
+  }
+
+  if outcome.verdict(advice.demand) != :adequate { return "may not settle here" }
   if advice.best?.rpm == outcome.rpm { "recommended" } else { "adequate" }
 }
 
@@ -112,7 +125,7 @@ pub fn write(study: Study) -> Text {
   if study.advice is some(advice) {
     parts.push(describe_demand(advice.demand, study.given_air) + "\n")
     parts.push(crossing_table(advice))
-    parts.push(describe_choice(advice.best) + "\n")
+    parts.push(describe_choice(advice) + "\n")
   }
 
   parts.join("\n")

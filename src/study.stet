@@ -35,7 +35,7 @@ pub type Study {
       outcome.rpm == best.rpm
         and outcome.crossings.size > 0
         and identical(outcome.crossings[0], best.duty)
-        and is_adequate(outcome, given.demand.need)
+        and is_adequate(outcome, given.demand)
         and every crossing in outcome.crossings { @rig.is_past_peaks(best.rpm, crossing) }
     }
   }
@@ -43,7 +43,7 @@ pub type Study {
   // No adequate speed is passed over for nothing, or for a dearer one.
   claim if @advice is some(given) {
     every outcome in given.outcomes {
-      if is_adequate(outcome, given.demand.need) {
+      if is_adequate(outcome, given.demand) {
         given.best is some(best) and not (outcome.crossings[0].total.power < best.duty.total.power)
       }
     }
