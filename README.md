@@ -37,6 +37,7 @@ every row needs a density from 0.3 to 3, and is corrected to standard air before
 | `--temp C` | The running air's temperature, from -60 to 600 °C. The default is 20. |
 | `--altitude M` | The height above sea level, from -500 to 5,000 m. The default is 0. |
 | `--motor WATTS` | The rating of each fan's own motor. This needs `--duct`. |
+| `--cold C` | The air at start-up, from -60 °C up to the running temperature. This needs `--duct`. |
 | `-o FILE` | Saves the SVG chart. `-o -` prints it in place of the report. |
 
 A list of speeds is refused if one digit is followed directly by a comma and just three digits, as in
@@ -54,6 +55,12 @@ The report and the chart are in the running air, whose density in kg/m³ is
 1.2 × 293.15 / (273.15 + C) × (1 − 0.0000225577 × M)^5.25588. A fan's pressure and power go with the
 density, and so does the duct's pressure, apart from its fixed part. So thin air can push a fan into
 its unstable stretch, though that stretch doesn't move.
+
+With `--cold`, an adequate speed must also have crossings in that air, at the same altitude, all
+stable and none overloading. They needn't give the required airflow. The most economical speed is
+still the one with the least total power in the running air.
+
+**Temperatures between the cold start and the running air aren't judged.**
 
 ## Stalls
 A fan is unstable up to the last peak of its fitted pressure. A fit can smooth a stall away, so the

@@ -5,17 +5,23 @@ import ./point { Positive, Rpm }
 import ./rig { Rig, State }
 
 // The customer's duct, and the airflow that's needed through it. `motor` is the rating of each
-// fan's own motor, in W.
-pub data Demand { duct: Duct, need: Positive, motor: Positive? = none }
+// fan's own motor, in W, and `cold` is the air at start-up.
+pub data Demand { duct: Duct, need: Positive, motor: Positive? = none, cold: Air? = none }
 
-pub fn Demand.has_checks(self) -> Bool { @motor is not none }
+pub fn Demand.has_checks(self) -> Bool { @motor is not none or @cold is not none }
 
-pub type Verdict = no_crossing | unstable | too_little_air | overloaded | adequate
+pub type Verdict =
+  | no_crossing
+  | unstable
+  | too_little_air
+  | overloaded
+  | fails_cold_start
+  | adequate
 
-// What would happen at one speed.
-pub data Outcome { rpm: Rpm, crossings: List<State> }
+// What would happen at one speed, in the running air and at the cold start if there is one.
+pub data Outcome { rpm: Rpm, crossings: List<State>, cold_crossings: List<State> = [] }
 
-// `highest_load` is the most that one fan takes at any of the speed's crossings.
+// `highest_load` is the most that one fan takes at any of the speed's crossings, running or cold.
 pub data Recommendation { rpm: Rpm, duty: State, highest_load: F64 }
 
 pub data Advice { demand: Demand, outcomes: List<Outcome>, best: Recommendation? }
@@ -40,9 +46,18 @@ spec fn is_good(duty: State, demand: Demand) -> Bool {
   is_enough(duty.total.flow, demand.need) and is_safe(duty, demand.motor)
 }
 
+// A cold start needn't give enough air.
+spec fn can_start(outcome: Outcome, demand: Demand) -> Bool {
+  demand.cold is none
+    or (outcome.cold_crossings.size > 0
+      and every crossing in outcome.cold_crossings { is_safe(crossing, demand.motor) })
+}
+
 // The fans may settle at any of the crossings, so all of them have to be good.
 pub spec fn is_adequate(outcome: Outcome, demand: Demand) -> Bool {
-  outcome.crossings.size > 0 and every crossing in outcome.crossings { is_good(crossing, demand) }
+  outcome.crossings.size > 0
+    and can_start(outcome, demand)
+    and every crossing in outcome.crossings { is_good(crossing, demand) }
 }
 
 // Returns all the airflow that's missing, or none if that's at most 0.01% of the need.
@@ -77,6 +92,11 @@ pub fn overload(crossing: State, motor: Positive?) -> F64? {
   highest_load([crossing]) - rating
 }
 
+fn Outcome.survives_cold(self, motor: Positive?) -> Bool {
+  not @cold_crossings.is_empty()
+    and @cold_crossings.all(crossing => crossing.is_stable() and overload(crossing, motor) is none)
+}
+
 pub fn Outcome.verdict(self, demand: Demand) -> Verdict {
   claim (result == :adequate) == is_adequate(self, demand)
 
@@ -87,6 +107,7 @@ pub fn Outcome.verdict(self, demand: Demand) -> Verdict {
   }
 
   if @crossings.any(crossing => overload(crossing, demand.motor) is not none) { return :overloaded }
+  if demand.cold is not none and not @survives_cold(demand.motor) { return :fails_cold_start }
   :adequate
 }
 
@@ -114,7 +135,8 @@ fn most_economical(outcomes: [Outcome], demand: Demand) -> Recommendation? {
     if outcome.verdict(demand) != :adequate { continue }
     duty = outcome.crossings[0]
     if best is some(so_far) and not (duty.total.power < so_far.duty.total.power) { continue }
-    best = Recommendation { rpm: outcome.rpm, duty, highest_load: highest_load(outcome.crossings) }
+    load = highest_load(outcome.crossings + outcome.cold_crossings)
+    best = Recommendation { rpm: outcome.rpm, duty, highest_load: load }
   }
 
   best
@@ -128,7 +150,15 @@ fn crossings_in(air: Air, rig: Rig, rpm: Rpm, duct: Duct) -> List<State> {
 }
 
 fn Outcome.new(rig: Rig, rpm: Rpm, demand: Demand, air: Air) -> Outcome {
-  Outcome { rpm, crossings: crossings_in(air, rig, rpm, demand.duct) }
+  Outcome {
+    rpm,
+    crossings: crossings_in(air, rig, rpm, demand.duct),
+    cold_crossings: if demand.cold is some(cold) {
+      crossings_in(cold, rig, rpm, demand.duct)
+    } else {
+      []
+    },
+  }
 }
 
 pub fn advise(rig: Rig, speeds: [Rpm], demand: Demand, air: Air = standard_air) -> Advice {

@@ -106,3 +106,19 @@ test "a speed that uses less in all is passed over if it overloads one motor at 
     == Recommendation { rpm: 900, duty: pair_taking(400.0, 400.0), highest_load: 450.0 }
   expect most_economical(outcomes, needing(150.0, motor: 440.0)) is none
 }
+
+test "a cold start needs crossings that are all stable and within the rating, but no more air" {
+  demand = Demand { ..needing(300.0, motor: 500.0), cold: Air { celsius: -10.0, altitude: 0.0 } }
+  (weak, stalled, heavy) = (crossing(101.0, 500.04), crossing(100.0), crossing(400.0, 500.06))
+  cases: List<(List<State>, Verdict)> = [
+    ([weak], :adequate),
+    ([], :fails_cold_start),
+    ([stalled, weak], :fails_cold_start),
+    ([weak, heavy], :fails_cold_start),
+  ]
+
+  for (cold_crossings, expected) in cases {
+    expect Outcome { rpm: 900, crossings: [crossing(300.0)], cold_crossings }.verdict(demand)
+      == expected
+  }
+}

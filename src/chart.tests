@@ -332,3 +332,18 @@ test "with a rating, the side text has the highest load and each overload" {
   expect side_text(study_of(fan, [2000], demand)).contains("|No speed passes every check.|")
   expect not side_text(study_of(fan, [1000], Demand { ..demand, motor: none })).contains("motor")
 }
+
+// Returns a study of a fan that runs in thin air, and starts in air that's twice as dense.
+fn started_cold(rig: Rig, speeds: [Rpm], motor: point.Positive?, duct: Duct = plain_duct) -> Study {
+  study_of(rig, speeds, Demand { duct, need: 1500.0, motor, cold: air.standard_air }, thin)
+}
+
+test "the side text has the cold start and each speed's crossings there" {
+  study = started_cold(:one(Model.hump.fan()), [1000, 1200], 400.0)
+  words = side_text(study)
+  expect words.contains(", for 150 W|The highest load on a motor is 300 W.|")
+  expect words.contains("|2|1,200|2,400|216|259|56%|fails a cold start|")
+  expect side_prose(study).contains("A cold start is at 20 °C, and the air weighs 1.2 kg/m³.")
+  expect words.contains("||1,000|2,000|300|300|56%|fine|")
+  expect words.contains("||1,200|2,400|432|518|56%|118 W over the rating|")
+}

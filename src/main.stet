@@ -15,6 +15,8 @@ import ./report
 import ./rig { Arrangement }
 import ./study { Study }
 
+type ColdCelsius = F64 where -60.0 <= it <= 600.0, "must be from -60 up to the running temperature"
+
 // Charts a fan from its test bench readings, and finds where it would run in a duct.
 // BENCH is a CSV file with the columns rpm, flow_m3h, pressure_pa and power_w. It may also have
 // density_kgm3, for readings that weren't taken in standard air.
@@ -30,6 +32,8 @@ data Options {
   temp: Celsius?,        // the running air's temperature in °C, if it isn't 20
   altitude: Altitude?,   // the height above sea level in meters, if it isn't 0
   motor: Positive?,      // the rating of each fan's own motor, which no speed may overload
+  // the air's temperature at start-up in °C, at which each speed is checked too
+  cold: ColdCelsius?,
 }
 
 Options is cli.Cli {
@@ -41,21 +45,33 @@ Options is cli.Cli {
   need as "--need FLOW",
   temp as "--temp C",
   altitude as "--altitude M",
-  motor as "--motor WATTS"
+  motor as "--motor WATTS",
+  cold as "--cold C"
 }
 
 type Failure = bad_input(Text) | write_failed(Text)
 
 // Returns the running air, or none if the command line says nothing of the air.
 fn Options.air(self) -> Air? {
-  if @temp is none and @altitude is none { return none }
+  if @temp is none and @altitude is none and @cold is none { return none }
   Air { celsius: @temp else standard_air.celsius, altitude: @altitude else standard_air.altitude }
+}
+
+fn Options.cold_air(self) -> Air? {
+  (celsius, running) = (try @cold, try @air())
+  if celsius > running.celsius {
+    fail Failure.bad_input(
+      "--cold can't be above the running temperature, which is {running.celsius} °C"
+    )
+  }
+
+  Air { ..running, celsius }
 }
 
 fn Options.demand(self) -> Demand? {
   point = @duct else {
-    if @motor is not none {
-      fail Failure.bad_input("--motor only makes sense with --duct")
+    if @motor is not none or @cold is not none {
+      fail Failure.bad_input("--motor and --cold only make sense with --duct")
     }
 
     if @fixed is none and @need is none { return none }
@@ -71,6 +87,7 @@ fn Options.demand(self) -> Demand? {
     duct: Duct { flow: point.flow, pressure: point.pressure, fixed },
     need: @need else point.flow,
     motor: @motor,
+    cold: @cold_air(),
   }
 }
 
@@ -115,6 +132,8 @@ fn load_study(options: Options) -> Study {
       and given.demand.duct.fixed == (options.fixed else 0.0)
       and given.demand.need == (options.need else point.flow)
       and given.demand.motor == options.motor
+      and given.demand.cold?.celsius == options.cold
+      and if given.demand.cold is some(cold) { cold.altitude == result.air().altitude }
   }
 
   (speeds, demand, running) = (options.speeds.rpms, options.demand(), options.air())

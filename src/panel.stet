@@ -3,7 +3,7 @@ import markup
 import unicode/wrapping
 import ./advice { Advice }
 import ./air { Air }
-import ./report
+import ./report { Phase }
 import ./study { Study }
 import ./svg { Font, Mark, Pen, Spot }
 
@@ -102,22 +102,24 @@ fn Panel.verdict(edit self, advice: Advice, given_air: Air?) {
 // The remark follows the last cell, however many there are.
 type Row { font: Font, cells: List<Text>, remark: Text = "" }
 
-fn crossing_rows(advice: Advice) -> List<Row> {
+// Only running crossings are numbered, as they are in the pressure plot.
+fn crossing_rows(advice: Advice, phase: Phase) -> List<Row> {
   var rows = List<Row>(), count = 0
   for outcome in advice.outcomes {
     rpm = outcome.rpm.with_commas()
-    if outcome.crossings.is_empty() {
+    crossings = phase.crossings(outcome)
+    if crossings.is_empty() {
       rows.push(Row { font: :quiet, cells: ["", rpm], remark: report.no_crossing })
     }
 
-    for crossing in outcome.crossings {
+    for crossing in crossings {
       count += 1
       plain: Font = if crossing.is_stable() { :cell } else { :unstable_cell }
-      first_cells: List<Text> = ["{count}", rpm]
+      first_cells: List<Text> = [if phase == :running { "{count}" } else { "" }, rpm]
       rows.push(Row {
         font: if advice.best?.rpm == outcome.rpm { :chosen } else { plain },
         cells: first_cells + report.cells(crossing.total),
-        remark: report.remark(advice, outcome, crossing),
+        remark: report.remark(advice, outcome, phase, crossing),
       })
     }
   }
@@ -125,15 +127,14 @@ fn crossing_rows(advice: Advice) -> List<Row> {
   rows
 }
 
-fn Panel.crossings(edit self, advice: Advice) {
+fn Panel.crossings(edit self, advice: Advice, phase: Phase) {
   header = Row { font: :quiet, cells: ["", "rpm", "m³/h", "Pa", "W", "eff."] }
-  rows = [header] + crossing_rows(advice)
+  rows = [header] + crossing_rows(advice, phase)
   var widths = List.filled(header.cells.size, 0.0)
   for row in rows {
     for i, cell in row.cells { widths[i] = max(widths[i], row.font.width(cell)) }
   }
 
-  @heading("Crossings")
   for row in rows {
     @skip(18.0)
     var indent = 0.0
@@ -154,7 +155,16 @@ pub fn Panel.new(study: Study, corner: Spot) -> Panel {
     panel.paragraph(:quiet, report.describe_air(air))
   }
 
-  if study.advice is some(advice) { panel.crossings(advice) }
+  if study.advice is some(advice) {
+    panel.heading("Crossings")
+    panel.crossings(advice, :running)
+    if advice.demand.cold is some(air) {
+      panel.heading("Cold start")
+      panel.paragraph(:quiet, report.describe_cold_start(air))
+      panel.crossings(advice, :cold)
+    }
+  }
+
   panel.key(study)
   panel.heading("Fit")
   font: Font = if study.rig.fans().any(fan => fan.misfit.is_poor()) { :warning } else { :quiet }

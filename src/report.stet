@@ -4,7 +4,7 @@ import ./advice { Advice, Demand, Outcome, Recommendation, overload, shortfall }
 import ./air { Air }
 import ./fan { Fan }
 import ./numbers { show }
-import ./point { Point }
+import ./point { Point, Positive }
 import ./rig { Share, State }
 import ./study { Speed, Study }
 
@@ -43,6 +43,10 @@ pub fn describe_air(air: Air) -> Text {
     + "and weighs {show(air.density())} kg/m³."
 }
 
+pub fn describe_cold_start(air: Air) -> Text {
+  "A cold start is at {show(air.celsius)} °C, and the air weighs {show(air.density())} kg/m³."
+}
+
 pub fn describe_demand(demand: Demand, given_air: Air?) -> Text {
   subject = if given_air is none { "The duct" } else { "In standard air the duct" }
   duct = demand.duct
@@ -71,16 +75,32 @@ fn describe_choice(advice: Advice) -> Text {
   if advice.demand.has_checks() { "{choice}\n{describe_load(best)}" } else { choice }
 }
 
-// Says why a crossing is recommended or isn't.
-pub fn remark(advice: Advice, outcome: Outcome, crossing: State) -> Text {
-  if not crossing.is_stable() { return "unstable" }
-  if shortfall(crossing, advice.demand.need) is some(flow) { return "{show(flow)} m³/h short" }
-  if overload(crossing, advice.demand.motor) is some(watts) {
-    return "{show(watts)} W over the rating"
-  }
+// Each has its own table of crossings.
+pub type Phase = running | cold
 
-  if outcome.verdict(advice.demand) != :adequate { return "may not settle here" }
-  if advice.best?.rpm == outcome.rpm { "recommended" } else { "adequate" }
+pub fn Phase.crossings(self, outcome: Outcome) -> [State] {
+  match self {
+    :running => outcome.crossings
+    :cold => outcome.cold_crossings
+  }
+}
+
+fn describe_overload(crossing: State, motor: Positive?) -> Text? {
+  overload(crossing, motor).map(watts => "{show(watts)} W over the rating")
+}
+
+// Says why a crossing is recommended or isn't.
+pub fn remark(advice: Advice, outcome: Outcome, phase: Phase, crossing: State) -> Text {
+  demand = advice.demand
+  if not crossing.is_stable() { return "unstable" }
+  if phase == :cold { return describe_overload(crossing, demand.motor) else "fine" }
+  if shortfall(crossing, demand.need) is some(flow) { return "{show(flow)} m³/h short" }
+  if describe_overload(crossing, demand.motor) is some(words) { return words }
+  match outcome.verdict(demand) {
+    :no_crossing | :unstable | :too_little_air | :overloaded => "may not settle here"
+    :fails_cold_start => "fails a cold start"
+    :adequate => if advice.best?.rpm == outcome.rpm { "recommended" } else { "adequate" }
+  }
 }
 
 pub const no_crossing = "no crossing in the measured range"
@@ -103,13 +123,14 @@ fn speed_table(speeds: [Speed]) -> Text {
   unicode.format_table([header] + speeds.map(speed_row), List.filled(6, unicode.Align.right))
 }
 
-fn crossing_table(advice: Advice) -> Text {
+fn crossing_table(advice: Advice, phase: Phase) -> Text {
   var rows: List<List<Text>> = [["rpm", "m³/h", "Pa", "W", "eff.", ""]]
   for outcome in advice.outcomes {
     rpm = outcome.rpm.with_commas()
-    if outcome.crossings.is_empty() { rows.push([rpm, "", "", "", "", no_crossing]) }
-    for crossing in outcome.crossings {
-      rows.push([rpm] + cells(crossing.total) + [remark(advice, outcome, crossing)])
+    crossings = phase.crossings(outcome)
+    if crossings.is_empty() { rows.push([rpm, "", "", "", "", no_crossing]) }
+    for crossing in crossings {
+      rows.push([rpm] + cells(crossing.total) + [remark(advice, outcome, phase, crossing)])
       for line in describe_shares(crossing) { rows.push(["", "", "", "", "", "  {line}"]) }
     }
   }
@@ -124,7 +145,12 @@ pub fn write(study: Study) -> Text {
   parts.push(speed_table(study.speeds))
   if study.advice is some(advice) {
     parts.push(describe_demand(advice.demand, study.given_air) + "\n")
-    parts.push(crossing_table(advice))
+    parts.push(crossing_table(advice, :running))
+    if advice.demand.cold is some(air) {
+      parts.push(describe_cold_start(air) + "\n")
+      parts.push(crossing_table(advice, :cold))
+    }
+
     parts.push(describe_choice(advice) + "\n")
   }
 
