@@ -9,7 +9,7 @@ import ./panel { Panel }
 import ./plot { Axis, Plot }
 import ./point { Point, between }
 import ./report
-import ./study { Solo, Speed, Study }
+import ./study { ColdStart, Solo, Speed, Study }
 import ./svg { Font, Mark, Pen, Spot }
 
 const page_width = 1300.0
@@ -36,6 +36,12 @@ fn extent(study: Study) -> Point {
     largest.flow = max(largest.flow, point.flow)
     largest.pressure = max(largest.pressure, point.pressure)
     largest.power = max(largest.power, point.power)
+  }
+
+  if study.cold_start() is some(start) {
+    for point in start.branches.flat_map(branch => branch.totals()) {
+      largest.power = max(largest.power, point.power)
+    }
   }
 
   if study.advice is some(advice) {
@@ -197,22 +203,49 @@ fn Chart.draw_solo(edit self, solo: Solo) {
   @pressure.label_beside(:alone, solo.letters, @on_pressure(solo.duty))
 }
 
+fn Chart.draw_cold_start(edit self, start: ColdStart) {
+  for branch in start.branches {
+    pen: Pen = if branch.is_stable() { :cold } else { :cold_unstable }
+    @power.line(pen, branch.states.map(state => @on_power(state.total)))
+  }
+
+  for crossing in start.crossings { @power.mark(:cold_crossing, @on_power(crossing.total)) }
+  @power.label_beside(:cold, "cold start", @on_power(start.crossings[0].total))
+}
+
+// Returns the motor's rating, if it's within the plot. Two fans' curves show their total power,
+// which can't be held against one motor's rating.
+fn Chart.shown_rating(self, study: Study) -> F64? {
+  rating = try study.advice?.demand.motor
+  if study.rig is :one(_) and rating <= @power.up.limit() { rating } else { none }
+}
+
+fn Chart.draw_rating(edit self, rating: F64) {
+  (start, end) = (@power.spot(0.0, rating), @power.spot(@power.across.limit(), rating))
+  @power.line(:rating, [start, end])
+  choices = [start.moved(70.0, -10.0), start.moved(70.0, 10.0), end.moved(-70.0, -10.0)]
+  @power.label(:rating, "rating {show(rating)} W", choices)
+}
+
 pub fn draw(study: Study) -> Text {
   var chart = Chart(study)
 
   // Labels compete for room, so those that matter most are placed first.
   if study.advice is some(advice) { chart.mark_crossings(advice) }
+  if study.cold_start() is some(start) { chart.draw_cold_start(start) }
   for _, speed in reverse study.speeds { chart.label_curve(speed, study.recommends(speed)) }
   chart.draw_islands(study)
   for speed in study.speeds { chart.hatch(speed) }
   for speed in study.speeds { chart.draw_curve(speed, study.recommends(speed)) }
   for solo in study.solos() { chart.draw_solo(solo) }
   if study.advice is some(advice) { chart.draw_duct(advice.demand, study.air()) }
+  rating = chart.shown_rating(study)
+  if rating is some(watts) { chart.draw_rating(watts) }
   chart.mark_readings(study)
 
   title = report.title(study)
   heading = svg.text(:title, Spot { x: left, y: 48.0 }, unicode.truncate(title, 84))
-  side = Panel(study, Spot { x: right + 44.0, y: top - 24.0 })
+  side = Panel(study, Spot { x: right + 44.0, y: top - 24.0 }, shows_rating: rating is not none)
   parts = [heading, chart.pressure.finish(), chart.power.finish(), Html.join(side.parts)]
   svg.document(
     title,

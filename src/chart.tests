@@ -176,7 +176,7 @@ fn side_text(study: Study) -> Text {
     tag.starts_with("text ") and number(attribute(tag, "x")) > right + 40.0
   })
 
-  pieces.map(tag => "{tag.cut('>').1 else panic("a tag ends")}|").join("")
+  pieces.map(tag => "{tag.cut('>').1 else panic("a tag ends")}|").join("").replace("&#39;", "'")
 }
 
 test "the chart gives two fans' recommended speed and duty, in words and on the power plot" {
@@ -346,4 +346,48 @@ test "the side text has the cold start and each speed's crossings there" {
   expect side_prose(study).contains("A cold start is at 20 °C, and the air weighs 1.2 kg/m³.")
   expect words.contains("||1,000|2,000|300|300|56%|fine|")
   expect words.contains("||1,200|2,400|432|518|56%|118 W over the rating|")
+}
+
+test "the power plot has room for the recommended speed's cold curve, and marks its crossing" {
+  study = started_cold(:one(Model.hump.fan()), [500, 1000, 1100], none)
+  (stable, unstable) = (power_shapes(study, "cold"), power_shapes(study, "cold_unstable"))
+  expect spans(unstable) == [(0.0, 1000.0)] and spans(stable) == [(1000.0, 3500.0)]
+  for (flow, power) in stable[0] + unstable[0] {
+    expect power.is_near(true_power(flow), 0.1) and power <= Chart(study).power.up.limit()
+  }
+
+  marks = power_shapes(study, "cold_crossing")
+  expect marks.map(mark => (mark[0].0.round(), mark[0].1.round())) == [(2000.0, 300.0)]
+  expect shapes(study, "cold") == [] and shapes(study, "cold_crossing") == []
+  expect side_text(study).contains("|That speed's power at a cold start|Unstable stretch at a cold")
+  expect side_text(study).contains("|Crossing at a cold start|")
+}
+
+test "two fans' cold crossing is at their total power, and not at their running airflow" {
+  fan = Model.hump.fan()
+  duct = Duct { flow: 4400.0, pressure: 278.0, fixed: 100.0 }
+  study = started_cold(:two(:parallel, fan, fan), [1000], 400.0, duct)
+  marks = power_shapes(study, "cold_crossing")
+  expect marks.map(mark => (mark[0].0.round(), mark[0].1.round())) == [(4400.0, 620.0)]
+  expect power_shapes(study, "recommended")[0][0].0 < 4000.0
+}
+
+test "with no recommendation, no cold curve is drawn or explained" {
+  study = started_cold(:one(Model.hump.fan()), [1000], 200.0)
+  expect not draw(study).contains("class=\"cold")
+  expect side_text(study).contains("|100 W over the rating|")
+}
+
+test "the rating is drawn and explained for one fan, if it's within the plot" {
+  fan = Model.hump.fan()
+  (rig, rating, is_shown) = each(
+    (Rig.one(fan), 100.0, true),
+    (Rig.one(fan), 400.0, true),
+    (Rig.one(fan), 400.1, false),
+    (Rig.two(:series, fan, fan), 400.0, false),
+  )
+  study = study_of(rig, [1000], Demand { duct: plain_duct, need: 1500.0, motor: rating })
+  heights = power_shapes(study, "rating").map(line => line.map(corner => corner.1.round()))
+  expect heights == if is_shown { [[rating, rating]] } else { [] }
+  expect side_text(study).contains("|The motor's rating|") == is_shown
 }

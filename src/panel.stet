@@ -59,7 +59,7 @@ fn Panel.shade_key(edit self, meaning: Str) {
   @skip(3.0)
 }
 
-fn Panel.key(edit self, study: Study) {
+fn Panel.key(edit self, study: Study, shows_rating: Bool) {
   @heading("Key")
   @line_key([:stable], "Stable running")
   @line_key([:hatching, :unstable], "Unstable stretch: a fan stalls or surges")
@@ -75,6 +75,16 @@ fn Panel.key(edit self, study: Study) {
     @mark_key(:share, "Where each fan runs on it")
   }
 
+  if study.cold_start() is some(start) {
+    @line_key([:cold], "That speed's power at a cold start")
+    if start.branches.any(branch => not branch.is_stable()) {
+      @line_key([:cold_unstable], "Unstable stretch at a cold start")
+    }
+
+    @mark_key(:cold_crossing, "Crossing at a cold start")
+  }
+
+  if shows_rating { @line_key([:rating], "The motor's rating") }
   @shade_key("Efficiency islands: darker is better")
   if study.rig is :one(only) {
     rpm = study.speed_nearest(only).with_commas()
@@ -147,7 +157,7 @@ fn Panel.crossings(edit self, advice: Advice, phase: Phase) {
   }
 }
 
-pub fn Panel.new(study: Study, corner: Spot) -> Panel {
+pub fn Panel.new(study: Study, corner: Spot, shows_rating: Bool) -> Panel {
   var panel = Panel { cursor: corner }
   if study.advice is some(advice) { panel.verdict(advice, study.given_air) }
   if study.given_air is some(air) {
@@ -165,7 +175,7 @@ pub fn Panel.new(study: Study, corner: Spot) -> Panel {
     }
   }
 
-  panel.key(study)
+  panel.key(study, shows_rating)
   panel.heading("Fit")
   font: Font = if study.rig.fans().any(fan => fan.misfit.is_poor()) { :warning } else { :quiet }
   for line in report.describe_fits(study) { panel.paragraph(font, line) }

@@ -3,7 +3,7 @@ import ./advice { Advice, Demand, is_adequate }
 import ./air { Air, standard_air }
 import ./fan { Fan }
 import ./point { Point, Rpm }
-import ./rig { Branch, Rig }
+import ./rig { Branch, Rig, State }
 
 pub data Speed { rpm: Rpm, branches: List<Branch> }
 
@@ -106,6 +106,17 @@ pub fn Study.speed_nearest(self, fan: Fan) -> Rpm {
   nearest = @speeds.min_by(speed => (F64(speed.rpm) - fan.bench.rpm).abs())
     else panic("a motor has a speed")
   nearest.rpm
+}
+
+// The recommended speed at the cold start.
+pub data ColdStart { branches: List<Branch>, crossings: List<State> }
+
+pub fn Study.cold_start(self) -> ColdStart? {
+  given = try @advice
+  (best, cold) = (try given.best, try given.demand.cold)
+  outcome = given.outcomes.first_where(outcome => outcome.rpm == best.rpm)
+    else panic("the recommended speed was judged")
+  ColdStart { branches: @rig.branches_in(cold, best.rpm), crossings: outcome.cold_crossings }
 }
 
 // One of two fans by itself: the stable part of its own curve, and where on that it would run.

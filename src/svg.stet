@@ -11,18 +11,21 @@ pub fn px(length: F64) -> Text { length.to_fixed(2).without_trailing_zeros() }
 
 fn points(spots: [Spot]) -> Text { spots.map(spot => "{px(spot.x)},{px(spot.y)}").join(" ") }
 
-pub table Pen | stroke: Str   | width: F64 | dashes: Str = "none" {
-  grid        | "#e3e7ec"     | 1.0
-  frame       | "#7d8896"     | 1.0
-  stable      | "#22303f"     | 2.0
-  unstable    | "#a32a22"     | 1.5        | "5 3"
-  hatching    | "url(#hatch)" | 12.0
-  contour     | "#5c9c70"     | 0.8
-  best        | "#1c6236"     | 1.2        | "8 3 2 3"
-  duct        | "#d96d00"     | 2.4
-  need        | "#d96d00"     | 1.2        | "2 3"
-  chosen      | "#0b5cc4"     | 3.6
-  alone       | "#7b3fb5"     | 1.6
+pub table Pen   | stroke: Str   | width: F64 | dashes: Str = "none" {
+  grid          | "#e3e7ec"     | 1.0
+  frame         | "#7d8896"     | 1.0
+  stable        | "#22303f"     | 2.0
+  unstable      | "#a32a22"     | 1.5        | "5 3"
+  hatching      | "url(#hatch)" | 12.0
+  contour       | "#5c9c70"     | 0.8
+  best          | "#1c6236"     | 1.2        | "8 3 2 3"
+  duct          | "#d96d00"     | 2.4
+  need          | "#d96d00"     | 1.2        | "2 3"
+  chosen        | "#0b5cc4"     | 3.6
+  alone         | "#7b3fb5"     | 1.6
+  cold          | "#0a8f9e"     | 2.4
+  cold_unstable | "#0a8f9e"     | 1.5        | "5 3"
+  rating        | "#b0247c"     | 1.6        | "10 4"
 }
 
 pub fn line(pen: Pen, spots: [Spot]) -> Html {
@@ -55,6 +58,7 @@ pub table Mark      | radius: F64 | fill: Str | stroke: Str {
   stable_crossing   | 5.0         | "#d96d00" | "#fff"
   unstable_crossing | 5.0         | "#a32a22" | "#fff"
   share             | 5.0         | "#7b3fb5" | "#fff"
+  cold_crossing     | 5.0         | "#0a8f9e" | "#fff"
   recommended       | 8.0         | "#0b5cc4" | "#fff"
 }
 
@@ -77,6 +81,8 @@ pub table Font  | size: F64 | fill: Str | weight: Str = "normal" {
   warning       | 12.0      | "#a32a22" | "bold"
   chosen        | 12.0      | "#0b5cc4" | "bold"
   alone         | 12.0      | "#7b3fb5" | "bold"
+  cold          | 12.0      | "#07707c" | "bold"
+  rating        | 12.0      | "#b0247c" | "bold"
   verdict       | 20.0      | "#0b5cc4" | "bold"
   efficiency    | 12.0      | "#1c6236"
 }
