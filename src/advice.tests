@@ -1,3 +1,4 @@
+import random
 import ./point { Point }
 import ./rig { Share }
 import ./samples { Model }
@@ -121,4 +122,77 @@ test "a cold start needs crossings that are all stable and within the rating, bu
     expect Outcome { rpm: 900, crossings: [crossing(300.0)], cold_crossings }.verdict(demand)
       == expected
   }
+}
+
+// A slow model of the hump fan, or of two in series. It returns the flow, and one fan's power, at
+// each crossing, by the quadratic formula. It's none if the fit's small error could change them.
+fn true_crossings(fans: Int, rpm: Rpm, duct: Duct, air: Air) -> List<(F64, F64)>? {
+  density = 1.2 * 293.15 / (273.15 + air.celsius) * (1.0 - 2.25577e-5 * air.altitude).pow(5.25588)
+  (k, r, n) = (density / 1.2, F64(rpm) / 1000.0, F64(fans))
+
+  // At q thousand m³/h, a fan gives k (300 r² + 100 r q - 50 q²) Pa. This solves a q² - b q = c.
+  a = k * (50.0 * n + (duct.pressure - duct.fixed) / (duct.flow / 1000.0).powi(2))
+  (b, c) = (k * n * 100.0 * r, k * n * 300.0 * r * r - duct.fixed)
+  square = b * b + 4.0 * a * c
+  if square.abs() < 0.01 * b * b { return none }
+  if square < 0.0 { return [] }
+  roots = [-1.0, 1.0].map(sign => (b + sign * square.sqrt()) / (2.0 * a))
+  if roots.any(q => [0.0, 1.0, 3.5].any(edge => (q / r).is_near(edge, 0.015))) { return none }
+  roots.filter(q => 0.0 < q / r < 3.5).map(q => (1000.0 * q, k * r * r * (200.0 * r + 50.0 * q)))
+}
+
+// Returns each speed that passes every check, with its running power and its highest load. It's
+// none if one is too close to call.
+fn true_choices(fans: Int, speeds: [Rpm], demand: Demand, air: Air) -> List<(Rpm, F64, F64)>? {
+  (least, most) = (0.9999 * demand.need, 1.0001 * (demand.motor else 1e9))
+  var passed = List<(Rpm, F64, F64)>()
+  for rpm in speeds {
+    running = try true_crossings(fans, rpm, demand.duct, air)
+    cold = try true_crossings(fans, rpm, demand.duct, demand.cold else air)
+    both = running + cold
+    if both.any(((flow, power)) => flow.is_near(least, 0.5) or power.is_near(most, 0.1)) {
+      return none
+    }
+
+    if running.is_empty() or cold.is_empty() { continue }
+    if running.any(((flow, _)) => flow < least) { continue }
+    if both.any(((flow, power)) => flow <= F64(rpm) or power > most) { continue }
+    passed.push((rpm, running[0].1, both.map(((_, power)) => power).max() else panic("it crosses")))
+  }
+
+  passed
+}
+
+test "in any air and with any checks, the advice is what the quadratic formula gives" {
+  (fan, fans) = (Model.hump.fan(), each(1, 2))
+  installed = if fans == 1 { Rig.one(fan) } else { Rig.two(:series, fan, fan) }
+  speeds: List<Rpm> = [700, 850, 1000, 1200, 1500]
+  var rng = random.new(fans), chosen = 0, refused = 0, changed_by_cold = 0
+  for _ in 0..800 {
+    (celsius, pressure) = (rng.between(-60, 300), F64(fans * rng.between(10, 400)))
+    running = Air { celsius: F64(celsius), altitude: F64(rng.between(-500, 5000)) }
+    cold = Air { ..running, celsius: F64(rng.between(-60, celsius)) }
+    demand = Demand {
+      duct: Duct { flow: 2000.0, pressure, fixed: pressure * F64(rng.between(0, 9)) / 10.0 },
+      need: F64(rng.between(500, 3000)),
+      motor: if rng.chance(0.7) { F64(rng.between(100, 1200)) } else { none },
+      cold: if rng.chance(0.7) { cold } else { none },
+    }
+
+    choices = true_choices(fans, speeds, demand, running) else continue
+    best = advise(installed, speeds, demand, running).best
+    if choices.min_by(((_, power, _)) => power) is some((rpm, _, load)) {
+      expect best is some(found) and found.rpm == rpm and found.highest_load.is_near(load, 0.1)
+      chosen += 1
+    } else {
+      expect best is none
+      refused += 1
+    }
+
+    if best?.rpm != advise(installed, speeds, Demand { ..demand, cold: none }, running).best?.rpm {
+      changed_by_cold += 1
+    }
+  }
+
+  expect chosen > 100 and refused > 100 and changed_by_cold > 20
 }

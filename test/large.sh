@@ -21,3 +21,12 @@ test "$(wc -c < one.svg)" -lt 500000
   --duct 5800@134.48 --need 5790 -o two.svg > out
 grep -qF 'Recommended: 999 rpm' out
 test "$(grep -c 'class="stable_crossing"' two.svg)" = 1001
+
+# This air is half as dense as standard air, which is the cold start's. There, each fan takes 344 W
+# at 999 rpm and 345 W at 1,000.
+"$PROGRAM" log.csv --parallel log.csv --speeds "$(seq -s, 700 1200)" \
+  --duct 5800@134.48 --need 5790 --temp 313.15 --cold 20 --motor 344.5 -o cold.svg > out
+grep -qF 'Recommended: 999 rpm' out
+grep -qF 'The highest load on a motor is 344 W.' out
+test "$(grep -c 'fails a cold start' out)" = 201
+test "$(grep -c 'class="cold_crossing"' cold.svg)" = 2  # One is in the key.
