@@ -60,6 +60,36 @@ pub spec fn is_adequate(outcome: Outcome, demand: Demand) -> Bool {
     and every crossing in outcome.crossings { is_good(crossing, demand) }
 }
 
+// Some fan takes just `load` in one of the states, or else it's 0, and none takes more.
+pub spec fn is_highest_load(load: F64, states: [State]) -> Bool {
+  (every state in states {
+    every share in state.shares { not (share.point.power > load) }
+  })
+    and (load == 0.0 or any state in states {
+      any share in state.shares { share.point.power == load }
+    })
+}
+
+// Whatever counts as an overload, no fan takes over 100.01% of the rating. The last digit is for
+// rounding.
+pub spec fn spares_motors(crossings: [State], rating: Positive) -> Bool {
+  every crossing in crossings {
+    every share in crossing.shares { share.point.power <= 1.000_100_000_001 * rating }
+  }
+}
+
+pub proof fn adequate_spares_motors(outcome: Outcome, demand: Demand) {
+  require is_adequate(outcome, demand)
+  claim if demand.motor is some(rating) {
+    spares_motors(outcome.crossings, rating)
+      and (demand.cold is none or spares_motors(outcome.cold_crossings, rating))
+  }
+}
+
+proof fn enough_is_nearly_all(flow: F64, need: Positive) {
+  claim if is_enough(flow, need) { flow >= 0.999_899_999_999 * need }
+}
+
 // Returns all the airflow that's missing, or none if that's at most 0.01% of the need.
 pub fn shortfall(crossing: State, need: Positive) -> F64? {
   claim (result is none) == is_enough(crossing.total.flow, need)
@@ -70,6 +100,8 @@ pub fn shortfall(crossing: State, need: Positive) -> F64? {
 
 // Returns the most power that one fan takes in any of these states.
 fn highest_load(states: [State]) -> F64 {
+  claim is_highest_load(result, states)
+
   var highest = 0.0
   for state in states {
     for share in state.shares {
@@ -119,6 +151,7 @@ fn most_economical(outcomes: [Outcome], demand: Demand) -> Recommendation? {
       outcome.rpm == best.rpm
         and is_adequate(outcome, demand)
         and identical(outcome.crossings[0], best.duty)
+        and is_highest_load(best.highest_load, outcome.crossings + outcome.cold_crossings)
     }
   }
 
@@ -187,14 +220,32 @@ pub fn advise(rig: Rig, speeds: [Rpm], demand: Demand, air: Air = standard_air) 
     ) and every crossing in outcome.crossings { rig.allows(outcome.rpm, crossing) }
   }
 
+  // So is the cold start, in its own air.
+  claim every outcome in result.outcomes {
+    if demand.cold is some(cold) {
+      identical(
+        outcome.cold_crossings,
+        demand.duct.filled_with(cold).crossings(rig.branches_in(cold, outcome.rpm)),
+      ) and every crossing in outcome.cold_crossings { rig.allows(outcome.rpm, crossing) }
+    } else {
+      outcome.cold_crossings.size == 0
+    }
+  }
+
   claim if result.best is some(best) {
     any outcome in result.outcomes {
       outcome.rpm == best.rpm
         and is_adequate(outcome, demand)
         and identical(outcome.crossings[0], best.duty)
+        and is_highest_load(best.highest_load, outcome.crossings + outcome.cold_crossings)
     }
   }
 
   outcomes = speeds.map(rpm => Outcome(rig, rpm, demand, air))
-  Advice { demand, outcomes, best: most_economical(outcomes, demand) }
+  best = most_economical(outcomes, demand)
+  if best is some(chosen) {
+    proof enough_is_nearly_all(chosen.duty.total.flow, demand.need)
+  }
+
+  Advice { demand, outcomes, best }
 }

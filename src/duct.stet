@@ -16,6 +16,9 @@ pub data Duct {
 } where fixed < pressure
 
 pub fn Duct.filled_with(self, air: Air) -> Duct {
+  claim result.flow == @flow and result.pressure == @pressure and result.fixed == @fixed
+  claim identical(result.relative_density, air.relative_density())
+
   Duct { ..self, relative_density: air.relative_density() }
 }
 

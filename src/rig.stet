@@ -67,6 +67,12 @@ pub fn Branch.is_stable(self) -> Bool { @states.any(state => state.is_stable()) 
 
 pub fn Branch.totals(self) -> List<Point> { @states.map(state => state.total) }
 
+fn Branch.make_denser(edit self, ratio: F64) {
+  claim @follows_density(old self, ratio)
+
+  for edit state in @states { state.make_denser(ratio) }
+}
+
 pub fn Branch.most_efficient(self) -> Point {
   @totals().max_by(point => point.efficiency()) else panic("a branch has states")
 }
@@ -244,8 +250,13 @@ pub fn Rig.branches_in(self, air: Air, rpm: Rpm) -> List<Branch> {
 
   ratio = air.relative_density()
   var branches = @branches(rpm)
-  for edit branch in branches {
-    for edit state in branch.states { state.make_denser(ratio) }
+  spec standard = branches
+  for i, edit branch in branches {
+    invariant branches.size == standard.size
+    invariant every j in 0..i { branches[j].follows_density(standard[j], ratio) }
+    invariant every j in i..branches.size { identical(branches[j], standard[j]) }
+
+    branch.make_denser(ratio)
   }
 
   branches

@@ -1,5 +1,5 @@
 // All that's worked out for one run of the command. The report and the chart both show a Study.
-import ./advice { Advice, Demand, is_adequate }
+import ./advice { Advice, Demand, Outcome, is_adequate, is_highest_load, spares_motors }
 import ./air { Air, standard_air }
 import ./fan { Fan }
 import ./point { Point, Rpm }
@@ -25,18 +25,21 @@ pub type Study {
 
   claim if @advice is some(given) {
     every outcome in given.outcomes {
-      every crossing in outcome.crossings { @rig.was_measured(outcome.rpm, crossing) }
+      (every crossing in outcome.crossings { @rig.was_measured(outcome.rpm, crossing) })
+        and every crossing in outcome.cold_crossings { @rig.was_measured(outcome.rpm, crossing) }
     }
   }
 
-  // Wherever the fans settle at the recommended speed, there's enough air and none of them stalls.
+  // Wherever the fans settle at the recommended speed, there's enough air. None of them stalls or
+  // overloads its motor, running or at the cold start.
   claim if @advice is some(given) and given.best is some(best) {
     any outcome in given.outcomes {
       outcome.rpm == best.rpm
         and outcome.crossings.size > 0
         and identical(outcome.crossings[0], best.duty)
         and is_adequate(outcome, given.demand)
-        and every crossing in outcome.crossings { @rig.is_past_peaks(best.rpm, crossing) }
+        and does_no_harm(@rig, outcome, given.demand)
+        and is_highest_load(best.highest_load, outcome.crossings + outcome.cold_crossings)
     }
   }
 
@@ -48,6 +51,28 @@ pub type Study {
       }
     }
   }
+
+spec fn does_no_harm(rig: Rig, outcome: Outcome, demand: Demand) -> Bool {
+  (every crossing in outcome.crossings { rig.is_past_peaks(outcome.rpm, crossing) })
+    and (demand.cold is none or outcome.cold_crossings.size > 0)
+    and (every crossing in outcome.cold_crossings { rig.is_past_peaks(outcome.rpm, crossing) })
+    and if demand.motor is some(rating) {
+      spares_motors(outcome.crossings, rating) and spares_motors(outcome.cold_crossings, rating)
+    }
+}
+
+proof fn adequate_does_no_harm(rig: Rig, outcome: Outcome, demand: Demand) {
+  about does_no_harm(rig, outcome, demand)
+
+  require is_adequate(outcome, demand)
+  require demand.cold is not none or outcome.cold_crossings.size == 0
+  require every crossing in outcome.crossings { rig.allows(outcome.rpm, crossing) }
+  require every crossing in outcome.cold_crossings { rig.allows(outcome.rpm, crossing) }
+
+  claim does_no_harm(rig, outcome, demand)
+
+  advice.adequate_spares_motors(outcome, demand)
+}
 
 pub fn Study.new(
   take names: List<Text>,
@@ -77,6 +102,15 @@ pub fn Study.new(
           outcome.crossings,
           given.demand.duct.filled_with(result.air()).crossings(result.speeds[i].branches),
         )
+    }
+  }
+
+  claim if result.advice is some(given) and given.demand.cold is some(cold) {
+    every outcome in given.outcomes {
+      identical(
+        outcome.cold_crossings,
+        given.demand.duct.filled_with(cold).crossings(result.rig.branches_in(cold, outcome.rpm)),
+      )
     }
   }
 
@@ -112,6 +146,13 @@ pub fn Study.speed_nearest(self, fan: Fan) -> Rpm {
 pub data ColdStart { branches: List<Branch>, crossings: List<State> }
 
 pub fn Study.cold_start(self) -> ColdStart? {
+  // The cold curve stays within the measurements too.
+  claim if result is some(start) and @advice?.best is some(best) {
+    every branch in start.branches {
+      every state in branch.states { @rig.was_measured(best.rpm, state) }
+    }
+  }
+
   given = try @advice
   (best, cold) = (try given.best, try given.demand.cold)
   outcome = given.outcomes.first_where(outcome => outcome.rpm == best.rpm)
