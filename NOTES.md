@@ -76,7 +76,9 @@ These fill other gaps in the spec:
 - Two crossings that only swap two fans of the same model are shown as one.
 - Efficiency is shaded on the stable stretch only, at six round levels below the best. With one
   speed, the shading runs along the curve.
+- The power plot is made tall enough for the cold curve, but not for the rating. Cold crossings
+  aren't numbered.
 - A label that has no room is left out of the plot. Every crossing keeps its mark and its table row.
-- Speeds are whole numbers up to 1,000,000 rpm. Any other amount that isn't 0 is from 0.000001 to
-  1,000,000,000.
+- Speeds are whole numbers up to 1,000,000 rpm. An airflow, a pressure or a power that isn't 0 is from
+  0.000001 to 1,000,000,000.
 - A fan is named after its file, and the chart is never saved over a file of readings.

@@ -16,6 +16,10 @@ and recommends the most economical adequate speed.
     tmp/fancurves examples/axial-560.csv --speeds 960,1100,1200,1300,1450,1600 \
       --duct 6500@185 --fixed 155 -o tmp/duty.svg
 
+    # The same duct with hot exhaust. 1,300 rpm could stall, so it's 1,450, which takes 896 W when cold.
+    tmp/fancurves examples/axial-560.csv --speeds 960,1100,1200,1300,1450,1600 \
+      --duct 6500@185 --fixed 155 --temp 120 --cold -15 --motor 1000 -o tmp/hot.svg
+
     # Two fans side by side. 1,300 rpm could give enough air, but one fan might stall, so it's 1,450.
     tmp/fancurves examples/axial-560.csv --parallel examples/axial-560.csv \
       --speeds 1150,1300,1450,1600 --duct 11000@235 --fixed 100 -o tmp/pair.svg
@@ -60,7 +64,8 @@ With `--cold`, an adequate speed must also have crossings in that air, at the sa
 stable and none overloading. They needn't give the required airflow. The most economical speed is
 still the one with the least total power in the running air.
 
-**Temperatures between the cold start and the running air aren't judged.**
+**Temperatures between the cold start and the running air aren't judged.** Nor is a motor's load
+anywhere but at the crossings, so the recommended speed's curve may rise above the rating elsewhere.
 
 ## Stalls
 A fan is unstable up to the last peak of its fitted pressure. A fit can smooth a stall away, so the
@@ -88,11 +93,17 @@ that, though the readings there keep their marks.
 A *curve* here is the fit as the program keeps it: up to 240 straight segments for each fan. The
 proofs go from there to the results that the report and the chart are made from.
 
-- **The advice.** It's for the duct and the airflow on the command line, and every speed given there
-  is judged. The recommended speed is one of them. Each of its crossings gives at least 99.99% of
-  the required airflow, with each fan past the last peak of its own curve at that speed. If any speed
-  has crossings, and all of them are stable and give that much, then a speed is recommended, and no
-  such speed uses less power at its first crossing.
+- **The advice.** It's for the duct, the airflow, the air and the checks on the command line, and
+  every speed given there is judged. The recommended speed is one of them. It has crossings in the
+  running air, and each gives at least 99.99% of the required airflow. With `--cold` it has crossings
+  there too. At all of those, each fan is past the last peak of its own curve at that speed, and
+  takes at most 100.01% of any rating. The highest load is the most that a fan takes at any of them.
+- **No speed is passed over.** If any speed passes every check, with those allowances of 0.01%, then
+  a speed is recommended, and no such speed uses less power at its first running crossing.
+- **The air.** In the running air and at the cold start, the fans' curve is the one in standard air,
+  with every pressure and power times the relative density. Its airflows and its unstable stretch are
+  just the same. The duct's pressure is scaled too, apart from its fixed part. Working out the density
+  is only tested.
 - **The unstable stretch.** It covers every rise of a fan's curve. It goes no further, unless a stall
   was found in the readings themselves, and then it covers the curve's points up to that stall too.
 - **No false crossing.** Each is on a segment of the fans' curve. There it's within a millionth of
@@ -100,18 +111,21 @@ proofs go from there to the results that the report and the chart are made from.
   that segment.
 - **No lost crossing.** A segment has a crossing if it starts clear of the duct's curve, and ends on
   it or on its other side. So does the first segment of a curve that starts on the duct's.
-- **The measured range.** At every corner of the fans' curve and at every crossing, each fan's
-  airflow is between two of its measured ones, scaled to that speed. So is the duct's airflow, or
-  for two fans in parallel it's between the sums of those. (That sum is proved for airflows from 0
-  to 10⁵⁰, which is far more than a file may hold.)
+- **The measured range.** At every corner of the fans' curve and at every crossing, running or cold,
+  each fan's airflow is between two of its measured ones, scaled to that speed. So is the duct's
+  airflow, or for two fans in parallel it's between the sums of those. (That sum is proved for
+  airflows from 0 to 10⁵⁰, which is far more than a file may hold.)
 - **The fan laws.** Each point of a fan's curve is a fitted one with its flow, pressure and power
   scaled by the speed, its square and its cube, and no fitted pressure is left out.
-- **The fans' curve.** For one fan, it has just the segments of that fan's own. At each corner of two
-  fans' curve their powers add up, and so do their flows in parallel or their pressures in series.
+- **The fans' curve.** In standard air, one fan's has just the segments of that fan's own. At each
+  corner of two fans' curve their powers add up, and so do their flows in parallel or their pressures
+  in series.
 
 ## What's only tested
 - The fit, the tail, where a curve ends and finding a stall in the readings, against fans whose true
   curves are known. Also that the order of the rows changes nothing.
+- The density of the air, against the standard atmosphere, and correcting readings to standard air.
+  The advice in any air is also compared with the quadratic formula's.
 - That two fans' curve has every way that they can run, with each fan on its own curve and both at
   one pressure or flow. Parallel is compared with Newton's method, and series with a fine scan.
 - A duct that touches a segment, or crosses it twice, between two ends that are on the same side.
@@ -119,8 +133,8 @@ proofs go from there to the results that the report and the chart are made from.
 - That crossings are in order of flow and listed once (NOTES.md has an exception), and that a tie
   goes to the slower speed.
 - The chart, by reading its curves, contours, marks and words back from the SVG.
-- The report, with the size of a shortfall, reading the input, and refusing what can't be right.
-  The proofs don't rule out a panic or a NaN either.
+- The report, with its remarks and the size of a shortfall or an overload, reading the input, and
+  refusing what can't be right. The proofs don't rule out a panic or a NaN either.
 
 ## What's checked as it runs
 Every number in a file or an option is checked against its range as it's read, and every cell of
