@@ -1,7 +1,11 @@
 # Notes
 
 ## Open questions
-None.
+- With `--drive`, you asked for the slowest speed that gives enough air. Sometimes that speed is
+  unstable, overloads a motor or fails a cold start, which rule 1 forbids. Or a faster one uses less
+  power, which rule 2 forbids: a fan whose power falls as its airflow rises can do that, in a duct
+  whose pressure is mostly fixed. The rules win, so the drive is set to the most economical speed
+  that passes every check. In all other cases that's the one you asked for. Is that what you want?
 
 ## Rules that must always hold
 1. The speed that I'm told to use is one that my motor offers, is never short of my airflow by more
@@ -9,7 +13,8 @@ None.
    running or at my cold start.
 2. No speed that passes every check is passed over for nothing, or for one that uses more power in
    the running air. So none is passed over for a shortfall or an overload within 0.01%.
-3. I see every point where the fans could run in my duct, and no point where they couldn't.
+3. I see every point where the fans could run in my duct, at each speed that's shown, and no point
+   where they couldn't.
 4. No curve or duty point claims an airflow beyond what was measured, scaled to that speed.
 5. At another speed, flow goes with the speed, pressure with its square and power with its cube.
 6. A reading that can't be right is refused, and never quietly left out of the chart.
@@ -20,6 +25,9 @@ None.
 10. A stall that's found in the readings only adds to the unstable stretch, and never shortens it.
 11. In other air, a fan's pressure and power go with the density, and so does the part of the duct's
     pressure that isn't fixed. A fan's airflows, efficiency and unstable stretch don't change.
+12. With `--drive`, the speed that I'm told to use is a whole rpm from my slowest speed to my
+    fastest. My motor offers all of those, so rules 1 and 2 cover them all.
+13. Without `--drive`, a drive has no part in the report or the chart.
 
 ## Other rules
 The owner has settled these:
@@ -52,6 +60,10 @@ The owner has settled these:
   that speed's crossings, running or cold. If there's none, "No speed passes every check."
 - The power plot has the recommended speed's cold curve and crossings and, for one fan, the rating as
   a line if it's within the plot.
+- With `--drive`, the recommended speed is shown once, just as if it had been listed. The listed
+  speeds stay, and no other is added, even if none will do.
+- With `--drive`, "A variable drive offers every speed from … to … rpm." is a paragraph just before
+  the table of speeds, and is in the chart's side text.
 
 These fill other gaps in the spec:
 - The fit is a smoothing spline, which is as stiff as a parabola unless the readings call for more.
