@@ -5,8 +5,15 @@ import ./point { Positive, Rpm }
 import ./rig { Rig, State }
 
 // The customer's duct, and the airflow that's needed through it. `motor` is the rating of each
-// fan's own motor, in W, and `cold` is the air at start-up.
-pub data Demand { duct: Duct, need: Positive, motor: Positive? = none, cold: Air? = none }
+// fan's own motor, in W, and `cold` is the air at start-up. With a variable drive, the motor offers
+// the speeds between the listed ones too.
+pub data Demand {
+  duct: Duct,
+  need: Positive,
+  motor: Positive? = none,
+  cold: Air? = none,
+  has_drive: Bool = false,
+}
 
 pub fn Demand.has_checks(self) -> Bool { @motor is not none or @cold is not none }
 
