@@ -4,6 +4,10 @@ import ./air { Air }
 import ./point { Rpm }
 import ./rig { Rig }
 
+pub spec fn offers(listed: [Rpm], rpm: Rpm) -> Bool {
+  (any slower in listed { slower <= rpm }) and any faster in listed { rpm <= faster }
+}
+
 // Judges every speed that the drive offers, but keeps only the outcomes of the listed ones and the
 // recommended one. No bisection would do: a stall, an overload or the end of a curve can rule out
 // speeds on either side of a good one, and a faster speed can use less power.

@@ -15,6 +15,9 @@ import ./report
 import ./rig { Arrangement }
 import ./study { Study }
 
+// The most that a drive's fastest speed may be above its slowest, in rpm.
+const widest_drive = 5000
+
 type ColdCelsius = F64 where -60.0 <= it <= 600.0, "must be from -60 up to the running temperature"
 
 // Charts a fan from its test bench readings, and finds where it would run in a duct.
@@ -34,6 +37,8 @@ data Options {
   motor: Positive?,      // the rating of each fan's own motor, which no speed may overload
   // the air's temperature at start-up in °C, at which each speed is checked too
   cold: ColdCelsius?,
+  // a variable drive offers every whole rpm from the slowest of the speeds to the fastest
+  drive: Bool,
 }
 
 Options is cli.Cli {
@@ -68,7 +73,27 @@ fn Options.cold_air(self) -> Air? {
   Air { ..running, celsius }
 }
 
+fn Options.check_drive(self) {
+  if @duct is none {
+    fail Failure.bad_input("--drive only makes sense with --duct")
+  }
+
+  rpms = @speeds.rpms.sorted()
+  range = rpms[rpms.size - 1] - rpms[0]
+  if range == 0 {
+    fail Failure.bad_input("--drive needs at least two different speeds")
+  }
+
+  if range > widest_drive {
+    fail Failure.bad_input(
+      "--drive needs the fastest speed to be at most {widest_drive.with_commas()} rpm "
+        + "above the slowest"
+    )
+  }
+}
+
 fn Options.demand(self) -> Demand? {
+  if @drive { @check_drive() }
   point = @duct else {
     if @motor is not none or @cold is not none {
       fail Failure.bad_input("--motor and --cold only make sense with --duct")
@@ -88,6 +113,7 @@ fn Options.demand(self) -> Demand? {
     need: @need else point.flow,
     motor: @motor,
     cold: @cold_air(),
+    has_drive: @drive,
   }
 }
 
@@ -113,11 +139,14 @@ fn Options.second_fan(self) -> (Arrangement, cli.File)? {
 
 fn load_study(options: Options) -> Study {
   // The study is of the speeds, the air, the duct, the airflow and the checks that the command line
-  // gives.
+  // gives. Only a drive adds a speed, which is the recommended one.
   claim if succeeds {
     (every rpm in options.speeds.rpms {
       any speed in result.speeds { speed.rpm == rpm }
-    }) and every speed in result.speeds { options.speeds.rpms.has(speed.rpm) }
+    })
+      and every speed in result.speeds {
+        options.speeds.rpms.has(speed.rpm) or (options.drive and result.recommends(speed))
+      }
   }
 
   claim if succeeds {
@@ -132,6 +161,7 @@ fn load_study(options: Options) -> Study {
       and given.demand.duct.fixed == (options.fixed else 0.0)
       and given.demand.need == (options.need else point.flow)
       and given.demand.motor == options.motor
+      and given.demand.has_drive == options.drive
       and given.demand.cold?.celsius == options.cold
       and if given.demand.cold is some(cold) { cold.altitude == result.air().altitude }
   }

@@ -47,6 +47,11 @@ pub fn describe_cold_start(air: Air) -> Text {
   "A cold start is at {show(air.celsius)} °C, and the air weighs {show(air.density())} kg/m³."
 }
 
+pub fn describe_drive(study: Study) -> Text {
+  (slowest, fastest) = (study.speeds[0].rpm.with_commas(), study.fastest().rpm.with_commas())
+  "A variable drive offers every speed from {slowest} to {fastest} rpm."
+}
+
 pub fn describe_demand(demand: Demand, given_air: Air?) -> Text {
   subject = if given_air is none { "The duct" } else { "In standard air the duct" }
   duct = demand.duct
@@ -142,6 +147,7 @@ pub fn write(study: Study) -> Text {
   var parts: List<Text> = [describe_fits(study).join("\n") + "\n"]
   if study.rig is :two(_, _, _) { parts.push(title(study) + "\n") }
   if study.given_air is some(air) { parts.push(describe_air(air) + "\n") }
+  if study.has_drive() { parts.push(describe_drive(study) + "\n") }
   parts.push(speed_table(study.speeds))
   if study.advice is some(advice) {
     parts.push(describe_demand(advice.demand, study.given_air) + "\n")

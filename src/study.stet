@@ -1,6 +1,7 @@
 // All that's worked out for one run of the command. The report and the chart both show a Study.
 import ./advice { Advice, Demand, Outcome, is_adequate, is_highest_load, spares_motors }
 import ./air { Air, standard_air }
+import ./drive
 import ./fan { Fan }
 import ./point { Point, Rpm }
 import ./rig { Branch, Rig, State }
@@ -77,24 +78,27 @@ proof fn adequate_does_no_harm(rig: Rig, outcome: Outcome, demand: Demand) {
 pub fn Study.new(
   take names: List<Text>,
   take rig: Rig,
-  offered: [Rpm],
+  listed: [Rpm],
   demand: Demand?,
   given_air: Air?,
 ) -> Study {
   claim identical(result.rig, rig) and identical(result.advice?.demand, demand)
   claim identical(result.given_air, given_air)
 
-  // Each speed that's offered is shown and judged, and no other.
-  claim every rpm in offered {
+  // Each speed that's listed is shown and judged. So is a drive's recommended one, and no other.
+  claim every rpm in listed {
     any speed in result.speeds { speed.rpm == rpm }
   }
 
   claim every speed in result.speeds {
-    offered.has(speed.rpm)
+    (listed.has(speed.rpm) or (result.has_drive() and result.recommends(speed)))
       and identical(speed.branches, result.rig.branches_in(result.air(), speed.rpm))
   }
 
-  claim if result.advice is some(given) and given.best is some(best) { offered.has(best.rpm) }
+  claim if result.advice is some(given) and given.best is some(best) {
+    if given.demand.has_drive { drive.offers(listed, best.rpm) } else { listed.has(best.rpm) }
+  }
+
   claim if result.advice is some(given) {
     given.outcomes.size == result.speeds.size and every i, outcome in given.outcomes {
       outcome.rpm == result.speeds[i].rpm
@@ -114,16 +118,26 @@ pub fn Study.new(
     }
   }
 
-  var rpms = offered.sorted()
+  var rpms = listed.sorted()
   rpms.dedup()
   running = given_air else standard_air
-  speeds = rpms.map(rpm => Speed { rpm, branches: rig.branches_in(running, rpm) })
-  given = demand.map(asked => advice.advise(rig, rpms, asked, running))
+  given = demand.map(asked => {
+    if asked.has_drive {
+      drive.advise(rig, rpms, asked, running)
+    } else {
+      advice.advise(rig, rpms, asked, running)
+    }
+  })
+
+  shown = if given is some(judged) { judged.outcomes.map(outcome => outcome.rpm) } else { rpms }
+  speeds = shown.map(rpm => Speed { rpm, branches: rig.branches_in(running, rpm) })
   Study { names, rig, given_air, speeds, advice: given }
 }
 
 // Returns the running air.
 pub fn Study.air(self) -> Air { @given_air else standard_air }
+
+pub fn Study.has_drive(self) -> Bool { @advice is some(given) and given.demand.has_drive }
 
 pub fn Speed.stable_branch(self) -> read Branch? {
   @branches.first_where(branch => branch.is_stable())
