@@ -391,3 +391,29 @@ test "the rating is drawn and explained for one fan, if it's within the plot" {
   expect heights == if is_shown { [[rating, rating]] } else { [] }
   expect side_text(study).contains("|The motor's rating|") == is_shown
 }
+
+test "the side text says what a drive offers, whether or not a speed will do" {
+  (fan, demand) =
+    (Rig.one(Model.hump.fan()), Demand { duct: plain_duct, need: each(2000.0, 9000.0) })
+  expect side_prose(study_of(fan, [1400, 800, 900], Demand { ..demand, has_drive: true }))
+    .contains(" A variable drive offers every speed from 800 to 1,400 rpm. ")
+  expect not draw(study_of(fan, [1400, 800, 900], demand)).contains("drive")
+}
+
+test "a drive's speed is drawn just as if it had been listed" {
+  fan = Model.hump.fan()
+  (rig, duct) = each(
+    (Rig.one(fan), plain_duct),
+    (Rig.two(:parallel, fan, fan), Duct { flow: 4400.0, pressure: 278.0 }),
+  )
+  demand = Demand { duct, need: duct.flow, motor: 400.0, cold: air.standard_air }
+  driven = study_of(rig, [800, 1400], Demand { ..demand, has_drive: true }, thin)
+  listed = study_of(rig, [800, 1000, 1400], demand, thin)
+
+  // The plots come after the tag with the size of the page, and before the side text.
+  plots = [driven, listed].map(
+    study => "{draw(study).cut_text("Recommended speed").0.cut('>').1 else ""}"
+  )
+  expect plots[0].contains(">1,000 rpm<") and plots[0] == plots[1]
+  expect side_prose(driven).replace("{report.describe_drive(driven)} ", "") == side_prose(listed)
+}

@@ -160,6 +160,7 @@ fn Panel.crossings(edit self, advice: Advice, phase: Phase) {
 pub fn Panel.new(study: Study, corner: Spot, shows_rating: Bool) -> Panel {
   var panel = Panel { cursor: corner }
   if study.advice is some(advice) { panel.verdict(advice, study.given_air) }
+  if study.has_drive() { panel.paragraph(:quiet, report.describe_drive(study)) }
   if study.given_air is some(air) {
     panel.heading("Running air")
     panel.paragraph(:quiet, report.describe_air(air))
