@@ -67,6 +67,17 @@ pub spec fn is_adequate(outcome: Outcome, demand: Demand) -> Bool {
     and every crossing in outcome.crossings { is_good(crossing, demand) }
 }
 
+// If the outcome is adequate, a speed is recommended that uses no more power. If that speed is
+// faster, it uses less.
+pub spec fn is_not_passed_over(outcome: Outcome, demand: Demand, best: Recommendation?) -> Bool {
+  if is_adequate(outcome, demand) {
+    best is some(chosen)
+      and not (outcome.crossings[0].total.power < chosen.duty.total.power)
+      and not (outcome.rpm < chosen.rpm
+        and outcome.crossings[0].total.power == chosen.duty.total.power)
+  }
+}
+
 // Some fan takes just `load` in one of the states, or else it's 0, and none takes more.
 pub spec fn is_highest_load(load: F64, states: [State]) -> Bool {
   (every state in states {
@@ -170,6 +181,12 @@ fn most_economical(outcomes: [Outcome], demand: Demand) -> Recommendation? {
     }
   }
 
+  claim if every j in 0..outcomes.size {
+    every i in 0..j { outcomes[i].rpm <= outcomes[j].rpm }
+  } {
+    every outcome in outcomes { is_not_passed_over(outcome, demand, result) }
+  }
+
   var best: Recommendation? = none
   for outcome in outcomes {
     if outcome.verdict(demand) != :adequate { continue }
@@ -189,7 +206,7 @@ fn crossings_in(air: Air, rig: Rig, rpm: Rpm, duct: Duct) -> List<State> {
   duct.filled_with(air).crossings(rig.branches_in(air, rpm))
 }
 
-fn Outcome.new(rig: Rig, rpm: Rpm, demand: Demand, air: Air) -> Outcome {
+pub fn Outcome.new(rig: Rig, rpm: Rpm, demand: Demand, air: Air) -> Outcome {
   Outcome {
     rpm,
     crossings: crossings_in(air, rig, rpm, demand.duct),
@@ -218,8 +235,19 @@ pub fn advise(rig: Rig, speeds: [Rpm], demand: Demand, air: Air = standard_air) 
     }
   }
 
+  // Nor is one passed over for a faster one that uses the same power.
+  claim if every j in 0..speeds.size {
+    every i in 0..j { speeds[i] <= speeds[j] }
+  } {
+    every outcome in result.outcomes { is_not_passed_over(outcome, demand, result.best) }
+  }
+
   // What's judged is the crossings of this duct with this rig, both in this air.
   claim identical(result.demand, demand)
+  claim every i, outcome in result.outcomes {
+    identical(outcome, Outcome(rig, speeds[i], demand, air))
+  }
+
   claim every outcome in result.outcomes {
     identical(
       outcome.crossings,

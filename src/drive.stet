@@ -1,5 +1,5 @@
 // A variable drive, which offers every whole rpm from the slowest listed speed to the fastest.
-import ./advice { Advice, Demand }
+import ./advice { Advice, Demand, Outcome, is_adequate, is_highest_load, is_not_passed_over }
 import ./air { Air }
 import ./point { Rpm }
 import ./rig { Rig }
@@ -12,10 +12,68 @@ pub spec fn offers(listed: [Rpm], rpm: Rpm) -> Bool {
 // recommended one. No bisection would do: a stall, an overload or the end of a curve can rule out
 // speeds on either side of a good one, and a faster speed can use less power.
 pub fn advise(rig: Rig, listed: [Rpm], demand: Demand, air: Air) -> Advice {
+  // The customer is never sent to a speed that's outside the listed ones.
+  claim if result.best is some(best) { offers(listed, best.rpm) }
+
+  // None that the drive offers is passed over, whether or not it's shown.
+  claim every rpm: Rpm {
+    if offers(listed, rpm) {
+      is_not_passed_over(Outcome(rig, rpm, demand, air), demand, result.best)
+    }
+  }
+
+  // The listed speeds are shown, and only the recommended one is added.
+  claim every rpm in listed {
+    any outcome in result.outcomes { outcome.rpm == rpm }
+  }
+
+  claim every outcome in result.outcomes {
+    listed.has(outcome.rpm) or result.best?.rpm == outcome.rpm
+  }
+
+  // What's kept is judged as a listed speed is, and includes the recommended speed.
+  claim identical(result.demand, demand)
+  claim every outcome in result.outcomes {
+    identical(
+      outcome.crossings,
+      demand.duct.filled_with(air).crossings(rig.branches_in(air, outcome.rpm)),
+    ) and every crossing in outcome.crossings { rig.allows(outcome.rpm, crossing) }
+  }
+
+  claim every outcome in result.outcomes {
+    if demand.cold is some(cold) {
+      identical(
+        outcome.cold_crossings,
+        demand.duct.filled_with(cold).crossings(rig.branches_in(cold, outcome.rpm)),
+      ) and every crossing in outcome.cold_crossings { rig.allows(outcome.rpm, crossing) }
+    } else {
+      outcome.cold_crossings.size == 0
+    }
+  }
+
+  claim every outcome in result.outcomes { is_not_passed_over(outcome, demand, result.best) }
+
+  claim if result.best is some(best) {
+    any outcome in result.outcomes {
+      outcome.rpm == best.rpm
+        and is_adequate(outcome, demand)
+        and identical(outcome.crossings[0], best.duty)
+        and is_highest_load(best.highest_load, outcome.crossings + outcome.cold_crossings)
+    }
+  }
+
   slowest = listed.min() else panic("a motor has a speed")
   fastest = listed.max() else panic("a motor has a speed")
   offered = List.filled_by(fastest - slowest + 1, i => Rpm(slowest + i))
   var given = advice.advise(rig, offered, demand, air)
+  prove every rpm: Rpm {
+    if slowest <= rpm <= fastest {
+      given.outcomes[rpm - slowest].rpm == rpm
+        and identical(given.outcomes[rpm - slowest], Outcome(rig, rpm, demand, air))
+        and is_not_passed_over(given.outcomes[rpm - slowest], demand, given.best)
+    }
+  }
+
   chosen = given.best?.rpm
   given.outcomes.retain(outcome => listed.has(outcome.rpm) or outcome.rpm == chosen)
   given

@@ -8,6 +8,7 @@ import ./air { Air, Altitude, Celsius, standard_air }
 import ./arguments { DuctPoint, SpeedList }
 import ./bench
 import ./chart
+import ./drive
 import ./duct { Duct }
 import ./fan { Fan }
 import ./point { Amount, Positive }
@@ -147,6 +148,11 @@ fn load_study(options: Options) -> Study {
       and every speed in result.speeds {
         options.speeds.rpms.has(speed.rpm) or (options.drive and result.recommends(speed))
       }
+  }
+
+  // With a drive or without, the recommended speed is from the slowest given to the fastest.
+  claim if succeeds and result.advice?.best is some(best) {
+    drive.offers(options.speeds.rpms, best.rpm)
   }
 
   claim if succeeds {

@@ -1,5 +1,7 @@
 // All that's worked out for one run of the command. The report and the chart both show a Study.
-import ./advice { Advice, Demand, Outcome, is_adequate, is_highest_load, spares_motors }
+import ./advice {
+  Advice, Demand, Outcome, is_adequate, is_highest_load, is_not_passed_over, spares_motors,
+}
 import ./air { Air, standard_air }
 import ./drive
 import ./fan { Fan }
@@ -99,6 +101,19 @@ pub fn Study.new(
     if given.demand.has_drive { drive.offers(listed, best.rpm) } else { listed.has(best.rpm) }
   }
 
+  // None of a drive's speeds is passed over, even if it isn't shown.
+  claim if result.advice is some(given) and given.demand.has_drive {
+    every rpm: Rpm {
+      if drive.offers(listed, rpm) {
+        is_not_passed_over(
+          Outcome(result.rig, rpm, given.demand, result.air()),
+          given.demand,
+          given.best,
+        )
+      }
+    }
+  }
+
   claim if result.advice is some(given) {
     given.outcomes.size == result.speeds.size and every i, outcome in given.outcomes {
       outcome.rpm == result.speeds[i].rpm
@@ -120,6 +135,9 @@ pub fn Study.new(
 
   var rpms = listed.sorted()
   rpms.dedup()
+  prove every rpm in listed { rpms.has(rpm) }
+  prove every rpm in rpms { listed.has(rpm) }
+  prove every rpm: Rpm { drive.offers(rpms, rpm) == drive.offers(listed, rpm) }
   running = given_air else standard_air
   given = demand.map(asked => {
     if asked.has_drive {
@@ -130,6 +148,12 @@ pub fn Study.new(
   })
 
   shown = if given is some(judged) { judged.outcomes.map(outcome => outcome.rpm) } else { rpms }
+  prove every rpm in listed { shown.has(rpm) }
+  prove every rpm in shown {
+    listed.has(rpm)
+      or (given is some(judged) and judged.demand.has_drive and judged.best?.rpm == rpm)
+  }
+
   speeds = shown.map(rpm => Speed { rpm, branches: rig.branches_in(running, rpm) })
   Study { names, rig, given_air, speeds, advice: given }
 }
