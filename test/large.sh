@@ -1,5 +1,5 @@
 #!/bin/sh
-# Runs the built program on a logger's worth of readings, and on a drive with hundreds of speeds.
+# Runs the built program on a logger's worth of readings, and on drives with up to 5,001 speeds.
 set -eu
 
 awk 'BEGIN {
@@ -30,3 +30,9 @@ grep -qF 'Recommended: 999 rpm' out
 grep -qF 'The highest load on a motor is 344 W.' out
 test "$(grep -c 'fails a cold start' out)" = 201
 test "$(grep -c 'class="cold_crossing"' cold.svg)" = 2  # One is in the key.
+
+# A variable drive with the widest range finds that speed too, and adds no other.
+"$PROGRAM" log.csv --parallel log.csv --speeds 700,5700 --drive \
+  --duct 5800@134.48 --need 5790 --temp 313.15 --cold 20 --motor 344.5 -o drive.svg > out
+grep -qF 'Recommended: 999 rpm' out
+test "$(grep -c 'class="stable_crossing"' drive.svg)" = 5  # Two in each plot, and one in the key.
