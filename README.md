@@ -12,6 +12,10 @@ and recommends the most economical adequate speed.
     # A catalog chart.
     tmp/fancurves examples/centrifugal-450.csv --speeds 720,960,1150,1300,1450 -o tmp/catalog.svg
 
+    # A variable drive. 1,300 rpm is 28 m³/h short and 1,450 takes 906 W, so it's 1,308, for 665 W.
+    tmp/fancurves examples/centrifugal-450.csv --speeds 720,960,1150,1300,1450 \
+      --duct 5000@350 --drive -o tmp/drive.svg
+
     # A duct that crosses the 1,100 rpm curve three times. It recommends 1,300 rpm.
     tmp/fancurves examples/axial-560.csv --speeds 960,1100,1200,1300,1450,1600 \
       --duct 6500@185 --fixed 155 -o tmp/duty.svg
@@ -38,6 +42,7 @@ every row needs a density from 0.3 to 3, and is corrected to standard air before
 | `--fixed PRESSURE` | The part of that pressure which is there at any flow, such as wind on the outlet. |
 | `--need FLOW` | The required airflow, if it isn't the one in `--duct`. |
 | `--parallel BENCH`, `--series BENCH` | A second fan at the same speed, which may be the same model. |
+| `--drive` | The motor offers every whole rpm from the slowest in `--speeds` to the fastest. This needs `--duct`, and those two speeds have to be from 1 to 5,000 rpm apart. |
 | `--temp C` | The running air's temperature, from -60 to 600 °C. The default is 20. |
 | `--altitude M` | The height above sea level, from -500 to 5,000 m. The default is 0. |
 | `--motor WATTS` | The rating of each fan's own motor. This needs `--duct`. |
@@ -53,6 +58,14 @@ A crossing gives *enough air* if it's short of the required airflow by at most 0
 One that's shorter shows its whole shortfall. A crossing *overloads* a motor if either fan takes over
 0.01% more than the rating, and a speed with such a crossing isn't adequate.
 NOTES.md has the choices that were made where the spec is silent.
+
+## A variable drive
+With `--drive`, every whole rpm in the range is judged as a listed speed is. The recommended one is
+shown with the listed speeds, and no other is added. It's the slowest that gives enough air, unless
+that one is unstable, overloads a motor or fails a cold start, or a faster one that passes every check
+uses less power. Then it's the most economical of those that pass.
+
+**No margin is added,** so the recommended speed may be just 1 rpm from one that could stall.
 
 ## The air
 The report and the chart are in the running air, whose density in kg/m³ is
@@ -94,12 +107,16 @@ A *curve* here is the fit as the program keeps it: up to 240 straight segments f
 proofs go from there to the results that the report and the chart are made from.
 
 - **The advice.** It's for the duct, the airflow, the air and the checks on the command line, and
-  every speed given there is judged. The recommended speed is one of them. It has crossings in the
-  running air, and each gives at least 99.99% of the required airflow. With `--cold` it has crossings
-  there too. At all of those, each fan is past the last peak of its own curve at that speed, and
-  takes at most 100.01% of any rating. The highest load is the most that a fan takes at any of them.
+  every speed given there is judged. The recommended speed is one of them, or with `--drive` a whole
+  rpm from the slowest to the fastest. It has crossings in the running air, and each gives at least
+  99.99% of the required airflow. With `--cold` it has crossings there too. At all of those, each fan
+  is past the last peak of its own curve at that speed, and takes at most 100.01% of any rating. The
+  highest load is the most that a fan takes at any of them.
 - **No speed is passed over.** If any speed passes every check, with those allowances of 0.01%, then
-  a speed is recommended, and no such speed uses less power at its first running crossing.
+  a speed is recommended, and no such speed uses less power at its first running crossing. With
+  `--drive` that covers every whole rpm in the range, shown or not, and no slower one that passes uses
+  the same power either.
+- **The speeds that are shown** are the listed ones and the recommended one, and no other.
 - **The air.** In the running air and at the cold start, the fans' curve is the one in standard air,
   with every pressure and power times the relative density. Its airflows and its unstable stretch are
   just the same. The duct's pressure is scaled too, apart from its fixed part. Working out the density
@@ -131,7 +148,8 @@ proofs go from there to the results that the report and the chart are made from.
 - A duct that touches a segment, or crosses it twice, between two ends that are on the same side.
 - That a duct through the first or the last reading crosses there, if the fit goes through it.
 - That crossings are in order of flow and listed once (NOTES.md has an exception), and that a tie
-  goes to the slower speed.
+  goes to the slower speed without `--drive`.
+- That a drive's speed is shown once, in order and just as if it had been listed.
 - The chart, by reading its curves, contours, marks and words back from the SVG.
 - The report, with its remarks and the size of a shortfall or an overload, reading the input, and
   refusing what can't be right. The proofs don't rule out a panic or a NaN either.
