@@ -104,45 +104,47 @@ that, though the readings there keep their marks.
 
 ## What's proved
 A *curve* here is the fit as the program keeps it: up to 240 straight segments for each fan. The
-proofs go from there to the results that the report and the chart are made from.
+proofs go from there to the results that the report and the chart are made from. They share three gaps:
 
-- **The advice.** It's for the duct, the airflow, the air and the checks on the command line, and
-  every speed given there is judged. The recommended speed is one of them, or with `--drive` a whole
-  rpm from the slowest to the fastest. It has crossings in the running air, and each gives at least
-  99.99% of the required airflow. With `--cold` it has crossings there too. At all of those, each fan
-  is past the last peak of its own curve at that speed, and takes at most 100.01% of any rating. The
-  highest load is the most that a fan takes at any of them.
-- **No speed is passed over.** If any speed passes every check, with those allowances of 0.01%, then
-  a speed is recommended, and no such speed uses less power at its first running crossing. With
-  `--drive` that covers every whole rpm in the range, shown or not, and no slower one that passes uses
-  the same power either.
+- Nothing proves that a curve is true to the fan. Repeated readings whose airflow wanders can give a
+  false one, and so wrong advice, with no warning. REVIEWS.md has an example.
+- With two fans, it's only tested that each one's pressure and power are those of its own curve, and
+  that every way they can run is found. The checks for a stall and an overload rest on that.
+- Reading the files and the options is only tested. If an option is given twice, only the last counts.
+
+Within those limits, these are proved:
+
+- **The advice** is for your duct, airflow, air and checks, and every speed in `--speeds` is judged.
+  The recommended speed is one of those, or with `--drive` a whole rpm from the slowest to the fastest.
+- **Enough air.** That speed has a crossing in the running air, and each one that's found gives at
+  least 99.99% of the required airflow. With `--cold` it has a crossing at the cold start too.
+- **No stall or overload.** At each of those crossings, running or cold, each fan is past its unstable
+  stretch and takes at most 100.01% of any rating. The highest load is the most that a fan takes there.
+- **No speed is passed over.** If any speed passes every check, then one is recommended, and none that
+  passes uses less power at its first running crossing. With `--drive` that covers every whole rpm in
+  the range, shown or not, and a tie goes to the slower speed.
 - **The speeds that are shown** are the listed ones and the recommended one, and no other.
-- **The air.** In the running air and at the cold start, the fans' curve is the one in standard air,
-  with every pressure and power times the relative density. Its airflows and its unstable stretch are
-  just the same. The duct's pressure is scaled too, apart from its fixed part. Working out the density
-  is only tested.
-- **The unstable stretch.** It covers every rise of a fan's curve. It goes no further, unless a stall
-  was found in the readings themselves, and then it covers the curve's points up to that stall too.
-- **No false crossing.** Each is on a segment of the fans' curve. There it's within a millionth of
-  the fans' highest pressure from the duct's curve, or the two change sides within the next 2⁻⁵³ of
-  that segment.
-- **No lost crossing.** A segment has a crossing if it starts clear of the duct's curve, and ends on
-  it or on its other side. So does the first segment of a curve that starts on the duct's.
+- **The air.** Running or cold, the fans' pressure and power go with the density, and so does the
+  duct's pressure, apart from its fixed part. The fans' airflows and unstable stretch don't change.
+- **The unstable stretch** covers every rise of a fan's curve, and the curve's points up to any stall
+  that was found in the readings. If none was found there, it ends at the curve's last peak.
+- **No false crossing.** Each is on the fans' curve, where that passes through the duct's or is within
+  a millionth of the fans' highest pressure from it.
+- **A crossing is found** on each segment that starts clear of the duct's curve, and ends on it or on
+  its other side. So is one at the very start of a curve. Finding any other is only tested.
 - **The measured range.** At every corner of the fans' curve and at every crossing, running or cold,
-  each fan's airflow is between two of its measured ones, scaled to that speed. So is the duct's
-  airflow, or for two fans in parallel it's between the sums of those. (That sum is proved for
-  airflows from 0 to 10⁵⁰, which is far more than a file may hold.)
+  each fan's airflow is within its measured range, scaled to that speed. So is the duct's airflow, or
+  for two fans in parallel it's within the sum of their ranges.
 - **The fan laws.** Each point of a fan's curve is a fitted one with its flow, pressure and power
   scaled by the speed, its square and its cube, and no fitted pressure is left out.
-- **The fans' curve.** In standard air, one fan's has just the segments of that fan's own. At each
-  corner of two fans' curve their powers add up, and so do their flows in parallel or their pressures
-  in series.
+- **The fans' curve.** In standard air, one fan's is just that fan's own curve. At each corner of two
+  fans' curve their powers add up, and so do their flows in parallel or their pressures in series.
 
 ## What's only tested
 - The fit, the tail, where a curve ends and finding a stall in the readings, against fans whose true
   curves are known. Also that the order of the rows changes nothing.
-- The density of the air, against the standard atmosphere, and correcting readings to standard air.
-  The advice in any air is also compared with the quadratic formula's.
+- The density of the air, against the standard atmosphere, and correcting readings to one speed and to
+  standard air. The advice in any air is also compared with the quadratic formula's.
 - That two fans' curve has every way that they can run, with each fan on its own curve and both at
   one pressure or flow. Parallel is compared with Newton's method, and series with a fine scan.
 - A duct that touches a segment, or crosses it twice, between two ends that are on the same side.
