@@ -1,11 +1,7 @@
 # Notes
 
 ## Open questions
-- With `--drive`, you asked for the slowest speed that gives enough air. Sometimes that speed is
-  unstable, overloads a motor or fails a cold start, which rule 1 forbids. Or a faster one uses less
-  power, which rule 2 forbids: a fan whose power falls as its airflow rises can do that, in a duct
-  whose pressure is mostly fixed. The rules win, so the drive is set to the most economical speed
-  that passes every check. In all other cases that's the one you asked for. Is that what you want?
+None.
 
 ## Rules that must always hold
 1. The speed that I'm told to use is one that my motor offers, is never short of my airflow by more
@@ -60,6 +56,8 @@ The owner has settled these:
   that speed's crossings, running or cold. If there's none, "No speed passes every check."
 - The power plot has the recommended speed's cold curve and crossings and, for one fan, the rating as
   a line if it's within the plot.
+- With `--drive`, rules 1 and 2 outrank "the slowest speed that gives enough air". The drive is set to
+  the most economical speed that passes every check.
 - With `--drive`, the recommended speed is shown once, just as if it had been listed. The listed
   speeds stay, and no other is added, even if none will do.
 - With `--drive`, "A variable drive offers every speed from … to … rpm." is a paragraph just before
