@@ -448,3 +448,11 @@ test "with a good fit, a rise that starts beyond the curve's end moves nothing" 
   fitted = fit_evenly([400.0, 165.0, 28.0, 0.0, 20.0])
   expect not fitted.misfit.is_poor() and fitted.at(1000).stall_flow is none
 }
+
+test "the same rows twice give the curve that they give once" {
+  pressures = [503.0, 481.0, 482.0, 459.0, 458.0, 428.0, 400.0, 346.0, 294.0, 220.0, 131.0, 31.0]
+  rows = List.filled_by(pressures.size, i => (500.0 * F64(i), pressures[i], 900.0))
+  (once, twice) = (fit_rows(rows), fit_rows(rows + rows))
+  expect twice.at(1000).stall_flow is none
+  expect twice.points == once.points and twice.misfit == once.misfit
+}

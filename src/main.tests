@@ -1211,3 +1211,72 @@ test "a drive needs a duct, and two different speeds at most 5,000 rpm apart" wi
     }
   })
 }
+
+// A log has a row for each of a setting's airflows, all with that setting's pressure and power.
+fn log_file(rpm: Int, settings: [(List<Int>, F64, Int)]) -> Text {
+  rows = settings.flat_map(((flows, pressure, power)) => {
+    flows.map(flow => "{rpm},{flow},{pressure},{power}\n")
+  })
+
+  "rpm,flow_m3h,pressure_pa,power_w\n{rows.join("")}"
+}
+
+test "repeats whose airflow wanders don't make a stall, or hide a shortfall" with scenarios {
+  text = log_file(1450, [
+    ([0, 0, 0], 400.0, 510),
+    ([995, 1000, 1005], 365.0, 550),
+    ([1995, 2000, 2005], 308.0, 590),
+    ([2995, 3000, 3005], 229.0, 630),
+    ([4000, 4000, 4000], 128.0, 670),
+  ])
+  expected = """
+    log: 15 readings, fitted to within 0.1% in pressure and 0.0% in power.
+
+      rpm  stable m³/h  best at m³/h   Pa    W  eff.
+    1,425   0 to 3,931         2,588  252  584   31%
+    1,500   0 to 4,138         2,724  279  681   31%
+
+    The duct takes 199 Pa at 3,300 m³/h. 3,300 m³/h is needed.
+
+      rpm   m³/h   Pa    W  eff.
+    1,425  3,252  193  610   29%  47.8 m³/h short
+    1,500  3,423  214  711   29%  recommended
+
+    Recommended: 1,500 rpm, which gives 3,423 m³/h at 214 Pa, for 711 W.
+
+    """
+  with_file("log.csv", text, () => {
+    expect run_command("log.csv --speeds 1425,1500 --duct 3300@199")
+      == CommandResult { stdout: expected }
+  })
+}
+
+test "repeats whose airflow wanders don't move a fan's peak" with scenarios {
+  text = log_file(1000, [
+    ([0, 0, 0, 0, 0], 300.0, 370),
+    ([895, 898, 900, 902, 905], 367.5, 460),
+    ([1795, 1798, 1800, 1802, 1805], 354.0, 550),
+    ([2695, 2698, 2700, 2702, 2705], 259.5, 640),
+    ([3600, 3600, 3600, 3600, 3600], 84.0, 730),
+  ])
+  expected = """
+    hump: 25 readings, fitted to within 0.2% in pressure and 0.1% in power.
+
+      rpm     stable m³/h  best at m³/h   Pa      W  eff.
+    1,000  1,200 to 3,600         2,160  326    586   33%
+    1,200  1,440 to 4,320         2,592  469  1,013   33%
+
+    The duct takes 300 Pa at 2,400 m³/h. 2,300 m³/h is needed.
+
+      rpm   m³/h   Pa      W  eff.
+    1,000  2,400  300    610   33%  recommended
+    1,200  2,880  432  1,054   33%  adequate
+
+    Recommended: 1,000 rpm, which gives 2,400 m³/h at 300 Pa, for 610 W.
+
+    """
+  with_file("hump.csv", text, () => {
+    expect run_command("hump.csv --speeds 1000,1200 --duct 2400@300 --need 2300")
+      == CommandResult { stdout: expected }
+  })
+}
