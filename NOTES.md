@@ -24,6 +24,8 @@ None.
 12. With `--drive`, the speed that I'm told to use is a whole rpm from my slowest speed to my
     fastest. My motor offers all of those, so rules 1 and 2 cover them all.
 13. Without `--drive`, a drive has no part in the report or the chart.
+14. With a good fit, repeats at one setting neither invent a stall nor hide one that their averages
+    show.
 
 ## Other rules
 The owner has settled these:
@@ -68,7 +70,9 @@ These fill other gaps in the spec:
 - A fit that misses a reading by over 3% of the largest gets a warning, in the report and the chart.
 - From 50 readings up, a stall in the readings is sought in averages of neighbors: a fiftieth of the
   readings plus one, but never over more than 2.5% of the measured flows.
-- A file needs readings at three clearly different airflows, and a fitted pressure that starts above
+- Each setting counts once in the fit, however many repeats it has. The tail and the curve's end go by
+  the settings' averages too. A repeat just beyond the curve's end is held against the fit's extension.
+- A file needs settings at three clearly different airflows, and a fitted pressure that starts above
   zero and changes by over 0.1%.
 - A quoted cell may have several lines. But if three numbers stand alone between its commas and line
   breaks, it's taken for rows between two stray quotes, and the file is refused.

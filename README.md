@@ -80,16 +80,25 @@ still the one with the least total power in the running air.
 **Temperatures between the cold start and the running air aren't judged.** Nor is a motor's load
 anywhere but at the crossings, so the recommended speed's curve may rise above the rating elsewhere.
 
+## Repeated readings
+Readings are at one throttle *setting* if, in order of airflow, **each is under 0.5% of the highest
+airflow from the next.** They're scaled to one speed first. A setting counts as one reading, its
+average, so the curve runs from the first setting's average to the last's. Every reading still keeps
+its mark, and counts toward "fitted to within".
+
+A fine sweep isn't taken for repeats. In a stretch of over 2.5% of the highest airflow that has no gap
+of 1%, only readings with equal airflows are averaged.
+
 ## Stalls
 A fan is unstable up to the last peak of its fitted pressure. A fit can smooth a stall away, so the
 fan is also unstable up to the top of the last rise in the readings themselves that's over 3% of the
 highest reading, however many readings it's spread over, and whose top isn't in the tail. From 50
 readings up, that's sought in averages of neighbors. Scattered readings err toward unstable.
 
-If the pressure's fit is good, which is within 3%, that rise must also:
+With a poor fit, that's sought in every reading, so repeats that disagree can be a stall. If the
+pressure's fit is good, which is within 3%, it's sought in the settings' averages, and must also:
 - have its foot in the stretch that the fit calls stable, so a rise that the fit shows moves nothing
-- have its top's airflow above its foot's by more than 2.5% of the measured range, so repeats at one
-  throttle setting aren't a stall.
+- have its top's airflow above its foot's by more than 2.5% of the measured range.
 
 **A smaller or narrower rise that the fit smooths away isn't found,** and a speed in it can be
 recommended with no warning. The same goes for one that a long log's averages bring to 3% or less.
@@ -106,8 +115,7 @@ that, though the readings there keep their marks.
 A *curve* here is the fit as the program keeps it: up to 240 straight segments for each fan. The
 proofs go from there to the results that the report and the chart are made from. They share three gaps:
 
-- Nothing proves that a curve is true to the fan. Repeated readings whose airflow wanders can give a
-  false one, and so wrong advice, with no warning. REVIEWS.md has an example.
+- Nothing proves that a curve is true to the fan. The fit and the averaging of repeats are only tested.
 - With two fans, it's only tested that each one's pressure and power are those of its own curve, and
   that every way they can run is found. The checks for a stall and an overload rest on that.
 - Reading the files and the options is only tested. If an option is given twice, only the last counts.
@@ -143,6 +151,7 @@ Within those limits, these are proved:
 ## What's only tested
 - The fit, the tail, where a curve ends and finding a stall in the readings, against fans whose true
   curves are known. Also that the order of the rows changes nothing.
+- That a log of repeats gets nearly the stable range and the crossing that its averages get.
 - The density of the air, against the standard atmosphere, and correcting readings to one speed and to
   standard air. The advice in any air is also compared with the quadratic formula's.
 - That two fans' curve has every way that they can run, with each fan on its own curve and both at

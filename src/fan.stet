@@ -1,13 +1,15 @@
 // A fan's fitted pressure and power, and its curve at any speed.
 import ./bench { BadReadings, Bench }
 import ./point { Point, Rpm, between }
+import ./repeats
 import ./spline { Sample }
 
 // The fit is kept as this many straight segments, which are both drawn and solved. So a crossing
 // is exactly where the chart shows it.
 const segments = 240
 
-// `points` are at the bench's speed.
+// `points` are at the bench's speed. The lowest and highest flows are those of a throttle setting,
+// whose repeats count as their average.
 pub type Fan {
   pub readonly bench: Bench,
   pub readonly lowest_flow: F64,
@@ -17,8 +19,8 @@ pub type Fan {
   cliff_flow: F64?,  // the top of a stall that's in the readings, which the fit may smooth away
 }
   // The fit stays between two flows that were really measured.
-  claim @bench.readings.any(reading => reading.flow == @lowest_flow)
-  claim @bench.readings.any(reading => reading.flow == @highest_flow)
+  claim @bench.readings.any(reading => reading.flow <= @lowest_flow)
+  claim @bench.readings.any(reading => reading.flow >= @highest_flow)
   claim every point in @points { @lowest_flow <= point.flow <= @highest_flow }
   claim @points.size > 0 and is_in_order(@points)
 
@@ -136,6 +138,14 @@ fn average_repeats(readings: [Point]) -> List<F64> {
   pressures
 }
 
+// Returns the pressures and the powers, with x going from 0 at `low` to 1 at `high`.
+fn as_samples(readings: [Point], low: F64, high: F64) -> (List<Sample>, List<Sample>) {
+  (
+    readings.map(r => Sample { x: (r.flow - low) / (high - low), y: r.pressure }),
+    readings.map(r => Sample { x: (r.flow - low) / (high - low), y: r.power }),
+  )
+}
+
 fn worst_miss(fitted: spline.Spline, samples: [Sample]) -> F64 {
   var worst = 0.0
   for sample in samples { worst = max(worst, (fitted.at(sample.x) - sample.y).abs()) }
@@ -192,8 +202,8 @@ fn fall_to(level: F64, above: Point, below: Point) -> Point {
 fn find_tail(fitted: [Point], readings: [Point]) -> F64 {
   limit = tail_limit(fitted)
   last_high = fitted.find_last_where(point => point.pressure > limit) else return fitted[0].flow
-  next = fitted.get(last_high + 1) else return fitted[last_high].flow
-  fit_flow = fall_to(limit, fitted[last_high], next).flow
+  fit_flow = fitted.get(last_high + 1).map(next => fall_to(limit, fitted[last_high], next).flow)
+    else fitted[last_high].flow
   reading = readings.last_where(reading => reading.pressure > limit) else return fit_flow
   max(fit_flow, reading.flow)
 }
@@ -251,27 +261,42 @@ fn check_is_physical(points: [Point], readings: [Point]) {
   }
 }
 
+// Returns the top of the last stall that's in the sorted readings.
+fn find_cliff(
+  readings: [Point],
+  settings: [Point],
+  fitted: [Point],
+  points: [Point],
+  misfit: Misfit,
+) -> F64? {
+  // With a poor fit, repeats that disagree may be a stall's surging, so they aren't averaged away.
+  evidence = if misfit.pressure > tolerable_percent { readings } else { settings }
+  range = evidence[evidence.size - 1].flow - evidence[0].flow
+  rule = StallRule(misfit, top_pressure(evidence), range, points)
+  last_rise(evidence, rule, find_tail(fitted, evidence))
+}
+
 pub fn fit(take bench: Bench) -> Fan {
   // Ties are sorted too, so that nothing below can depend on the order of the file's rows.
   bench.readings.sort_by(reading => (reading.flow, reading.pressure, reading.power))
-  first = bench.readings.min_by(reading => reading.flow) else panic("a bench has readings")
-  last = bench.readings.max_by(reading => reading.flow) else panic("a bench has readings")
-  (low, high) = (first.flow, last.flow)
-  in_order = bench.readings
-  pressures = in_order.map(r => Sample { x: (r.flow - low) / (high - low), y: r.pressure })
-  powers = in_order.map(r => Sample { x: (r.flow - low) / (high - low), y: r.power })
+  settings = repeats.average_each(bench.readings)
+  (low, high) = (settings[0].flow, settings[settings.size - 1].flow)
+  (pressures, powers) = as_samples(settings, low, high)
   if not (low < high and high - low >= 0.01 * high and spline.can_fit(pressures)) {
     fail BadReadings { message: "a fit needs readings at three clearly different airflows" }
   }
 
   (pressure, power) = (fit_samples(pressures), fit_samples(powers))
   fitted = trace_fit(low, high, pressure, power)
-  tail_flow = find_tail(fitted, in_order)
-  points = end_curve(fitted, tail_flow)
-  check_is_physical(points, in_order)
-  misfit = Misfit { pressure: worst_miss(pressure, pressures), power: worst_miss(power, powers) }
-  rule = StallRule(misfit, spline.largest(pressures), high - low, points)
-  cliff_flow = last_rise(in_order, rule, tail_flow)
+  points = end_curve(fitted, find_tail(fitted, settings))
+  check_is_physical(points, settings)
+  (all_pressures, all_powers) = as_samples(bench.readings, low, high)
+  misfit = Misfit {
+    pressure: worst_miss(pressure, all_pressures),
+    power: worst_miss(power, all_powers),
+  }
+
+  cliff_flow = find_cliff(bench.readings, settings, fitted, points, misfit)
   Fan { bench, lowest_flow: low, highest_flow: high, points, misfit, cliff_flow }
 }
 
@@ -317,7 +342,7 @@ fn Curve.new(take points: List<Point>, cliff_flow: F64?) -> Curve {
   Curve { points, stall_flow: last_unstable.map(i => points[i].flow) }
 }
 
-// The lowest and the highest flow that were measured, scaled to this speed.
+// The flows of the first and the last setting that were measured, scaled to this speed.
 pub spec fn Fan.measured_range(self, rpm: Rpm) -> (F64, F64) {
   scale = F64(rpm) / @bench.rpm
   (@lowest_flow * scale, @highest_flow * scale)

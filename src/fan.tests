@@ -348,7 +348,11 @@ fn fitted_peak(fan: Fan) -> F64? {
 
 // A slow model for a good fit and no tail, which tries every foot with every top.
 fn top_of_small_stall(fan: Fan) -> F64? {
-  readings = fan.bench.readings
+  // No two flows here are close, so a setting is one flow.
+  readings = fan.bench.readings.chunks_by(reading => reading.flow).map(group => {
+    Point { ..group[0], pressure: group.sum(reading => reading.pressure) / F64(group.size) }
+  })
+
   seen = if readings.size < 50 {
     readings
   } else {

@@ -392,7 +392,7 @@ test "two readings at one airflow give the same answer in either order" with sce
     result = run_command("fan.csv --speeds 1400 --duct 1800@300")
     expect (result.exit_code, result.stderr) == (1, none_adequate)
     expect result.stdout.contains("1,400  2,000 to 4,000 ")
-    expect result.stdout.contains("1,400  1,828  309  311   50%  unstable\n")
+    expect result.stdout.contains("1,400  1,825  308  310   51%  unstable\n")
   })
 }
 

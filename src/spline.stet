@@ -21,16 +21,14 @@ const belief_in_samples = 6.0
 // only this share of the largest sample further than a parabola would.
 const most_extra_swing = 0.05
 
-// x is from 0 to 1.
+// The samples that are fitted have an x from 0 to 1.
 pub data Sample { x: F64, y: F64 }
 
 pub type Spline { weights: List<F64> }
 
 // Returns the index of the first of the four weights that matter at x, and how much each does.
 fn basis(x: F64) -> (Int, [F64; 4]) {
-  require 0.0 <= x <= 1.0
-
-  // x = 1 belongs to the last interval.
+  // x = 1 belongs to the last interval, and the intervals at the ends go on past them.
   first = (x * F64(intervals)).floor().to_int_clamped(0, intervals - 1)
   t = x * F64(intervals) - F64(first)
   u = 1.0 - t

@@ -1,0 +1,94 @@
+// Averages the readings that repeat one throttle setting. A fit would take their agreement for
+// proof that there's no scatter, and bend to pass through each of them.
+import ./point { Point }
+
+// These are shares of the highest airflow. A reading repeats the one before it if the gap between
+// them is under `repeat_gap`.
+const repeat_gap = 0.005
+
+// A fine sweep has such gaps too. It's a stretch over `sweep_width` wide whose gaps are all under
+// `sweep_gap`, and only equal airflows in it are repeats.
+const sweep_gap = 0.01
+const sweep_width = 0.025
+
+// The flow is no lower than one of the readings', and no higher than one.
+spec fn is_among(flow: F64, readings: [Point]) -> Bool {
+  flow.is_nan()
+    or (readings.any(reading => reading.flow <= flow)
+      and readings.any(reading => reading.flow >= flow))
+}
+
+// Splits the sorted readings at each gap in airflow that isn't under `gap`.
+fn split_at(readings: [Point], gap: F64) -> List<[Point]> {
+  claim every run in result {
+    every point in run {
+      any reading in readings { identical(point, reading) }
+    }
+  }
+
+  var runs = List<[Point]>(), start = 0
+  for end in 1..=readings.size {
+    // The margin keeps a gap that's just at the limit from going under it by rounding.
+    if end < readings.size and readings[end].flow - readings[end - 1].flow < (1.0 - 1e-9) * gap {
+      continue
+    }
+
+    runs.push(readings[start..end])
+    start = end
+  }
+
+  runs
+}
+
+// It adds up differences from the first reading, so that copies of one average to just that.
+fn average(repeats: [Point]) -> Point {
+  claim is_among(result.flow, repeats)
+
+  (first, last, count) = (repeats[0], repeats[repeats.size - 1], F64(repeats.size))
+  var flow = 0.0, pressure = 0.0, power = 0.0
+  for reading in repeats {
+    flow += (reading.flow - first.flow) / count
+    pressure += (reading.pressure - first.pressure) / count
+    power += (reading.power - first.power) / count
+  }
+
+  Point {
+    flow: min(max(first.flow + flow, first.flow), last.flow),  // Rounding can't take it outside.
+    pressure: first.pressure + pressure,
+    power: first.power + power,
+  }
+}
+
+// Returns one reading for each setting, given all of them in order of airflow.
+pub fn average_each(readings: [Point]) -> List<Point> {
+  claim every setting in result { is_among(setting.flow, readings) }
+
+  highest = readings[readings.size - 1].flow
+  var settings = List<Point>()
+  for stretch in split_at(readings, sweep_gap * highest) {
+    if stretch[stretch.size - 1].flow - stretch[0].flow > sweep_width * highest {
+      for repeats in stretch.chunks_by(reading => reading.flow) { settings.push(average(repeats)) }
+    } else {
+      for repeats in split_at(stretch, repeat_gap * highest) { settings.push(average(repeats)) }
+    }
+  }
+
+  settings
+}
+
+fn averaged_flows(flows: [F64]) -> List<F64> {
+  average_each(flows.map(flow => Point { flow, pressure: 1.0, power: 1.0 }))
+    .map(point => point.flow)
+}
+
+test "readings are one setting if each is under 0.5% of the highest airflow from the next" {
+  expect averaged_flows([0.0, 19.0, 1000.0, 1020.0, 3964.0, 3982.0, 4000.0])
+    == [9.5, 1000.0, 1020.0, 3982.0]
+}
+
+test "a stretch of over 2.5% with no gap of 1% is a sweep, where only equal airflows are repeats" {
+  expect averaged_flows([0.0, 10.0, 40.0, 70.0, 100.0, 4000.0]) == [5.0, 40.0, 70.0, 100.0, 4000.0]
+  expect averaged_flows([0.0, 10.0, 40.0, 40.0, 70.0, 101.0, 4000.0])
+    == [0.0, 10.0, 40.0, 70.0, 101.0, 4000.0]
+  expect averaged_flows([0.0, 10.0, 50.0, 80.0, 101.0, 4000.0]) == [5.0, 50.0, 80.0, 101.0, 4000.0]
+}
