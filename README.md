@@ -87,7 +87,8 @@ average, so the curve runs from the first setting's average to the last's. Every
 its mark, and counts toward "fitted to within".
 
 A fine sweep isn't taken for repeats. In a stretch of over 2.5% of the highest airflow that has no gap
-of 1%, only readings with equal airflows are averaged.
+of 1%, only readings with equal airflows are averaged. **Settings so close that their repeats run
+together like that aren't averaged either,** and can give a false curve with no warning.
 
 ## Stalls
 A fan is unstable up to the last peak of its fitted pressure. A fit can smooth a stall away, so the
