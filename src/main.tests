@@ -1280,3 +1280,27 @@ test "repeats whose airflow wanders don't move a fan's peak" with scenarios {
       == CommandResult { stdout: expected }
   })
 }
+
+test "forgetting the chart's name doesn't destroy another fan's readings" with scenarios {
+  first = """
+    rpm,flow_m3h,pressure_pa,power_w
+    1000,0,300,370
+    1000,900,367.5,460
+    1000,1800,354,550
+    1000,2700,259.5,640
+    1000,3600,84,730
+    """
+  expected = """
+    hump: 5 readings, fitted to within 0.0% in pressure and 0.0% in power.
+
+      rpm     stable m³/h  best at m³/h   Pa    W  eff.
+    1,000  1,200 to 3,600         2,160  326  586   33%
+
+    """
+  files = [("fans/hump.csv", first.bytes), ("fans/roof.csv", roof_of_five.bytes)]
+  scenarios.run(main, autostart: false, files: files, () => {
+    result = run_command("--speeds 1000 -o fans/hump.csv fans/roof.csv")
+    expect (result.exit_code, result.stdout) == (2, "") and result.stderr.contains("hump.csv")
+    expect run_command("fans/hump.csv --speeds 1000") == CommandResult { stdout: expected }
+  })
+}
