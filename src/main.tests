@@ -1304,3 +1304,41 @@ test "forgetting the chart's name doesn't destroy another fan's readings" with s
     expect run_command("fans/hump.csv --speeds 1000") == CommandResult { stdout: expected }
   })
 }
+
+test "a file is replaced only if it's empty or begins as a chart does" with scenarios {
+  (start, is_replaced) = each(
+    ("<svg", true),
+    ("<?xml", true),
+    ("<sv", false),
+    ("<?xm", false),
+    ("<SVG", false),
+    (" <svg", false),
+    ("\n", false),
+    (hump, false),
+  )
+  rest = each(List<u8>(), concat([" <svg/>\n"]), List.filled(3, u8(255)))
+  before = concat([start, rest])
+  with_tool(() => {
+    chart = run_command("hump.csv --speeds 900 -o -").stdout
+    scenarios.write_file("old.svg", before)
+    result = run_command("hump.csv --speeds 900 -o old.svg")
+    if is_replaced {
+      expect result.exit_code == 0 and read_file("old.svg") == chart
+    } else {
+      expect (result.exit_code, result.stdout) == (2, "") and result.stderr.contains("old.svg")
+      expect scenarios.read_file_bytes("old.svg") == before
+    }
+  })
+}
+
+test "no command line saves the chart over any fan's readings" with scenarios {
+  with_tool(() => {
+    for out in ["hump.csv", "jagged.csv", "small.csv", "bad.csv"] {
+      before = read_file(out)
+      for fans in ["hump.csv", "small.csv", "hump.csv --series hump.csv", "hump.csv --duct 9@900"] {
+        expect run_command("{fans} --speeds 900 -o {out}").exit_code == 2
+        expect read_file(out) == before
+      }
+    }
+  })
+}
