@@ -26,6 +26,7 @@ None.
 13. Without `--drive`, a drive has no part in the report or the chart.
 14. With a good fit, repeats at one setting neither invent a stall nor hide one that their averages
     show.
+15. Saving a chart never destroys a file of readings, whichever fan's it is.
 
 ## Other rules
 The owner has settled these:
@@ -95,4 +96,6 @@ These fill other gaps in the spec:
 - A label that has no room is left out of the plot. Every crossing keeps its mark and its table row.
 - Speeds are whole numbers up to 1,000,000 rpm. An airflow, a pressure or a power that isn't 0 is from
   0.000001 to 1,000,000,000.
-- A fan is named after its file, and the chart is never saved over a file of readings.
+- A fan is named after its file.
+- `-o` refuses a file that it can't read. It adds to /dev/stdout, /dev/stderr, /dev/fd/1 or /dev/fd/2
+  wherever the shell sends them. By any other name, the file that they go to is judged like any other.

@@ -49,6 +49,9 @@ every row needs a density from 0.3 to 3, and is corrected to standard air before
 | `--cold C` | The air at start-up, from -60 °C up to the running temperature. This needs `--duct`. |
 | `-o FILE` | Saves the SVG chart. `-o -` prints it in place of the report. |
 
+`-o` replaces an ordinary file, directly or through a link, only if it's empty or begins with `<svg` or
+`<?xml`. Any other is left untouched, and the exit code is 2, with no report.
+
 A list of speeds is refused if one digit is followed directly by a comma and just three digits, as in
 `960,1,450`. If you do mean 1 and 450 rpm, write `450,1` or `"1, 450"`.
 
@@ -163,6 +166,7 @@ Within those limits, these are proved:
   goes to the slower speed without `--drive`.
 - That a drive's speed is shown once, in order and just as if it had been listed.
 - The chart, by reading its curves, contours, marks and words back from the SVG.
+- Which files `-o` may replace.
 - The report, with its remarks and the size of a shortfall or an overload, reading the input, and
   refusing what can't be right. The proofs don't rule out a panic or a NaN either.
 
