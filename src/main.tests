@@ -1342,3 +1342,18 @@ test "no command line saves the chart over any fan's readings" with scenarios {
     }
   })
 }
+
+test "readings aren't taken for standard air because of a capital in a heading" with scenarios {
+  text = """
+    rpm,flow_m3h,pressure_pa,power_w,Density_kgm3
+    1000,0,420,441,1.26
+    1000,1000,393.75,483,1.26
+    1000,2000,315,525,1.26
+    1000,3000,183.75,567,1.26
+    1000,3600,79.8,592.2,1.26
+    """
+  with_file("roof.csv", text, () => {
+    result = run_command("roof.csv --speeds 1000,1200 --duct 2000@300")
+    expect (result.exit_code, result.stdout) == (2, "") and result.stderr.contains("density_kgm3")
+  })
+}
