@@ -97,3 +97,21 @@ test "with a column of densities, every row needs one from 0.3 to 3" {
   message = refusal("{density_header}900,100,10,3,1.2\n900,100,10,3,{density}\n")
   expect message.contains("density_kgm3") and message.contains("line 3")
 }
+
+test "however a heading spells density, the readings are corrected or the file is refused" {
+  before = each("", " ", "\t", "\n", "\u{a0}", "air ")
+  word = each("density", "Density", "DENSITY", "dEnSiTy")
+  after = each("_kgm3", "_kgm3 ", "_kgm3\r", "_KGM3", "", " (kg/m³)")
+  column = "\"{before}{word}{after}\""
+  text = each("{column},{header}0.6,900,100,10,3\n", "{header.trim()},{column}\n900,100,10,3,0.6\n")
+  if before is "" | " " | "\t" and word == "density" and after is "_kgm3" | "_kgm3 " {
+    expect parse(text).readings == [Point { flow: 100.0, pressure: 20.0, power: 6.0 }]
+  } else {
+    expect refusal(text).contains("must be density_kgm3")
+  }
+}
+
+test "other names for density are ignored, and so is any beside a column density_kgm3" {
+  expect parse("rho,{header}0.6,900,100,10,3\n").readings[0].pressure == 10.0
+  expect parse("Density,{density_header}2.4,900,100,10,3,0.6\n").readings[0].pressure == 20.0
+}
