@@ -33,7 +33,9 @@ may be in any order, each at its own speed, and other columns are ignored. Use s
 pressure, but the same for the fan and the duct. The readings in examples/ are made up.
 
 Readings are in *standard air*, which weighs 1.2 kg/m³, unless there's a column `density_kgm3`. Then
-every row needs a density from 0.3 to 3, and is corrected to standard air before the fit.
+every row needs a density from 0.3 to 3, and is corrected to standard air before the fit. A file
+without that column is refused if a heading contains "density" in any capitals. **Other names, such
+as `rho`, are still ignored,** so those readings are taken for standard air.
 
 | Option | Meaning |
 |-|-|

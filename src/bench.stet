@@ -43,9 +43,21 @@ fn check_hides_no_row(cells: [Text], line: Int) {
   }
 }
 
+// These are what `trim_cells` takes off a heading.
+const blanks = ascii_set(" \t")
+
+// Other columns are ignored, so a misspelled one would have its readings taken for standard air.
+fn check_density_heading(headings: [Text]) {
+  if headings.any(heading => heading.trim_chars(blanks) == "density_kgm3") { return }
+  if headings.first_where(heading => heading.lower_ascii().contains("density")) is some(heading) {
+    fail BadReadings { message: "the density's heading must be density_kgm3, not \"{heading}\"" }
+  }
+}
+
 fn read_rows(text: Str) -> List<Row> {
   var reader = csv.named_reader(text, ','), rows = List<Row>()
   check_hides_no_row(reader.names, reader.line)
+  check_density_heading(reader.names)
   while reader.next() {
     check_hides_no_row(reader.row, reader.line)
     row = reader.decode<Row>(csv.RecordOptions {
