@@ -115,3 +115,24 @@ test "other names for density are ignored, and so is any beside a column density
   expect parse("rho,{header}0.6,900,100,10,3\n").readings[0].pressure == 10.0
   expect parse("Density,{density_header}2.4,900,100,10,3,0.6\n").readings[0].pressure == 20.0
 }
+
+const some_speeds = [1.45, 145.0, 362.5, 725.0, 725.1, 1450.0, 1450.2, 2900.0, 2900.1, 14_500.0]
+
+type SpeedIndex = Int where 0 <= it <= 9
+
+test "a file is refused at the first row with no other from half to twice its speed" (
+  first: SpeedIndex,
+  rest: List<SpeedIndex>,
+) {
+  speeds = ([first] + rest).map(i => some_speeds[i])
+  var expected = "accepted"
+  for i, speed in reverse speeds {
+    others = speeds[..i] + speeds[i + 1..]
+    if others.size > 0 and others.all(other => other < speed / 2.0 or other > speed * 2.0) {
+      expected = "line {2 * i + 2}: this row's speed is far from every other, so check it"
+    }
+  }
+
+  // The blank lines count too.
+  expect refusal(header + speeds.map(speed => "{speed},100,10,3\n\n").join("")) == expected
+}
