@@ -32,6 +32,10 @@ The readings are a CSV file with the columns `rpm`, `flow_m3h`, `pressure_pa` an
 may be in any order, each at its own speed, and other columns are ignored. Use static or total
 pressure, but the same for the fan and the duct. The readings in examples/ are made up.
 
+In a file of several rows, each needs another whose speed is from half to twice its own, or the file
+is refused with that row's line. That catches 145 typed for 1458. **A smaller or repeated slip isn't
+caught.**
+
 Readings are in *standard air*, which weighs 1.2 kg/m³, unless there's a column `density_kgm3`. Then
 every row needs a density from 0.3 to 3, and is corrected to standard air before the fit. A file
 without that column is refused if a heading contains "density" in any capitals. **Other names, such
@@ -174,5 +178,6 @@ Within those limits, these are proved:
 
 ## What's checked as it runs
 Every number in a file or an option is checked against its range as it's read, and every cell of
-several lines for rows between stray quotes. Each fit is checked for swinging between readings and
+several lines for rows between stray quotes. So are the headings for a misspelled density, and each
+row for a speed that's far from every other. Each fit is checked for swinging between readings and
 for being over 100% efficient, and the file is refused if it is.

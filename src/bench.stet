@@ -54,8 +54,24 @@ fn check_density_heading(headings: [Text]) {
   }
 }
 
+// A mistyped speed scales its row so far from the others that the fit can go through it exactly.
+fn check_no_stray_speed(rows: [Row], lines: [Int]) {
+  if rows.size == 1 { return }
+  speeds = rows.map(row => row.rpm).sorted()
+  for i, row in rows {
+    // These include the row's own.
+    near = speeds.partition_point(rpm => rpm <= 2.0 * row.rpm)
+      - speeds.partition_point(rpm => rpm < row.rpm / 2.0)
+    if near == 1 {
+      fail BadReadings {
+        message: "line {lines[i]}: this row's speed is far from every other, so check it",
+      }
+    }
+  }
+}
+
 fn read_rows(text: Str) -> List<Row> {
-  var reader = csv.named_reader(text, ','), rows = List<Row>()
+  var reader = csv.named_reader(text, ','), rows = List<Row>(), lines = List<Int>()
   check_hides_no_row(reader.names, reader.line)
   check_density_heading(reader.names)
   while reader.next() {
@@ -72,8 +88,10 @@ fn read_rows(text: Str) -> List<Row> {
     }
 
     rows.push(row)
+    lines.push(reader.line)
   }
 
+  check_no_stray_speed(rows, lines)
   rows
 }
 
