@@ -1407,3 +1407,49 @@ test "a row at just half the others' speed is accepted" with scenarios {
       == CommandResult { stdout: expected }
   })
 }
+
+test "readings that only fall are stable until the fit turns up at its end" with scenarios {
+  text = """
+    rpm,flow_m3h,pressure_pa,power_w
+    1450,0,438.8,400
+    1450,1000,306.8,420
+    1450,2000,214.8,480
+    1450,3000,162.8,580
+    1450,4000,150.8,720
+    """
+  expected = """
+    level: 5 readings, fitted to within 0.0% in pressure and 0.0% in power.
+
+      rpm  stable m³/h  best at m³/h   Pa    W  eff.
+    1,300   0 to 3,407         1,793  173  346   25%
+    1,450   0 to 3,800         2,000  215  480   25%
+    1,600   0 to 4,193         2,207  262  645   25%
+
+    The duct takes 250 Pa at 1,500 m³/h. 1,400 m³/h is needed.
+
+      rpm   m³/h   Pa    W  eff.
+    1,300  1,357  205  321   24%  43 m³/h short
+    1,450  1,514  255  446   24%  recommended
+    1,600  1,670  310  599   24%  adequate
+
+    Recommended: 1,450 rpm, which gives 1,514 m³/h at 255 Pa, for 446 W.
+
+    """
+  with_file("level.csv", text, () => {
+    expect run_command("level.csv --speeds 1300,1450,1600 --duct 1500@250 --need 1400")
+      == CommandResult { stdout: expected }
+  })
+}
+
+test "readings that flatten above the tail get a recommendation, and keep their marks"
+    with scenarios {
+  pressures = [400, 350, 300, 250, 200, 150, 142, 134]
+  rows = List.filled_by(pressures.size, i => "1450,{500 * i},{pressures[i]},{500 + 10 * i}")
+  with_rows(rows.map(row => row[..]), () => {
+    result = run_command("fan.csv --speeds 1300,1450,1600 --duct 1500@250 --need 1400 -o fan.svg")
+    expect result.exit_code == 0 and result.stdout.contains("Recommended: 1,450 rpm")
+
+    // Each reading is in both plots, and one more mark is in the key.
+    expect read_file("fan.svg") is some(chart) and chart.count(`class="reading"`) == 17
+  })
+}
