@@ -80,7 +80,9 @@ These fill other gaps in the spec:
 - A file is refused if a reading or the fit is over 100% efficient, or if the fit swings by over 20%
   of the largest reading between two neighboring ones.
 - A curve ends early if its fitted pressure reaches zero. The file is refused if that would leave
-  out a reading of over 5% of the highest pressure.
+  out a setting of over 5% of the highest pressure.
+- For a rise at the very end of the fit, the last reading at or before its foot is only the start of the
+  comparison. It may be above the one before it.
 - The peak itself counts as unstable, and the unstable stretch has no tolerance.
 - Of two adequate speeds that use the same power, the slower is recommended.
 - Two fans have a curve only where each has its own, and are refused if that's nowhere. Their state

@@ -113,6 +113,11 @@ pressure's fit is good, which is within 3%, it's sought in the settings' average
 **A smaller or narrower rise that the fit smooths away isn't found,** and a speed in it can be
 recommended with no warning. The same goes for one that a long log's averages bring to 3% or less.
 
+A fit can also turn up where the readings only flatten. A rise that runs to the very end of the fitted
+curve is no stall if no reading is above the one before it, from the last one at or before the rise's
+foot onward. Repeats count as their average. The curve then ends at that foot, and later readings keep
+their marks. **A peak that only the fit shows still counts as a stall.**
+
 ## A fan's tail
 Readings can't settle what happens near free delivery. A fan's *tail* is the stretch at its
 high-flow end where its fitted pressure and its readings all stay at or under 5% of its highest

@@ -232,6 +232,25 @@ fn end_curve(fitted: [Point], tail_flow: F64) -> List<Point> {
   fitted
 }
 
+// A fit can turn up at its very end though the readings don't. That's no stall, so the curve ends
+// at the foot of that rise.
+fn without_false_rise(points: [Point], settings: [Point]) -> List<Point> {
+  proved require points.size > 0
+  claim 0 < result.size <= points.size and every i, point in result { identical(point, points[i]) }
+
+  var foot = points.size - 1
+  while foot > 0 and points[foot - 1].pressure < points[foot].pressure { foot -= 1 }
+
+  // The margin keeps rounding from parting two equal flows or pressures.
+  margin = 1.0 + 1e-9
+  past_foot = settings.partition_point(setting => setting.flow <= margin * points[foot].flow)
+  is_real = any i in past_foot..settings.size {
+    settings[i].pressure > margin * settings[i - 1].pressure
+  }
+
+  if is_real { points } else { points[..=foot] }
+}
+
 fn pressure_changes(points: [Point]) -> Bool {
   top = top_pressure(points)
   points.any(point => point.pressure < 0.999 * top)
@@ -288,8 +307,9 @@ pub fn fit(take bench: Bench) -> Fan {
 
   (pressure, power) = (fit_samples(pressures), fit_samples(powers))
   fitted = trace_fit(low, high, pressure, power)
-  points = end_curve(fitted, find_tail(fitted, settings))
-  check_is_physical(points, settings)
+  ended = end_curve(fitted, find_tail(fitted, settings))
+  check_is_physical(ended, settings)
+  points = without_false_rise(ended, settings)
   (all_pressures, all_powers) = as_samples(bench.readings, low, high)
   misfit = Misfit {
     pressure: worst_miss(pressure, all_pressures),

@@ -230,11 +230,15 @@ fn fit_evenly(pressures: [F64]) -> Fan {
 test "a rise to just 5% is in the tail, and one that goes any higher is a stall" {
   (top, percent) = (each(100.0, 240.0, 400.0, 517.0, 900.0), each(4.99, 5.0, 5.01))
 
-  // This parabola is lowest at 3,500 m³/h, and rises from there to `percent` of its top.
-  bend = top * (1.0 - percent / 100.0) / 12.0
-  curve = fit_evenly([0.0, 1.0, 2.0, 3.0, 4.0].map(q => top + bend * q * (q - 7.0))).at(1000)
+  // This parabola is lowest at `valley`, and rises from there to `percent` of its top. At 3,500
+  // m³/h that leaves the last two readings level, so the rise is only the fit's.
+  valley = each(3400.0, 3500.0)
+  root = valley / 500.0
+  bend = top * (1.0 - percent / 100.0) / (4.0 * (root - 4.0))
+  curve = fit_evenly([0.0, 1.0, 2.0, 3.0, 4.0].map(q => top + bend * q * (q - root))).at(1000)
   ending = (curve.points[curve.points.size - 1].flow, curve.stall_flow)
-  expect ending == if percent <= 5.0 { (3500.0, none) } else { (4000.0, some(4000.0)) }
+  expect ending
+    == if percent <= 5.0 or valley == 3500.0 { (valley, none) } else { (4000.0, some(4000.0)) }
 }
 
 test "a rise in the readings that the fit misses is a stall only if it goes above the tail" {
