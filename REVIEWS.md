@@ -157,3 +157,7 @@ mark in 38 of the 1,414 pairs that got a recommendation.
   Should a lone reading that's far from both its neighbors get a warning?
 - **Text in an ignored column can get a file refused.** A note of `12" duct` does, and so does a `°`
   that isn't saved as UTF-8. The reasons that it gives are true. Should those be let through?
+
+## 2027-01-09, after the ticket on repeated readings
+Bugs 3 and 8 are still open. The rest are mended, apart from bug 4's flat top, whose peak the owner
+counts as a stall. A misspelled heading that contains "density" is now refused.
