@@ -36,3 +36,17 @@ test "$(grep -c 'class="cold_crossing"' cold.svg)" = 2  # One is in the key.
   --duct 5800@134.48 --need 5790 --temp 313.15 --cold 20 --motor 344.5 -o drive.svg > out
 grep -qF 'Recommended: 999 rpm' out
 test "$(grep -c 'class="stable_crossing"' drive.svg)" = 5  # Two in each plot, and one in the key.
+
+# The same fan is read 20,000 times at each of 10 settings, with an airflow that wanders by 5 m³/h.
+awk 'BEGIN {
+  print "rpm,flow_m3h,pressure_pa,power_w"
+  for (i = 0; i < 200000; i++) {
+    q = 0.3 * (1 + i % 10)
+    wander = int(i / 10) % 11 - 5
+    print 1000 "," 1000 * q + wander "," 450 - 480 * q + 360 * q * q - 80 * q * q * q "," 200 + 50 * q
+  }
+}' > steps.csv
+
+"$PROGRAM" steps.csv --speeds 900,1000,1100 --duct 2500@250 --need 2400 -o steps.svg > out
+grep -qF 'steps: 200,000 readings' out
+grep -qF 'Recommended: 1,000 rpm, which gives 2,500 m³/h at 250 Pa, for 325 W.' out
