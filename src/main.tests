@@ -1,4 +1,5 @@
 // These tests run the real main on a simulated machine.
+import file_details
 import server/scenarios { CommandResult, check_all_or_nothing, read_file, run_command }
 
 // At 1,000 rpm, pressure is 300 + 0.1 Q - 0.00005 Q², and power is 200 + 0.05 Q. So the peak is at
@@ -1451,5 +1452,19 @@ test "readings that flatten above the tail get a recommendation, and keep their 
 
     // Each reading is in both plots, and one more mark is in the key.
     expect read_file("fan.svg") is some(chart) and chart.count(`class="reading"`) == 17
+  })
+}
+
+test "a file that can't be read isn't replaced, since it may be readings" with scenarios {
+  with_tool(() => {
+    scenarios.main_host().edit_disk(disk => {
+      with Fs, Disk, FileInfo, FileControl = edit disk {
+        file_details.chmod("small.csv", 0o200) catch e { panic("{e}") }
+      }
+    })
+
+    result = run_command("hump.csv --speeds 900 -o small.csv")
+    expect (result.exit_code, result.stdout) == (2, "")
+    expect result.stderr.contains("can't read: small.csv")
   })
 }
