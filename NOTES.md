@@ -1,7 +1,8 @@
 # Notes
 
 ## Open questions
-None.
+- The ticket lets `-o` replace any file that begins with `<?xml`, and rule 15 protects readings. The
+  program only reads CSV, so readings kept in an XML spreadsheet aren't protected. Is that all right?
 
 ## Rules that must always hold
 1. The speed that I'm told to use is one that my motor offers, is never short of my airflow by more
@@ -48,7 +49,7 @@ The owner has settled these:
 - A duct that grazes a peak may be listed twice.
 - With a good fit, a rise whose highest reading is too near its foot is still a stall if a later one
   is far enough and over 3% above the foot, up to the highest such reading. So 353, 368 and 366 Pa at
-  1,900, 1,920 and 2,050 m³/h are unstable to 2,050.
+  1,900, 1,920 and 2,050 m³/h, of 4,000, are unstable to 2,050.
 - The report and the chart are in the running air. They say what that is, and that the duct is given
   in standard air, only with `--temp`, `--altitude` or `--cold`.
 - A running crossing gets the first remark that applies: "unstable", "… m³/h short", "… W over the
@@ -81,8 +82,8 @@ These fill other gaps in the spec:
   of the largest reading between two neighboring ones.
 - A curve ends early if its fitted pressure reaches zero. The file is refused if that would leave
   out a setting of over 5% of the highest pressure.
-- For a rise at the very end of the fit, the last reading at or before its foot is only the start of the
-  comparison. It may be above the one before it.
+- For a rise at the very end of the fit, the comparison starts from the last reading at or before its
+  foot, so that reading may itself be above the one before it.
 - The peak itself counts as unstable, and the unstable stretch has no tolerance.
 - Of two adequate speeds that use the same power, the slower is recommended.
 - Two fans have a curve only where each has its own, and are refused if that's nowhere. Their state

@@ -236,6 +236,8 @@ fn end_curve(fitted: [Point], tail_flow: F64) -> List<Point> {
 // at the foot of that rise.
 fn without_false_rise(points: [Point], settings: [Point]) -> List<Point> {
   proved require points.size > 0
+
+  // It only ever cuts off the end.
   claim 0 < result.size <= points.size and every i, point in result { identical(point, points[i]) }
 
   var foot = points.size - 1
