@@ -20,6 +20,10 @@ test "a spreadsheet's export may have other columns, in any order" {
   expect parse(text).readings == [Point { flow: 100.0, pressure: 10.0, power: 3.0 }]
 }
 
+test "the last row needs no line break" {
+  expect parse("{header}900,0,20,3\n900,100,10,3").readings.size == 2
+}
+
 test "a reading that can't be right is refused with its line" {
   row = each(
     "0,100,10,3",

@@ -1,35 +1,14 @@
 // These tests run the real main on a simulated machine.
 import file_details
 import server/scenarios { CommandResult, check_all_or_nothing, read_file, run_command }
+import ./sample_files { bad, csv, even_rows, hump, jagged, levels_out, small }
 
-// At 1,000 rpm, pressure is 300 + 0.1 Q - 0.00005 Q², and power is 200 + 0.05 Q. So the peak is at
-// 1,000 m³/h, and the best efficiency is at 2,000.
-const hump = """
-  rpm,flow_m3h,pressure_pa,power_w
-  1000,0,300,200
-  1000,1000,350,250
-  1000,2000,300,300
-  1000,3000,150,350
-  """
-
-const jagged = """
-  rpm,flow_m3h,pressure_pa,power_w
-  1000,0,300,200
-  1000,1000,350,250
-  1000,1000,250,250
-  1000,3000,150,350
-  """
-
-fn with_tool(scene: fn()) {
-  files: List<(Str, Str)> = [
-    ("hump.csv", hump),
-    ("jagged.csv", jagged),
-    ("small.csv", "rpm,flow_m3h,pressure_pa,power_w\n1000,0,50,9\n1000,50,40,9\n1000,99,9,9\n"),
-    ("bad.csv", "rpm,flow_m3h,pressure_pa,power_w\n900,-5,10,3\n"),
-  ]
-
+// Each file is a path and its text.
+fn with_files(files: [(Str, Str)], scene: fn()) {
   scenarios.run(main, autostart: false, files: files.map(file => (file.0, file.1.bytes)), scene)
 }
+
+const none_adequate = "fancurves: no speed is adequate\n"
 
 fn refused(message: Str) -> CommandResult {
   CommandResult { exit_code: 2, stderr: "fancurves: {message}\n" }
@@ -54,16 +33,16 @@ test "the report has each speed once, its crossings and the recommendation" with
     Recommended: 1,000 rpm, which gives 2,000 m³/h at 300 Pa, for 300 W.
 
     """
-  with_tool(() => {
+  with_files([("hump.csv", hump)], () => {
     expect run_command("hump.csv --speeds 2000,500,1000,500 --duct 2000@300 --need 1500")
       == CommandResult { stdout: expected }
   })
 }
 
 test "if no speed will do, the report says why and the exit code is 1" with scenarios {
-  with_tool(() => {
+  with_files([("hump.csv", hump)], () => {
     result = run_command("hump.csv --speeds 500,1000 --duct 1600@321 --fixed 320")
-    expect (result.exit_code, result.stderr) == (1, "fancurves: no speed is adequate\n")
+    expect (result.exit_code, result.stderr) == (1, none_adequate)
     expect result.stdout.count("no crossing in the measured range") == 1
     expect result.stdout.count("unstable") == 1
     expect result.stdout.count("may not settle here") == 1
@@ -72,7 +51,7 @@ test "if no speed will do, the report says why and the exit code is 1" with scen
 }
 
 test "a duct through the last reading crosses the curve there" with scenarios {
-  with_tool(() => {
+  with_files([("hump.csv", hump)], () => {
     result = run_command("hump.csv --speeds 1000 --duct 3000@150")
     expect result.exit_code == 0
     expect result.stdout.ends_with("1,000 rpm, which gives 3,000 m³/h at 150 Pa, for 350 W.\n")
@@ -80,14 +59,14 @@ test "a duct through the last reading crosses the curve there" with scenarios {
 }
 
 test "a poor fit gets a warning" with scenarios {
-  with_tool(() => {
+  with_files([("jagged.csv", jagged)], () => {
     expect run_command("jagged.csv --speeds 1000").stdout.contains("14.3% in pressure")
     expect run_command("jagged.csv --speeds 1000").stdout.contains("Warning: that's a poor fit")
   })
 }
 
 test "a file that's missing or wrong is named" with scenarios {
-  with_tool(() => {
+  with_files([("bad.csv", bad)], () => {
     expect run_command("x.csv --speeds 900") == refused("x.csv: no such file or folder")
     expect run_command("bad.csv --speeds 900")
       == refused("bad.csv: flow_m3h: must be 0, or from 0.000001 to 1,000,000,000, on line 2")
@@ -95,7 +74,7 @@ test "a file that's missing or wrong is named" with scenarios {
 }
 
 test "options that don't describe a duct are refused" with scenarios {
-  with_tool(() => {
+  with_files([("hump.csv", hump)], () => {
     expect run_command("hump.csv --speeds 900 --need 5")
       == refused("--fixed and --need only make sense with --duct")
     expect run_command("hump.csv --speeds 900 --duct 5@5 --fixed 5")
@@ -104,7 +83,7 @@ test "options that don't describe a duct are refused" with scenarios {
 }
 
 test "the report says where each of two fans runs" with scenarios {
-  with_tool(() => {
+  with_files([("hump.csv", hump)], () => {
     for options in ["--parallel hump.csv --duct 4400@278", "--series hump.csv --duct 2200@556"] {
       result = run_command("hump.csv --speeds 1000 --need 2000 {options}")
       expect result.exit_code == 0
@@ -116,7 +95,7 @@ test "the report says where each of two fans runs" with scenarios {
 }
 
 test "two fans that can't be combined are refused" with scenarios {
-  with_tool(() => {
+  with_files([("hump.csv", hump), ("small.csv", small)], () => {
     expect run_command("hump.csv --speeds 900 --parallel small.csv")
       == refused("the two fans' readings don't overlap, as they must in parallel")
     expect run_command("hump.csv --speeds 900 --parallel hump.csv --series hump.csv")
@@ -125,7 +104,7 @@ test "two fans that can't be combined are refused" with scenarios {
 }
 
 test "the chart is saved beside the report, or printed in its place" with scenarios {
-  with_tool(() => {
+  with_files([("hump.csv", hump)], () => {
     expect run_command("hump.csv --speeds 900 -o chart.svg") == run_command("hump.csv --speeds 900")
     printed = run_command("hump.csv --speeds 900 -o -").stdout
     expect printed.starts_with("<svg ") and printed.ends_with("</svg>\n")
@@ -134,7 +113,7 @@ test "the chart is saved beside the report, or printed in its place" with scenar
 }
 
 test "the chart is never saved over the readings" with scenarios {
-  with_tool(() => {
+  with_files([("hump.csv", hump), ("jagged.csv", jagged), ("small.csv", small)], () => {
     for fans in ["hump.csv", "small.csv --series hump.csv", "jagged.csv --parallel hump.csv"] {
       expect run_command("{fans} --speeds 900 -o ./hump.csv")
         == refused("--out would overwrite the readings in hump.csv")
@@ -145,29 +124,23 @@ test "the chart is never saved over the readings" with scenarios {
 }
 
 test "a chart that can't be saved is an error" with scenarios {
-  with_tool(() => {
+  with_files([("hump.csv", hump)], () => {
     expect run_command("hump.csv --speeds 900 -o nowhere/chart.svg").exit_code == 3
   })
 }
 
 test "whatever fails, there's a whole chart or none" with scenarios {
-  with_tool(() => check_all_or_nothing("hump.csv --speeds 900 -o chart.svg"))
-}
-
-// Runs the command with one file of readings, which is called fan.csv.
-fn with_rows(rows: [Str], scene: fn()) {
-  text = "rpm,flow_m3h,pressure_pa,power_w\n{rows.join("\n")}\n"
-  scenarios.run(main, autostart: false, files: [("fan.csv", text.bytes)], scene)
+  with_files([("hump.csv", hump)], () => check_all_or_nothing("hump.csv --speeds 900 -o chart.svg"))
 }
 
 test "a smooth fan is stable right up to its last reading" with scenarios {
-  rows = [
+  text = csv([
     "1450,620.7,469,444",
     "1450,1309.0,415,487",
     "1450,1997.3,341,530",
     "1450,2685.6,247,573",
     "1450,3373.9,133,616",
-  ]
+  ])
   expected = """
     fan: 5 readings, fitted to within 0.0% in pressure and 0.0% in power.
 
@@ -175,19 +148,19 @@ test "a smooth fan is stable right up to its last reading" with scenarios {
     1,450  621 to 3,374         2,043  335  533   36%
 
     """
-  with_rows(rows, () => {
+  with_files([("fan.csv", text)], () => {
     expect run_command("fan.csv --speeds 1450") == CommandResult { stdout: expected }
   })
 }
 
 test "a smooth fan whose flows have a decimal place gets a recommendation" with scenarios {
-  rows = [
+  text = csv([
     "1450,1510.7,406,530",
     "1450,2072.8,349,565",
     "1450,2634.9,281,600",
     "1450,3197.0,202,635",
     "1450,3759.1,112,670",
-  ]
+  ])
   expected = """
     fan: 5 readings, fitted to within 0.0% in pressure and 0.0% in power.
 
@@ -204,16 +177,10 @@ test "a smooth fan whose flows have a decimal place gets a recommendation" with 
     Recommended: 1,450 rpm, which gives 2,635 m³/h at 281 Pa, for 600 W.
 
     """
-  with_rows(rows, () => {
+  with_files([("fan.csv", text)], () => {
     expect run_command("fan.csv --speeds 950,1450 --duct 2634.9@281 --need 2500")
       == CommandResult { stdout: expected }
   })
-}
-
-// The readings of a fan that takes 200 W at 1,400 rpm, at each 1,000 m³/h from 0.
-fn with_pressures(pressures: [Int], scene: fn()) {
-  rows = List.filled_by(pressures.size, i => "1400,{1000 * i},{pressures[i]},200")
-  with_rows(rows.map(row => row[..]), scene)
 }
 
 test "a fan that levels out in its tail is stable until it does" with scenarios {
@@ -231,7 +198,7 @@ test "a fan that levels out in its tail is stable until it does" with scenarios 
     Recommended: 1,400 rpm, which gives 2,000 m³/h at 86 Pa, for 200 W.
 
     """
-  with_pressures([366, 201, 86, 21, 6], () => {
+  with_files([("fan.csv", levels_out)], () => {
     expect run_command("fan.csv --speeds 1400 --duct 2000@86 --need 1900")
       == CommandResult { stdout: expected }
   })
@@ -260,13 +227,11 @@ test "two such fans end where each levels out, at every speed" with scenarios {
     Recommended: 1,400 rpm, which gives 4,000 m³/h at 86 Pa, for 400 W.
 
     """
-  with_pressures([366, 201, 86, 21, 6], () => {
+  with_files([("fan.csv", levels_out)], () => {
     expect run_command("fan.csv --parallel fan.csv --speeds 700,1400 --duct 4000@86 --need 3800")
       == CommandResult { stdout: expected }
   })
 }
-
-const none_adequate = "fancurves: no speed is adequate\n"
 
 test "nothing is crossed beyond where a fan levels out" with scenarios {
   expected = """
@@ -283,7 +248,7 @@ test "nothing is crossed beyond where a fan levels out" with scenarios {
     No speed gives the airflow that's needed and is sure to be stable.
 
     """
-  with_pressures([366, 201, 86, 21, 6], () => {
+  with_files([("fan.csv", levels_out)], () => {
     expect run_command("fan.csv --speeds 1400 --duct 3900@5.2")
       == CommandResult { exit_code: 1, stdout: expected, stderr: none_adequate }
   })
@@ -304,14 +269,16 @@ test "a rise in the last readings that stays in the tail isn't a stall" with sce
     Recommended: 1,400 rpm, which gives 2,000 m³/h at 81 Pa, for 200 W.
 
     """
-  with_pressures([465, 233, 81, 9, 17], () => {
+  text = csv(even_rows(1400, 1000, [465, 233, 81, 9, 17], power: 200))
+  with_files([("fan.csv", text)], () => {
     expect run_command("fan.csv --speeds 1400 --duct 2000@81 --need 1900")
       == CommandResult { stdout: expected }
   })
 }
 
 test "one reading in the tail doesn't make a whole fan unstable" with scenarios {
-  with_pressures([400, 352, 210, 0, each(0, 18)], () => {
+  text = csv(even_rows(1400, 1000, [400, 352, 210, 0, each(0, 18)], power: 200))
+  with_files([("fan.csv", text)], () => {
     result = run_command("fan.csv --speeds 1400 --duct 2000@200 --need 1500")
     expect result.exit_code == 0 and result.stdout.contains("Recommended: 1,400 rpm")
   })
@@ -332,24 +299,18 @@ test "a rise in the last readings that goes above the tail is a stall" with scen
     No speed gives the airflow that's needed and is sure to be stable.
 
     """
-  with_pressures([517, 247, 77, 7, 37], () => {
+  text = csv(even_rows(1400, 1000, [517, 247, 77, 7, 37], power: 200))
+  with_files([("fan.csv", text)], () => {
     expect run_command("fan.csv --speeds 1400 --duct 2000@77 --need 1900")
       == CommandResult { exit_code: 1, stdout: expected, stderr: none_adequate }
   })
 }
 
-// Each file's rows are a flow and a pressure. The second fan was measured at half the speed.
-fn with_pair(first: [(Int, Int)], second: [(Int, Int)], scene: fn()) {
-  header = "rpm,flow_m3h,pressure_pa,power_w\n"
-  a = header + first.map(((flow, pressure)) => "1000,{flow},{pressure},900\n").join("")
-  b = header + second.map(((flow, pressure)) => "500,{flow},{pressure},900\n").join("")
-  scenarios.run(main, autostart: false, files: [("a.csv", a.bytes), ("b.csv", b.bytes)], scene)
-}
-
-const ends_at_3800 = [(0, 366), (1000, 201), (2000, 86), (3000, 21), (4000, 6)]
-
 test "readings that overlap past a curve's end aren't said not to overlap" with scenarios {
-  with_pair(ends_at_3800, [(1950, 50), (2250, 40), (2500, 20)], () => {
+  // The first fan's curve ends at 3,800 m³/h. At its speed, the second's readings start at 3,900.
+  first = csv(even_rows(1000, 1000, [366, 201, 86, 21, 6], power: 900))
+  second = csv(["500,1950,50,900", "500,2250,40,900", "500,2500,20,900"])
+  with_files([("a.csv", first), ("b.csv", second)], () => {
     expect run_command("a.csv --series b.csv --speeds 1000")
       == refused("the two fans' fitted curves don't overlap, as they must in series")
   })
@@ -357,7 +318,7 @@ test "readings that overlap past a curve's end aren't said not to overlap" with 
 
 test "two fans are refused for what doesn't overlap, and only if something doesn't" with scenarios {
   // The first fan's readings go up to 4,000 m³/h and 410 Pa, and its curve to 3,800 and 366.
-  first = [(0, 410), (0, 322), (1000, 201), (2000, 86), (3000, 21), (4000, 6)]
+  first = csv(even_rows(1000, 1000, [410, 201, 86, 21, 6], power: 900) + ["1000,0,322,900"])
   (arrangement, flow, pressure, apart) = each(
     ("series", 3700, 200, ""),
     ("series", 3900, 200, "fitted curves"),
@@ -368,8 +329,8 @@ test "two fans are refused for what doesn't overlap, and only if something doesn
   )
 
   // At the first fan's speed, the second's readings go up from `flow` and `pressure`.
-  second = [0, 1, 2].map(i => (flow / 2 + 200 * i, pressure / 4 + 20 * (2 - i)))
-  with_pair(first, second, () => {
+  second = csv([0, 1, 2].map(i => "500,{flow / 2 + 200 * i},{pressure / 4 + 20 * (2 - i)},900"))
+  with_files([("a.csv", first), ("b.csv", second)], () => {
     result = run_command("a.csv --{arrangement} b.csv --speeds 700")
     if apart.is_empty() {
       expect result.exit_code == 0
@@ -381,15 +342,15 @@ test "two fans are refused for what doesn't overlap, and only if something doesn
 
 test "two readings at one airflow give the same answer in either order" with scenarios {
   (first, second) = each((280, 330), (330, 280))
-  rows: List<Text> = [
+  text = csv([
     "1400,0,400,200",
     "1400,1000,330,260",
     "1400,2000,{first},320",
     "1400,2000,{second},320",
     "1400,3000,250,350",
     "1400,4000,60,350",
-  ]
-  with_rows(rows.map(row => row[..]), () => {
+  ])
+  with_files([("fan.csv", text)], () => {
     result = run_command("fan.csv --speeds 1400 --duct 1800@300")
     expect (result.exit_code, result.stderr) == (1, none_adequate)
     expect result.stdout.contains("1,400  2,000 to 4,000 ")
@@ -397,18 +358,11 @@ test "two readings at one airflow give the same answer in either order" with sce
   })
 }
 
-// Readings at 1,000 rpm and each `step` of flow from 0, with a power of 200 + 0.05 Q.
-fn bench_file(step: Int, pressures: [Int]) -> Text {
-  rows =
-    List.filled_by(pressures.size, i => "1000,{step * i},{pressures[i]},{200 + step * i / 20}\n")
-  "rpm,flow_m3h,pressure_pa,power_w\n{rows.join("")}"
-}
-
 test "two different fans have every crossing listed, with the one that's stalled named"
     with scenarios {
   // At 270 Pa, the first fan gives about 630, 1,500 or 2,370 m³/h, and the second 1,682.
-  a = bench_file(500, [450, 290, 250, 270, 290, 250, 90])
-  b = bench_file(1000, [400, 350, 220, 10])
+  a = csv(even_rows(1000, 500, [450, 290, 250, 270, 290, 250, 90], power: 200, power_step: 25))
+  b = csv(even_rows(1000, 1000, [400, 350, 220, 10], power: 200, power_step: 50))
   expected = """
     a: 7 readings, fitted to within 0.0% in pressure and 0.0% in power.
     b: 4 readings, fitted to within 0.0% in pressure and 0.0% in power.
@@ -438,22 +392,24 @@ test "two different fans have every crossing listed, with the one that's stalled
     Recommended: 1,200 rpm, which gives 5,919 m³/h at 270 Pa, for 1,117 W.
 
     """
-  scenarios.run(main, autostart: false, files: [("a.csv", a.bytes), ("b.csv", b.bytes)], () => {
+  with_files([("a.csv", a), ("b.csv", b)], () => {
     options = "--speeds 1000,1200 --duct 3000@270.001 --fixed 270 --need 4000"
     expect run_command("./a.csv --parallel b.csv {options}") == CommandResult { stdout: expected }
   })
 }
 
 test "ditto marks in a column of notes don't hide the readings between them" with scenarios {
-  text = """
-    rpm,flow_m3h,pressure_pa,power_w,note
-    1000,0,400,200,damper on
-    1000,1000,300,250,"
-    1000,1500,350,250,surging
-    1000,2000,300,300,"
-    1000,3000,150,350,damper off
-    """
-  scenarios.run(main, autostart: false, files: [("fan.csv", text.bytes)], () => {
+  text = csv(
+    [
+      "1000,0,400,200,damper on",
+      "1000,1000,300,250,\"",
+      "1000,1500,350,250,surging",
+      "1000,2000,300,300,\"",
+      "1000,3000,150,350,damper off",
+    ],
+    "note",
+  )
+  with_files([("fan.csv", text)], () => {
     expect run_command("fan.csv --speeds 1000 --duct 1200@290")
       == refused("fan.csv: line 3: a quote runs over lines that look like readings, so remove it")
   })
@@ -462,8 +418,7 @@ test "ditto marks in a column of notes don't hide the readings between them" wit
 test "a stall that climbs back over two readings isn't recommended" with scenarios {
   // From 5,000 to 7,000 m³/h, the pressure rises by 5% of the highest.
   pressures = [400, 394, 382, 367, 349, 262, 272, 282, 256, 228, 199, 168, 135, 101, 66, 0]
-  rows = List.filled_by(pressures.size, i => "1400,{1000 * i},{pressures[i]},900")
-  with_rows(rows.map(row => row[..]), () => {
+  with_files([("fan.csv", csv(even_rows(1400, 1000, pressures, power: 900)))], () => {
     result = run_command("fan.csv --speeds 1400 --duct 6000@272 --need 5500")
     expect (result.exit_code, result.stderr) == (1, none_adequate)
     expect result.stdout.contains("1,400  7,000 to 15,000 ")
@@ -478,7 +433,7 @@ test "a logger that's left running at one airflow doesn't hide a stall at anothe
   })
 
   rows = sweep + List.filled_by(each(0, 2000), i => "1400,3000,{148 + 28 * (i % 2)},900")
-  with_rows(rows.map(row => row[..]), () => {
+  with_files([("fan.csv", csv(rows))], () => {
     result = run_command("fan.csv --speeds 1400 --duct 1500@255 --need 1000")
     expect (result.exit_code, result.stderr) == (1, none_adequate)
   })
@@ -486,27 +441,18 @@ test "a logger that's left running at one airflow doesn't hide a stall at anothe
 
 test "a duct with next to no resistance crosses at an efficiency of 0%, with no minus sign"
     with scenarios {
-  rows = [
+  text = csv([
     "1000,0,400,900", "1000,1000,308,900", "1000,2000,180,900", "1000,2900,0,900",
     "1000,3000,0,900",
-  ]
-  with_rows(rows, () => {
+  ])
+  with_files([("fan.csv", text)], () => {
     result = run_command("fan.csv --speeds 1000 --duct 3000@0.000001 --need 100")
     expect result.stdout.contains(" 900    0%  recommended\n")
   })
 }
 
-fn with_file(name: Str, text: Str, scene: fn()) {
-  scenarios.run(main, autostart: false, files: [(name, text.bytes)], scene)
-}
-
 // Pressure is 400 - 0.000025 Q², so the fit goes through each reading.
-const roof = """
-  rpm,flow_m3h,pressure_pa,power_w
-  1000,0,400,420
-  1000,2000,300,500
-  1000,3600,76,564
-  """
+const roof = csv(["1000,0,400,420", "1000,2000,300,500", "1000,3600,76,564"])
 
 test "a speed that gives just the airflow that's needed is recommended" with scenarios {
   expected = """
@@ -525,7 +471,7 @@ test "a speed that gives just the airflow that's needed is recommended" with sce
     Recommended: 1,000 rpm, which gives 2,000 m³/h at 300 Pa, for 500 W.
 
     """
-  with_file("roof.csv", roof, () => {
+  with_files([("roof.csv", roof)], () => {
     expect run_command("roof.csv --speeds 1000,1200 --duct 2000@300")
       == CommandResult { stdout: expected }
   })
@@ -548,7 +494,7 @@ test "a speed that's short by under 0.01% is recommended" with scenarios {
     Recommended: 1,000 rpm, which gives 1,800 m³/h at 319 Pa, for 492 W.
 
     """
-  with_file("roof.csv", roof, () => {
+  with_files([("roof.csv", roof)], () => {
     expect run_command("roof.csv --speeds 1000,1200 --duct 1800@319 --need 1800.17")
       == CommandResult { stdout: expected }
   })
@@ -571,7 +517,7 @@ test "a speed that's short by over 0.01% shows its whole shortfall" with scenari
     Recommended: 1,200 rpm, which gives 2,160 m³/h at 459 Pa, for 850 W.
 
     """
-  with_file("roof.csv", roof, () => {
+  with_files([("roof.csv", roof)], () => {
     expect run_command("roof.csv --speeds 1000,1200 --duct 1800@319 --need 1800.19")
       == CommandResult { stdout: expected }
   })
@@ -596,17 +542,16 @@ test "two fans that give just the airflow that's needed are recommended" with sc
     Recommended: 1,000 rpm, which gives 4,000 m³/h at 300 Pa, for 1,000 W.
 
     """
-  with_file("roof.csv", roof, () => {
+  with_files([("roof.csv", roof)], () => {
     expect run_command("roof.csv --parallel roof.csv --speeds 1000 --duct 4000@300")
       == CommandResult { stdout: expected }
   })
 }
 
 // From 600 to 900 m³/h, the pressure climbs from `foot` to `top`.
-fn dip(foot: Int, top: Int) -> Text {
+fn dip_rows(foot: Int, top: Int) -> List<Text> {
   pressures = [400, 398, foot, top, 381, 367, 348, 321, 286, 242, 187, 120, 40]
-  rows = List.filled_by(pressures.size, i => "1000,{300 * i},{pressures[i]},{500 + 15 * i}\n")
-  "rpm,flow_m3h,pressure_pa,power_w\n{rows.join("")}"
+  even_rows(1000, 300, pressures, power: 500, power_step: 15)
 }
 
 test "a rise of 3.5% that a good fit smooths away is a stall" with scenarios {
@@ -626,7 +571,7 @@ test "a rise of 3.5% that a good fit smooths away is a stall" with scenarios {
     Recommended: 1,100 rpm, which gives 1,785 m³/h at 437 Pa, for 773 W.
 
     """
-  with_file("dip.csv", dip(386, 400), () => {
+  with_files([("dip.csv", csv(dip_rows(386, 400)))], () => {
     expect run_command("dip.csv --speeds 1000,1100 --duct 750@390 --fixed 380 --need 700")
       == CommandResult { stdout: expected }
   })
@@ -649,24 +594,17 @@ test "a rise of under 3% that a good fit smooths away isn't a stall" with scenar
     Recommended: 1,000 rpm, which gives 815 m³/h at 392 Pa, for 541 W.
 
     """
-  with_file("dip.csv", dip(387, 398), () => {
+  with_files([("dip.csv", csv(dip_rows(387, 398)))], () => {
     expect run_command("dip.csv --speeds 1000,1100 --duct 750@390 --fixed 380 --need 700")
       == CommandResult { stdout: expected }
   })
 }
 
 test "with a good fit, repeats at one throttle setting aren't a stall" with scenarios {
-  text = """
-    rpm,flow_m3h,pressure_pa,power_w
-    1000,0,400,400
-    1000,600,391,430
-    1000,1200,364,460
-    1000,1800,312,490
-    1000,1820,326,491
-    1000,2400,256,520
-    1000,3000,175,550
-    1000,3600,76,580
-    """
+  text = csv([
+    "1000,0,400,400", "1000,600,391,430", "1000,1200,364,460", "1000,1800,312,490",
+    "1000,1820,326,491", "1000,2400,256,520", "1000,3000,175,550", "1000,3600,76,580",
+  ])
   expected = """
     twice: 8 readings, fitted to within 2.1% in pressure and 0.0% in power.
 
@@ -685,14 +623,14 @@ test "with a good fit, repeats at one throttle setting aren't a stall" with scen
     Recommended: 1,000 rpm, which gives 1,508 m³/h at 344 Pa, for 475 W.
 
     """
-  with_file("twice.csv", text, () => {
+  with_files([("twice.csv", text)], () => {
     expect run_command("twice.csv --speeds 90,900,1000 --duct 1500@340 --need 1400")
       == CommandResult { stdout: expected }
   })
 }
 
 test "a speed with a thousands separator is refused" with scenarios {
-  with_file("roof.csv", roof, () => {
+  with_files([("roof.csv", roof)], () => {
     result = run_command("roof.csv --speeds 960,1,450 --duct 2000@300")
     expect (result.exit_code, result.stdout) == (2, "")
     expect result.stderr.contains("no thousands separator")
@@ -700,14 +638,11 @@ test "a speed with a thousands separator is refused" with scenarios {
 }
 
 test "a row with no density is refused if the file has that column" with scenarios {
-  text = """
-    rpm,flow_m3h,pressure_pa,power_w,density_kgm3
-    1000,0,400,420,1.2
-    1000,1000,375,460,
-    1000,2000,300,500,1.2
-    1000,3600,76,564,1.2
-    """
-  with_file("roof.csv", text, () => {
+  text = csv(
+    ["1000,0,400,420,1.2", "1000,1000,375,460,", "1000,2000,300,500,1.2", "1000,3600,76,564,1.2"],
+    "density_kgm3",
+  )
+  with_files([("roof.csv", text)], () => {
     result = run_command("roof.csv --speeds 1000")
     expect (result.exit_code, result.stdout) == (2, "")
     expect result.stderr.contains("density_kgm3")
@@ -715,14 +650,13 @@ test "a row with no density is refused if the file has that column" with scenari
 }
 
 test "readings in several airs give a report in the running air" with scenarios {
-  text = """
-    rpm,flow_m3h,pressure_pa,power_w,density_kgm3
-    1000,0,400,420,1.2
-    1000,1000,365.625,448.5,1.17
-    1000,2000,285,475,1.14
-    1000,3000,183.75,567,1.26
-    1000,3600,68.4,507.6,1.08
-    """
+  text = csv(
+    [
+      "1000,0,400,420,1.2", "1000,1000,365.625,448.5,1.17", "1000,2000,285,475,1.14",
+      "1000,3000,183.75,567,1.26", "1000,3600,68.4,507.6,1.08",
+    ],
+    "density_kgm3",
+  )
   expected = """
     roof: 5 readings, fitted to within 0.0% in pressure and 0.0% in power.
 
@@ -733,20 +667,14 @@ test "readings in several airs give a report in the running air" with scenarios 
     1,200   0 to 4,320         2,592  283  606   34%
 
     """
-  with_file("roof.csv", text, () => {
+  with_files([("roof.csv", text)], () => {
     expect run_command("roof.csv --speeds 800,1200 --temp 80 --altitude 1500")
       == CommandResult { stdout: expected }
   })
 }
 
 test "a fan can stall in hot air, since the duct's fixed pressure doesn't fall" with scenarios {
-  text = """
-    rpm,flow_m3h,pressure_pa,power_w
-    1000,0,300,300
-    1000,1200,372,420
-    1000,2400,300,540
-    1000,3600,84,660
-    """
+  text = csv(["1000,0,300,300", "1000,1200,372,420", "1000,2400,300,540", "1000,3600,84,660"])
   expected = """
     hump: 4 readings, fitted to within 0.0% in pressure and 0.0% in power.
 
@@ -768,7 +696,7 @@ test "a fan can stall in hot air, since the duct's fixed pressure doesn't fall" 
     Recommended: 1,200 rpm, which gives 2,847 m³/h at 326 Pa, for 692 W.
 
     """
-  with_file("hump.csv", text, () => {
+  with_files([("hump.csv", text)], () => {
     options = "--temp 120"
     expect run_command(
       "hump.csv --speeds 800,1000,1200 --duct 2000@300 --fixed 250 --need 1500 {options}"
@@ -777,7 +705,7 @@ test "a fan can stall in hot air, since the duct's fixed pressure doesn't fall" 
 }
 
 test "an option for the air is refused by name if it's out of range" with scenarios {
-  with_tool(() => {
+  with_files([("hump.csv", hump)], () => {
     for (option, lowest, highest) in [("--temp", -60.0, 600.0), ("--altitude", -500.0, 5000.0)] {
       for value in [lowest, highest] {
         expect run_command("hump.csv --speeds 900 {option} {value}").exit_code == 0
@@ -793,7 +721,7 @@ test "an option for the air is refused by name if it's out of range" with scenar
 
 test "either option for the air is enough to have it described, even if it's standard"
     with scenarios {
-  with_tool(() => {
+  with_files([("hump.csv", hump)], () => {
     for (option, words) in [
       ("--temp 20", "20 °C and 0 m, and weighs 1.2"),
       ("--altitude -500", "20 °C and -500 m, and weighs 1.27"),
@@ -806,14 +734,10 @@ test "either option for the air is enough to have it described, even if it's sta
 }
 
 // The same fan as `roof`.
-const roof_of_five = """
-  rpm,flow_m3h,pressure_pa,power_w
-  1000,0,400,420
-  1000,1000,375,460
-  1000,2000,300,500
-  1000,3000,175,540
-  1000,3600,76,564
-  """
+const roof_of_five = csv([
+  "1000,0,400,420", "1000,1000,375,460", "1000,2000,300,500", "1000,3000,175,540",
+  "1000,3600,76,564",
+])
 
 test "a speed that's over the motor's rating by under 0.01% is recommended" with scenarios {
   expected = """
@@ -833,14 +757,14 @@ test "a speed that's over the motor's rating by under 0.01% is recommended" with
     The highest load on a motor is 500 W.
 
     """
-  with_file("roof.csv", roof_of_five, () => {
+  with_files([("roof.csv", roof_of_five)], () => {
     expect run_command("roof.csv --speeds 1000,1200 --duct 2000@300 --motor 499.96")
       == CommandResult { stdout: expected }
   })
 }
 
 test "a speed that's over the rating by more isn't, and a shortfall is named first" with scenarios {
-  with_file("roof.csv", roof, () => {
+  with_files([("roof.csv", roof)], () => {
     // The fan takes 492 W there, at a corner of its curve. Between corners it's only close.
     result = run_command("roof.csv --speeds 1000 --duct 1800@319 --motor 491.94")
     expect (result.exit_code, result.stderr) == (1, none_adequate)
@@ -851,7 +775,7 @@ test "a speed that's over the rating by more isn't, and a shortfall is named fir
 }
 
 test "either check needs a duct, and a rating has to be a positive amount" with scenarios {
-  with_tool(() => {
+  with_files([("hump.csv", hump)], () => {
     for options in ["--motor 500", "--need 5 --motor 500", "--cold 0"] {
       expect run_command("hump.csv --speeds 900 {options}")
         == refused("--motor and --cold only make sense with --duct")
@@ -892,7 +816,7 @@ test "a speed that's within the rating when hot may overload the motor when cold
     No speed passes every check.
 
     """
-  with_file("roof.csv", roof_of_five, () => {
+  with_files([("roof.csv", roof_of_five)], () => {
     options = "--temp 190 --cold -15 --motor 600"
     expect run_command("roof.csv --speeds 900,1100,1400 --duct 2000@300 {options}")
       == CommandResult { exit_code: 1, stdout: expected, stderr: none_adequate }
@@ -942,7 +866,7 @@ test "each of two fans is held to the rating, running and cold" with scenarios {
     The highest load on a motor is 699 W.
 
     """
-  with_file("roof.csv", roof_of_five, () => {
+  with_files([("roof.csv", roof_of_five)], () => {
     options = "--temp 70 --altitude 400 --cold -5 --motor 800"
     expect run_command(
       "roof.csv --parallel roof.csv --speeds 1100,1200,1400 --duct 4000@280 --fixed 60 {options}"
@@ -979,7 +903,7 @@ test "a speed with no crossing in the cold fails a cold start" with scenarios {
     The highest load on a motor is 307 W.
 
     """
-  with_file("roof.csv", roof_of_five, () => {
+  with_files([("roof.csv", roof_of_five)], () => {
     options = "--temp 160 --cold 0"
     expect run_command(
       "roof.csv --speeds 800,1000,1200 --duct 3600@80 --fixed 40 --need 2500 {options}"
@@ -988,7 +912,7 @@ test "a speed with no crossing in the cold fails a cold start" with scenarios {
 }
 
 test "a cold start is from -60 °C up to the running temperature" with scenarios {
-  with_file("roof.csv", roof_of_five, () => {
+  with_files([("roof.csv", roof_of_five)], () => {
     command = "roof.csv --speeds 1000 --duct 2000@300"
     for options in ["--cold 25", "--cold -60.01", "--cold NaN", "--temp -5 --cold -4.99"] {
       result = run_command("{command} {options}")
@@ -1025,7 +949,7 @@ test "a drive is turned down to the slowest speed that gives enough air" with sc
     Recommended: 1,038 rpm, which gives 2,200 m³/h at 310 Pa, for 565 W.
 
     """
-  with_file("roof.csv", roof_of_five, () => {
+  with_files([("roof.csv", roof_of_five)], () => {
     expect run_command("roof.csv --speeds 800,1000,1400 --duct 2200@310 --drive")
       == CommandResult { stdout: expected }
   })
@@ -1053,7 +977,7 @@ test "a drive's speed may be short by under 0.01%, and the speeds may be in any 
     Recommended: 1,107 rpm, which gives 2,214 m³/h at 368 Pa, for 678 W.
 
     """
-  with_file("roof.csv", roof_of_five, () => {
+  with_files([("roof.csv", roof_of_five)], () => {
     expect run_command("roof.csv --speeds 1200,800 --duct 2000@300 --need 2214.1 --drive")
       == CommandResult { stdout: expected }
   })
@@ -1078,7 +1002,7 @@ test "a drive's speed is shown once if it's listed" with scenarios {
     Recommended: 1,050 rpm, which gives 2,100 m³/h at 331 Pa, for 579 W.
 
     """
-  with_file("roof.csv", roof_of_five, () => {
+  with_files([("roof.csv", roof_of_five)], () => {
     expect run_command("roof.csv --speeds 1050,1400 --duct 2000@300 --drive")
       == CommandResult { stdout: expected }
   })
@@ -1103,7 +1027,7 @@ test "if none of a drive's speeds will do, none is added" with scenarios {
     No speed gives the airflow that's needed and is sure to be stable.
 
     """
-  with_file("roof.csv", roof_of_five, () => {
+  with_files([("roof.csv", roof_of_five)], () => {
     expect run_command("roof.csv --speeds 800,950 --duct 2000@300 --drive")
       == CommandResult { exit_code: 1, stdout: expected, stderr: none_adequate }
   })
@@ -1138,7 +1062,7 @@ test "two fans share a drive's speed" with scenarios {
     Recommended: 1,038 rpm, which gives 4,400 m³/h at 310 Pa, for 1,129 W.
 
     """
-  with_file("roof.csv", roof_of_five, () => {
+  with_files([("roof.csv", roof_of_five)], () => {
     options = "--duct 4400@310 --fixed 60 --drive"
     expect run_command("roof.csv --parallel roof.csv --speeds 900,1400 {options}")
       == CommandResult { stdout: expected }
@@ -1146,13 +1070,7 @@ test "two fans share a drive's speed" with scenarios {
 }
 
 test "a drive's speed is found in the running air, and has a row at the cold start" with scenarios {
-  readings = """
-    rpm,flow_m3h,pressure_pa,power_w
-    1000,0,300,300
-    1000,1200,372,420
-    1000,2400,300,540
-    1000,3600,84,660
-    """
+  readings = csv(["1000,0,300,300", "1000,1200,372,420", "1000,2400,300,540", "1000,3600,84,660"])
   expected = """
     hump: 4 readings, fitted to within 0.0% in pressure and 0.0% in power.
 
@@ -1183,14 +1101,14 @@ test "a drive's speed is found in the running air, and has a row at the cold sta
     The highest load on a motor is 698 W.
 
     """
-  with_file("hump.csv", readings, () => {
+  with_files([("hump.csv", readings)], () => {
     options = "--duct 2700@270 --fixed 40 --temp 120 --cold -15 --motor 900 --drive"
     expect run_command("hump.csv --speeds 920,1380 {options}") == CommandResult { stdout: expected }
   })
 }
 
 test "a drive needs a duct, and two different speeds at most 5,000 rpm apart" with scenarios {
-  with_file("roof.csv", roof_of_five, () => {
+  with_files([("roof.csv", roof_of_five)], () => {
     for others in ["", " --motor 900", " --need 2000"] {
       expect run_command("roof.csv --speeds 800,1400 --drive{others}")
         == refused("--drive only makes sense with --duct")
@@ -1214,16 +1132,14 @@ test "a drive needs a duct, and two different speeds at most 5,000 rpm apart" wi
 }
 
 // A log has a row for each of a setting's airflows, all with that setting's pressure and power.
-fn log_file(rpm: Int, settings: [(List<Int>, F64, Int)]) -> Text {
-  rows = settings.flat_map(((flows, pressure, power)) => {
-    flows.map(flow => "{rpm},{flow},{pressure},{power}\n")
-  })
-
-  "rpm,flow_m3h,pressure_pa,power_w\n{rows.join("")}"
+fn logged_rows(rpm: Int, settings: [(List<Int>, F64, Int)]) -> List<Text> {
+  settings.flat_map(
+    ((flows, pressure, power)) => flows.map(flow => "{rpm},{flow},{pressure},{power}")
+  )
 }
 
 test "repeats whose airflow wanders don't make a stall, or hide a shortfall" with scenarios {
-  text = log_file(1450, [
+  rows = logged_rows(1450, [
     ([0, 0, 0], 400.0, 510),
     ([995, 1000, 1005], 365.0, 550),
     ([1995, 2000, 2005], 308.0, 590),
@@ -1246,14 +1162,14 @@ test "repeats whose airflow wanders don't make a stall, or hide a shortfall" wit
     Recommended: 1,500 rpm, which gives 3,423 m³/h at 214 Pa, for 711 W.
 
     """
-  with_file("log.csv", text, () => {
+  with_files([("log.csv", csv(rows))], () => {
     expect run_command("log.csv --speeds 1425,1500 --duct 3300@199")
       == CommandResult { stdout: expected }
   })
 }
 
 test "repeats whose airflow wanders don't move a fan's peak" with scenarios {
-  text = log_file(1000, [
+  rows = logged_rows(1000, [
     ([0, 0, 0, 0, 0], 300.0, 370),
     ([895, 898, 900, 902, 905], 367.5, 460),
     ([1795, 1798, 1800, 1802, 1805], 354.0, 550),
@@ -1276,21 +1192,17 @@ test "repeats whose airflow wanders don't move a fan's peak" with scenarios {
     Recommended: 1,000 rpm, which gives 2,400 m³/h at 300 Pa, for 610 W.
 
     """
-  with_file("hump.csv", text, () => {
+  with_files([("hump.csv", csv(rows))], () => {
     expect run_command("hump.csv --speeds 1000,1200 --duct 2400@300 --need 2300")
       == CommandResult { stdout: expected }
   })
 }
 
 test "forgetting the chart's name doesn't destroy another fan's readings" with scenarios {
-  first = """
-    rpm,flow_m3h,pressure_pa,power_w
-    1000,0,300,370
-    1000,900,367.5,460
-    1000,1800,354,550
-    1000,2700,259.5,640
-    1000,3600,84,730
-    """
+  first = csv([
+    "1000,0,300,370", "1000,900,367.5,460", "1000,1800,354,550", "1000,2700,259.5,640",
+    "1000,3600,84,730",
+  ])
   expected = """
     hump: 5 readings, fitted to within 0.0% in pressure and 0.0% in power.
 
@@ -1298,8 +1210,7 @@ test "forgetting the chart's name doesn't destroy another fan's readings" with s
     1,000  1,200 to 3,600         2,160  326  586   33%
 
     """
-  files = [("fans/hump.csv", first.bytes), ("fans/roof.csv", roof_of_five.bytes)]
-  scenarios.run(main, autostart: false, files: files, () => {
+  with_files([("fans/hump.csv", first), ("fans/roof.csv", roof_of_five)], () => {
     result = run_command("--speeds 1000 -o fans/hump.csv fans/roof.csv")
     expect (result.exit_code, result.stdout) == (2, "") and result.stderr.contains("hump.csv")
     expect run_command("fans/hump.csv --speeds 1000") == CommandResult { stdout: expected }
@@ -1319,7 +1230,7 @@ test "a file is replaced only if it's empty or begins as a chart does" with scen
   )
   rest = each(List<u8>(), concat([" <svg/>\n"]), List.filled(3, u8(255)))
   before = concat([start, rest])
-  with_tool(() => {
+  with_files([("hump.csv", hump)], () => {
     chart = run_command("hump.csv --speeds 900 -o -").stdout
     scenarios.write_file("old.svg", before)
     result = run_command("hump.csv --speeds 900 -o old.svg")
@@ -1333,9 +1244,14 @@ test "a file is replaced only if it's empty or begins as a chart does" with scen
 }
 
 test "no command line saves the chart over any fan's readings" with scenarios {
-  with_tool(() => {
-    for out in ["hump.csv", "jagged.csv", "small.csv", "bad.csv"] {
-      before = read_file(out)
+  files: List<(Str, Str)> = [
+    ("hump.csv", hump),
+    ("jagged.csv", jagged),
+    ("small.csv", small),
+    ("bad.csv", bad),
+  ]
+  with_files(files, () => {
+    for (out, before) in files {
       for fans in ["hump.csv", "small.csv", "hump.csv --series hump.csv", "hump.csv --duct 9@900"] {
         expect run_command("{fans} --speeds 900 -o {out}").exit_code == 2
         expect read_file(out) == before
@@ -1345,15 +1261,14 @@ test "no command line saves the chart over any fan's readings" with scenarios {
 }
 
 test "readings aren't taken for standard air because of a capital in a heading" with scenarios {
-  text = """
-    rpm,flow_m3h,pressure_pa,power_w,Density_kgm3
-    1000,0,420,441,1.26
-    1000,1000,393.75,483,1.26
-    1000,2000,315,525,1.26
-    1000,3000,183.75,567,1.26
-    1000,3600,79.8,592.2,1.26
-    """
-  with_file("roof.csv", text, () => {
+  text = csv(
+    [
+      "1000,0,420,441,1.26", "1000,1000,393.75,483,1.26", "1000,2000,315,525,1.26",
+      "1000,3000,183.75,567,1.26", "1000,3600,79.8,592.2,1.26",
+    ],
+    "Density_kgm3",
+  )
+  with_files([("roof.csv", text)], () => {
     result = run_command("roof.csv --speeds 1000,1200 --duct 2000@300")
     expect (result.exit_code, result.stdout) == (2, "") and result.stderr.contains("density_kgm3")
   })
@@ -1361,7 +1276,7 @@ test "readings aren't taken for standard air because of a capital in a heading" 
 
 test "a speed with a digit missing is refused with its line" with scenarios {
   // These are the first rows of the centrifugal example, with 145 typed for 1458.
-  start_of_example = [
+  start_of_example: List<Text> = [
     "1463,0,528.5,414",
     "1461,756,551.2,497",
     "145,1513,561.2,581",
@@ -1372,21 +1287,17 @@ test "a speed with a digit missing is refused with its line" with scenarios {
     "1000,0,400,420", "1000,1000,375,460", "100,2000,300,500", "1000,3000,175,540",
     "1000,3600,76,564",
   ])
-  with_rows(rows, () => {
+  with_files([("fan.csv", csv(rows))], () => {
     expect run_command("fan.csv --speeds 1000")
       == refused("fan.csv: line 4: this row's speed is far from every other, so check it")
   })
 }
 
 test "a row at just half the others' speed is accepted" with scenarios {
-  text = """
-    rpm,flow_m3h,pressure_pa,power_w
-    1000,0,400,420
-    1000,1000,375,460
-    500,1000,75,62.5
-    1000,3000,175,540
-    1000,3600,76,564
-    """
+  text = csv([
+    "1000,0,400,420", "1000,1000,375,460", "500,1000,75,62.5", "1000,3000,175,540",
+    "1000,3600,76,564",
+  ])
   expected = """
     roof: 5 readings, fitted to within 0.0% in pressure and 0.0% in power.
 
@@ -1403,21 +1314,17 @@ test "a row at just half the others' speed is accepted" with scenarios {
     Recommended: 1,200 rpm, which gives 2,543 m³/h at 414 Pa, for 872 W.
 
     """
-  with_file("roof.csv", text, () => {
+  with_files([("roof.csv", text)], () => {
     expect run_command("roof.csv --speeds 1000,1200 --duct 2200@310")
       == CommandResult { stdout: expected }
   })
 }
 
 test "readings that only fall are stable until the fit turns up at its end" with scenarios {
-  text = """
-    rpm,flow_m3h,pressure_pa,power_w
-    1450,0,438.8,400
-    1450,1000,306.8,420
-    1450,2000,214.8,480
-    1450,3000,162.8,580
-    1450,4000,150.8,720
-    """
+  text = csv([
+    "1450,0,438.8,400", "1450,1000,306.8,420", "1450,2000,214.8,480", "1450,3000,162.8,580",
+    "1450,4000,150.8,720",
+  ])
   expected = """
     level: 5 readings, fitted to within 0.0% in pressure and 0.0% in power.
 
@@ -1436,7 +1343,7 @@ test "readings that only fall are stable until the fit turns up at its end" with
     Recommended: 1,450 rpm, which gives 1,514 m³/h at 255 Pa, for 446 W.
 
     """
-  with_file("level.csv", text, () => {
+  with_files([("level.csv", text)], () => {
     expect run_command("level.csv --speeds 1300,1450,1600 --duct 1500@250 --need 1400")
       == CommandResult { stdout: expected }
   })
@@ -1445,8 +1352,8 @@ test "readings that only fall are stable until the fit turns up at its end" with
 test "readings that flatten above the tail get a recommendation, and keep their marks"
     with scenarios {
   pressures = [400, 350, 300, 250, 200, 150, 142, 134]
-  rows = List.filled_by(pressures.size, i => "1450,{500 * i},{pressures[i]},{500 + 10 * i}")
-  with_rows(rows.map(row => row[..]), () => {
+  rows = even_rows(1450, 500, pressures, power: 500, power_step: 10)
+  with_files([("fan.csv", csv(rows))], () => {
     result = run_command("fan.csv --speeds 1300,1450,1600 --duct 1500@250 --need 1400 -o fan.svg")
     expect result.exit_code == 0 and result.stdout.contains("Recommended: 1,450 rpm")
 
@@ -1456,7 +1363,7 @@ test "readings that flatten above the tail get a recommendation, and keep their 
 }
 
 test "a file that can't be read isn't replaced, since it may be readings" with scenarios {
-  with_tool(() => {
+  with_files([("hump.csv", hump), ("small.csv", small)], () => {
     scenarios.main_host().edit_disk(disk => {
       with Fs, Disk, FileInfo, FileControl = edit disk {
         file_details.chmod("small.csv", 0o200) catch e { panic("{e}") }
