@@ -1,7 +1,7 @@
 // These tests run the real main on a simulated machine.
 import file_details
 import server/scenarios { CommandResult, check_all_or_nothing, read_file, run_command }
-import ./sample_files { bad, csv, even_rows, hump, jagged, levels_out, small }
+import ./sample_files { arch, bad, csv, even_rows, hump, jagged, levels_out, roof, small }
 
 // Each file is a path and its text.
 fn with_files(files: [(Str, Str)], scene: fn()) {
@@ -451,9 +451,6 @@ test "a duct with next to no resistance crosses at an efficiency of 0%, with no 
   })
 }
 
-// Pressure is 400 - 0.000025 Q², so the fit goes through each reading.
-const roof = csv(["1000,0,400,420", "1000,2000,300,500", "1000,3600,76,564"])
-
 test "a speed that gives just the airflow that's needed is recommended" with scenarios {
   expected = """
     roof: 3 readings, fitted to within 0.0% in pressure and 0.0% in power.
@@ -471,7 +468,7 @@ test "a speed that gives just the airflow that's needed is recommended" with sce
     Recommended: 1,000 rpm, which gives 2,000 m³/h at 300 Pa, for 500 W.
 
     """
-  with_files([("roof.csv", roof)], () => {
+  with_files([("roof.csv", roof([0, 2000, 3600]))], () => {
     expect run_command("roof.csv --speeds 1000,1200 --duct 2000@300")
       == CommandResult { stdout: expected }
   })
@@ -494,7 +491,7 @@ test "a speed that's short by under 0.01% is recommended" with scenarios {
     Recommended: 1,000 rpm, which gives 1,800 m³/h at 319 Pa, for 492 W.
 
     """
-  with_files([("roof.csv", roof)], () => {
+  with_files([("roof.csv", roof([0, 2000, 3600]))], () => {
     expect run_command("roof.csv --speeds 1000,1200 --duct 1800@319 --need 1800.17")
       == CommandResult { stdout: expected }
   })
@@ -517,7 +514,7 @@ test "a speed that's short by over 0.01% shows its whole shortfall" with scenari
     Recommended: 1,200 rpm, which gives 2,160 m³/h at 459 Pa, for 850 W.
 
     """
-  with_files([("roof.csv", roof)], () => {
+  with_files([("roof.csv", roof([0, 2000, 3600]))], () => {
     expect run_command("roof.csv --speeds 1000,1200 --duct 1800@319 --need 1800.19")
       == CommandResult { stdout: expected }
   })
@@ -542,7 +539,7 @@ test "two fans that give just the airflow that's needed are recommended" with sc
     Recommended: 1,000 rpm, which gives 4,000 m³/h at 300 Pa, for 1,000 W.
 
     """
-  with_files([("roof.csv", roof)], () => {
+  with_files([("roof.csv", roof([0, 2000, 3600]))], () => {
     expect run_command("roof.csv --parallel roof.csv --speeds 1000 --duct 4000@300")
       == CommandResult { stdout: expected }
   })
@@ -630,7 +627,7 @@ test "with a good fit, repeats at one throttle setting aren't a stall" with scen
 }
 
 test "a speed with a thousands separator is refused" with scenarios {
-  with_files([("roof.csv", roof)], () => {
+  with_files([("roof.csv", roof([0, 2000, 3600]))], () => {
     result = run_command("roof.csv --speeds 960,1,450 --duct 2000@300")
     expect (result.exit_code, result.stdout) == (2, "")
     expect result.stderr.contains("no thousands separator")
@@ -674,9 +671,8 @@ test "readings in several airs give a report in the running air" with scenarios 
 }
 
 test "a fan can stall in hot air, since the duct's fixed pressure doesn't fall" with scenarios {
-  text = csv(["1000,0,300,300", "1000,1200,372,420", "1000,2400,300,540", "1000,3600,84,660"])
   expected = """
-    hump: 4 readings, fitted to within 0.0% in pressure and 0.0% in power.
+    arch: 4 readings, fitted to within 0.0% in pressure and 0.0% in power.
 
     The air is at 120 °C and 0 m, and weighs 0.895 kg/m³.
 
@@ -696,10 +692,10 @@ test "a fan can stall in hot air, since the duct's fixed pressure doesn't fall" 
     Recommended: 1,200 rpm, which gives 2,847 m³/h at 326 Pa, for 692 W.
 
     """
-  with_files([("hump.csv", text)], () => {
+  with_files([("arch.csv", arch)], () => {
     options = "--temp 120"
     expect run_command(
-      "hump.csv --speeds 800,1000,1200 --duct 2000@300 --fixed 250 --need 1500 {options}"
+      "arch.csv --speeds 800,1000,1200 --duct 2000@300 --fixed 250 --need 1500 {options}"
     ) == CommandResult { stdout: expected }
   })
 }
@@ -733,12 +729,6 @@ test "either option for the air is enough to have it described, even if it's sta
   })
 }
 
-// The same fan as `roof`.
-const roof_of_five = csv([
-  "1000,0,400,420", "1000,1000,375,460", "1000,2000,300,500", "1000,3000,175,540",
-  "1000,3600,76,564",
-])
-
 test "a speed that's over the motor's rating by under 0.01% is recommended" with scenarios {
   expected = """
     roof: 5 readings, fitted to within 0.0% in pressure and 0.0% in power.
@@ -757,14 +747,14 @@ test "a speed that's over the motor's rating by under 0.01% is recommended" with
     The highest load on a motor is 500 W.
 
     """
-  with_files([("roof.csv", roof_of_five)], () => {
+  with_files([("roof.csv", roof())], () => {
     expect run_command("roof.csv --speeds 1000,1200 --duct 2000@300 --motor 499.96")
       == CommandResult { stdout: expected }
   })
 }
 
 test "a speed that's over the rating by more isn't, and a shortfall is named first" with scenarios {
-  with_files([("roof.csv", roof)], () => {
+  with_files([("roof.csv", roof([0, 2000, 3600]))], () => {
     // The fan takes 492 W there, at a corner of its curve. Between corners it's only close.
     result = run_command("roof.csv --speeds 1000 --duct 1800@319 --motor 491.94")
     expect (result.exit_code, result.stderr) == (1, none_adequate)
@@ -816,7 +806,7 @@ test "a speed that's within the rating when hot may overload the motor when cold
     No speed passes every check.
 
     """
-  with_files([("roof.csv", roof_of_five)], () => {
+  with_files([("roof.csv", roof())], () => {
     options = "--temp 190 --cold -15 --motor 600"
     expect run_command("roof.csv --speeds 900,1100,1400 --duct 2000@300 {options}")
       == CommandResult { exit_code: 1, stdout: expected, stderr: none_adequate }
@@ -866,7 +856,7 @@ test "each of two fans is held to the rating, running and cold" with scenarios {
     The highest load on a motor is 699 W.
 
     """
-  with_files([("roof.csv", roof_of_five)], () => {
+  with_files([("roof.csv", roof())], () => {
     options = "--temp 70 --altitude 400 --cold -5 --motor 800"
     expect run_command(
       "roof.csv --parallel roof.csv --speeds 1100,1200,1400 --duct 4000@280 --fixed 60 {options}"
@@ -903,7 +893,7 @@ test "a speed with no crossing in the cold fails a cold start" with scenarios {
     The highest load on a motor is 307 W.
 
     """
-  with_files([("roof.csv", roof_of_five)], () => {
+  with_files([("roof.csv", roof())], () => {
     options = "--temp 160 --cold 0"
     expect run_command(
       "roof.csv --speeds 800,1000,1200 --duct 3600@80 --fixed 40 --need 2500 {options}"
@@ -912,7 +902,7 @@ test "a speed with no crossing in the cold fails a cold start" with scenarios {
 }
 
 test "a cold start is from -60 °C up to the running temperature" with scenarios {
-  with_files([("roof.csv", roof_of_five)], () => {
+  with_files([("roof.csv", roof())], () => {
     command = "roof.csv --speeds 1000 --duct 2000@300"
     for options in ["--cold 25", "--cold -60.01", "--cold NaN", "--temp -5 --cold -4.99"] {
       result = run_command("{command} {options}")
@@ -949,7 +939,7 @@ test "a drive is turned down to the slowest speed that gives enough air" with sc
     Recommended: 1,038 rpm, which gives 2,200 m³/h at 310 Pa, for 565 W.
 
     """
-  with_files([("roof.csv", roof_of_five)], () => {
+  with_files([("roof.csv", roof())], () => {
     expect run_command("roof.csv --speeds 800,1000,1400 --duct 2200@310 --drive")
       == CommandResult { stdout: expected }
   })
@@ -977,7 +967,7 @@ test "a drive's speed may be short by under 0.01%, and the speeds may be in any 
     Recommended: 1,107 rpm, which gives 2,214 m³/h at 368 Pa, for 678 W.
 
     """
-  with_files([("roof.csv", roof_of_five)], () => {
+  with_files([("roof.csv", roof())], () => {
     expect run_command("roof.csv --speeds 1200,800 --duct 2000@300 --need 2214.1 --drive")
       == CommandResult { stdout: expected }
   })
@@ -1002,7 +992,7 @@ test "a drive's speed is shown once if it's listed" with scenarios {
     Recommended: 1,050 rpm, which gives 2,100 m³/h at 331 Pa, for 579 W.
 
     """
-  with_files([("roof.csv", roof_of_five)], () => {
+  with_files([("roof.csv", roof())], () => {
     expect run_command("roof.csv --speeds 1050,1400 --duct 2000@300 --drive")
       == CommandResult { stdout: expected }
   })
@@ -1027,7 +1017,7 @@ test "if none of a drive's speeds will do, none is added" with scenarios {
     No speed gives the airflow that's needed and is sure to be stable.
 
     """
-  with_files([("roof.csv", roof_of_five)], () => {
+  with_files([("roof.csv", roof())], () => {
     expect run_command("roof.csv --speeds 800,950 --duct 2000@300 --drive")
       == CommandResult { exit_code: 1, stdout: expected, stderr: none_adequate }
   })
@@ -1062,7 +1052,7 @@ test "two fans share a drive's speed" with scenarios {
     Recommended: 1,038 rpm, which gives 4,400 m³/h at 310 Pa, for 1,129 W.
 
     """
-  with_files([("roof.csv", roof_of_five)], () => {
+  with_files([("roof.csv", roof())], () => {
     options = "--duct 4400@310 --fixed 60 --drive"
     expect run_command("roof.csv --parallel roof.csv --speeds 900,1400 {options}")
       == CommandResult { stdout: expected }
@@ -1070,9 +1060,8 @@ test "two fans share a drive's speed" with scenarios {
 }
 
 test "a drive's speed is found in the running air, and has a row at the cold start" with scenarios {
-  readings = csv(["1000,0,300,300", "1000,1200,372,420", "1000,2400,300,540", "1000,3600,84,660"])
   expected = """
-    hump: 4 readings, fitted to within 0.0% in pressure and 0.0% in power.
+    arch: 4 readings, fitted to within 0.0% in pressure and 0.0% in power.
 
     The air is at 120 °C and 0 m, and weighs 0.895 kg/m³.
 
@@ -1101,14 +1090,14 @@ test "a drive's speed is found in the running air, and has a row at the cold sta
     The highest load on a motor is 698 W.
 
     """
-  with_files([("hump.csv", readings)], () => {
+  with_files([("arch.csv", arch)], () => {
     options = "--duct 2700@270 --fixed 40 --temp 120 --cold -15 --motor 900 --drive"
-    expect run_command("hump.csv --speeds 920,1380 {options}") == CommandResult { stdout: expected }
+    expect run_command("arch.csv --speeds 920,1380 {options}") == CommandResult { stdout: expected }
   })
 }
 
 test "a drive needs a duct, and two different speeds at most 5,000 rpm apart" with scenarios {
-  with_files([("roof.csv", roof_of_five)], () => {
+  with_files([("roof.csv", roof())], () => {
     for others in ["", " --motor 900", " --need 2000"] {
       expect run_command("roof.csv --speeds 800,1400 --drive{others}")
         == refused("--drive only makes sense with --duct")
@@ -1177,7 +1166,7 @@ test "repeats whose airflow wanders don't move a fan's peak" with scenarios {
     ([3600, 3600, 3600, 3600, 3600], 84.0, 730),
   ])
   expected = """
-    hump: 25 readings, fitted to within 0.2% in pressure and 0.1% in power.
+    dome: 25 readings, fitted to within 0.2% in pressure and 0.1% in power.
 
       rpm     stable m³/h  best at m³/h   Pa      W  eff.
     1,000  1,200 to 3,600         2,160  326    586   33%
@@ -1192,8 +1181,8 @@ test "repeats whose airflow wanders don't move a fan's peak" with scenarios {
     Recommended: 1,000 rpm, which gives 2,400 m³/h at 300 Pa, for 610 W.
 
     """
-  with_files([("hump.csv", csv(rows))], () => {
-    expect run_command("hump.csv --speeds 1000,1200 --duct 2400@300 --need 2300")
+  with_files([("dome.csv", csv(rows))], () => {
+    expect run_command("dome.csv --speeds 1000,1200 --duct 2400@300 --need 2300")
       == CommandResult { stdout: expected }
   })
 }
@@ -1204,16 +1193,16 @@ test "forgetting the chart's name doesn't destroy another fan's readings" with s
     "1000,3600,84,730",
   ])
   expected = """
-    hump: 5 readings, fitted to within 0.0% in pressure and 0.0% in power.
+    dome: 5 readings, fitted to within 0.0% in pressure and 0.0% in power.
 
       rpm     stable m³/h  best at m³/h   Pa    W  eff.
     1,000  1,200 to 3,600         2,160  326  586   33%
 
     """
-  with_files([("fans/hump.csv", first), ("fans/roof.csv", roof_of_five)], () => {
-    result = run_command("--speeds 1000 -o fans/hump.csv fans/roof.csv")
-    expect (result.exit_code, result.stdout) == (2, "") and result.stderr.contains("hump.csv")
-    expect run_command("fans/hump.csv --speeds 1000") == CommandResult { stdout: expected }
+  with_files([("fans/dome.csv", first), ("fans/roof.csv", roof())], () => {
+    result = run_command("--speeds 1000 -o fans/dome.csv fans/roof.csv")
+    expect (result.exit_code, result.stdout) == (2, "") and result.stderr.contains("dome.csv")
+    expect run_command("fans/dome.csv --speeds 1000") == CommandResult { stdout: expected }
   })
 }
 

@@ -22,6 +22,15 @@ pub fn even_rows(
 pub const hump =
   csv(["1000,0,300,200", "1000,1000,350,250", "1000,2000,300,300", "1000,3000,150,350"])
 
+// This fan peaks at 1,200 m³/h and 372 Pa.
+pub const arch = csv(even_rows(1000, 1200, [300, 372, 300, 84], power: 300, power_step: 120))
+
+// At 1,000 rpm, pressure is 400 - 0.000025 Q², and power is 420 + 0.04 Q. So the fit goes through
+// each reading, whichever airflows they're taken at.
+pub fn roof(flows: [Int] = [0, 1000, 2000, 3000, 3600]) -> Text {
+  csv(flows.map(flow => "1000,{flow},{400 - flow * flow / 40_000},{420 + flow / 25}"))
+}
+
 // Two readings at one airflow are 100 Pa apart, so the fit is poor.
 pub const jagged =
   csv(["1000,0,300,200", "1000,1000,350,250", "1000,1000,250,250", "1000,3000,150,350"])
