@@ -1,16 +1,16 @@
-// These tests run the real main on a simulated machine.
-import file_details
-import server/scenarios { CommandResult, check_all_or_nothing, read_file, run_command }
-import ./sample_files { arch, bad, csv, even_rows, hump, jagged, levels_out, roof, small }
+// The tests here and in command/ run the real main on a simulated machine. This file has their
+// helpers and the main job, and command/ has a file for each other subject.
+import server/scenarios { CommandResult, read_file, run_command }
+import ./sample_files { arch, csv, even_rows, hump, jagged, levels_out, roof, small }
 
 // Each file is a path and its text.
-fn with_files(files: [(Str, Str)], scene: fn()) {
+pub fn with_files(files: [(Str, Str)], scene: fn()) {
   scenarios.run(main, autostart: false, files: files.map(file => (file.0, file.1.bytes)), scene)
 }
 
-const none_adequate = "fancurves: no speed is adequate\n"
+pub const none_adequate = "fancurves: no speed is adequate\n"
 
-fn refused(message: Str) -> CommandResult {
+pub fn refused(message: Str) -> CommandResult {
   CommandResult { exit_code: 2, stderr: "fancurves: {message}\n" }
 }
 
@@ -65,14 +65,6 @@ test "a poor fit gets a warning" with scenarios {
   })
 }
 
-test "a file that's missing or wrong is named" with scenarios {
-  with_files([("bad.csv", bad)], () => {
-    expect run_command("x.csv --speeds 900") == refused("x.csv: no such file or folder")
-    expect run_command("bad.csv --speeds 900")
-      == refused("bad.csv: flow_m3h: must be 0, or from 0.000001 to 1,000,000,000, on line 2")
-  })
-}
-
 test "options that don't describe a duct are refused" with scenarios {
   with_files([("hump.csv", hump)], () => {
     expect run_command("hump.csv --speeds 900 --need 5")
@@ -101,36 +93,6 @@ test "two fans that can't be combined are refused" with scenarios {
     expect run_command("hump.csv --speeds 900 --parallel hump.csv --series hump.csv")
       == refused("give either --parallel or --series, not both")
   })
-}
-
-test "the chart is saved beside the report, or printed in its place" with scenarios {
-  with_files([("hump.csv", hump)], () => {
-    expect run_command("hump.csv --speeds 900 -o chart.svg") == run_command("hump.csv --speeds 900")
-    printed = run_command("hump.csv --speeds 900 -o -").stdout
-    expect printed.starts_with("<svg ") and printed.ends_with("</svg>\n")
-    expect read_file("chart.svg") == printed
-  })
-}
-
-test "the chart is never saved over the readings" with scenarios {
-  with_files([("hump.csv", hump), ("jagged.csv", jagged), ("small.csv", small)], () => {
-    for fans in ["hump.csv", "small.csv --series hump.csv", "jagged.csv --parallel hump.csv"] {
-      expect run_command("{fans} --speeds 900 -o ./hump.csv")
-        == refused("--out would overwrite the readings in hump.csv")
-    }
-
-    expect read_file("hump.csv") == hump
-  })
-}
-
-test "a chart that can't be saved is an error" with scenarios {
-  with_files([("hump.csv", hump)], () => {
-    expect run_command("hump.csv --speeds 900 -o nowhere/chart.svg").exit_code == 3
-  })
-}
-
-test "whatever fails, there's a whole chart or none" with scenarios {
-  with_files([("hump.csv", hump)], () => check_all_or_nothing("hump.csv --speeds 900 -o chart.svg"))
 }
 
 test "a smooth fan is stable right up to its last reading" with scenarios {
@@ -398,23 +360,6 @@ test "two different fans have every crossing listed, with the one that's stalled
   })
 }
 
-test "ditto marks in a column of notes don't hide the readings between them" with scenarios {
-  text = csv(
-    [
-      "1000,0,400,200,damper on",
-      "1000,1000,300,250,\"",
-      "1000,1500,350,250,surging",
-      "1000,2000,300,300,\"",
-      "1000,3000,150,350,damper off",
-    ],
-    "note",
-  )
-  with_files([("fan.csv", text)], () => {
-    expect run_command("fan.csv --speeds 1000 --duct 1200@290")
-      == refused("fan.csv: line 3: a quote runs over lines that look like readings, so remove it")
-  })
-}
-
 test "a stall that climbs back over two readings isn't recommended" with scenarios {
   // From 5,000 to 7,000 m³/h, the pressure rises by 5% of the highest.
   pressures = [400, 394, 382, 367, 349, 262, 272, 282, 256, 228, 199, 168, 135, 101, 66, 0]
@@ -631,18 +576,6 @@ test "a speed with a thousands separator is refused" with scenarios {
     result = run_command("roof.csv --speeds 960,1,450 --duct 2000@300")
     expect (result.exit_code, result.stdout) == (2, "")
     expect result.stderr.contains("no thousands separator")
-  })
-}
-
-test "a row with no density is refused if the file has that column" with scenarios {
-  text = csv(
-    ["1000,0,400,420,1.2", "1000,1000,375,460,", "1000,2000,300,500,1.2", "1000,3600,76,564,1.2"],
-    "density_kgm3",
-  )
-  with_files([("roof.csv", text)], () => {
-    result = run_command("roof.csv --speeds 1000")
-    expect (result.exit_code, result.stdout) == (2, "")
-    expect result.stderr.contains("density_kgm3")
   })
 }
 
@@ -1187,128 +1120,6 @@ test "repeats whose airflow wanders don't move a fan's peak" with scenarios {
   })
 }
 
-test "forgetting the chart's name doesn't destroy another fan's readings" with scenarios {
-  first = csv([
-    "1000,0,300,370", "1000,900,367.5,460", "1000,1800,354,550", "1000,2700,259.5,640",
-    "1000,3600,84,730",
-  ])
-  expected = """
-    dome: 5 readings, fitted to within 0.0% in pressure and 0.0% in power.
-
-      rpm     stable m³/h  best at m³/h   Pa    W  eff.
-    1,000  1,200 to 3,600         2,160  326  586   33%
-
-    """
-  with_files([("fans/dome.csv", first), ("fans/roof.csv", roof())], () => {
-    result = run_command("--speeds 1000 -o fans/dome.csv fans/roof.csv")
-    expect (result.exit_code, result.stdout) == (2, "") and result.stderr.contains("dome.csv")
-    expect run_command("fans/dome.csv --speeds 1000") == CommandResult { stdout: expected }
-  })
-}
-
-test "a file is replaced only if it's empty or begins as a chart does" with scenarios {
-  (start, is_replaced) = each(
-    ("<svg", true),
-    ("<?xml", true),
-    ("<sv", false),
-    ("<?xm", false),
-    ("<SVG", false),
-    (" <svg", false),
-    ("\n", false),
-    (hump, false),
-  )
-  rest = each(List<u8>(), concat([" <svg/>\n"]), List.filled(3, u8(255)))
-  before = concat([start, rest])
-  with_files([("hump.csv", hump)], () => {
-    chart = run_command("hump.csv --speeds 900 -o -").stdout
-    scenarios.write_file("old.svg", before)
-    result = run_command("hump.csv --speeds 900 -o old.svg")
-    if is_replaced {
-      expect result.exit_code == 0 and read_file("old.svg") == chart
-    } else {
-      expect (result.exit_code, result.stdout) == (2, "") and result.stderr.contains("old.svg")
-      expect scenarios.read_file_bytes("old.svg") == before
-    }
-  })
-}
-
-test "no command line saves the chart over any fan's readings" with scenarios {
-  files: List<(Str, Str)> = [
-    ("hump.csv", hump),
-    ("jagged.csv", jagged),
-    ("small.csv", small),
-    ("bad.csv", bad),
-  ]
-  with_files(files, () => {
-    for (out, before) in files {
-      for fans in ["hump.csv", "small.csv", "hump.csv --series hump.csv", "hump.csv --duct 9@900"] {
-        expect run_command("{fans} --speeds 900 -o {out}").exit_code == 2
-        expect read_file(out) == before
-      }
-    }
-  })
-}
-
-test "readings aren't taken for standard air because of a capital in a heading" with scenarios {
-  text = csv(
-    [
-      "1000,0,420,441,1.26", "1000,1000,393.75,483,1.26", "1000,2000,315,525,1.26",
-      "1000,3000,183.75,567,1.26", "1000,3600,79.8,592.2,1.26",
-    ],
-    "Density_kgm3",
-  )
-  with_files([("roof.csv", text)], () => {
-    result = run_command("roof.csv --speeds 1000,1200 --duct 2000@300")
-    expect (result.exit_code, result.stdout) == (2, "") and result.stderr.contains("density_kgm3")
-  })
-}
-
-test "a speed with a digit missing is refused with its line" with scenarios {
-  // These are the first rows of the centrifugal example, with 145 typed for 1458.
-  start_of_example: List<Text> = [
-    "1463,0,528.5,414",
-    "1461,756,551.2,497",
-    "145,1513,561.2,581",
-    "1455,2256,560.8,655",
-    "1454,2996,550.4,724",
-  ]
-  rows = each(start_of_example, [
-    "1000,0,400,420", "1000,1000,375,460", "100,2000,300,500", "1000,3000,175,540",
-    "1000,3600,76,564",
-  ])
-  with_files([("fan.csv", csv(rows))], () => {
-    expect run_command("fan.csv --speeds 1000")
-      == refused("fan.csv: line 4: this row's speed is far from every other, so check it")
-  })
-}
-
-test "a row at just half the others' speed is accepted" with scenarios {
-  text = csv([
-    "1000,0,400,420", "1000,1000,375,460", "500,1000,75,62.5", "1000,3000,175,540",
-    "1000,3600,76,564",
-  ])
-  expected = """
-    roof: 5 readings, fitted to within 0.0% in pressure and 0.0% in power.
-
-      rpm  stable m³/h  best at m³/h   Pa    W  eff.
-    1,000   0 to 3,600         2,160  283  506   34%
-    1,200   0 to 4,320         2,592  408  875   34%
-
-    The duct takes 310 Pa at 2,200 m³/h. 2,200 m³/h is needed.
-
-      rpm   m³/h   Pa    W  eff.
-    1,000  2,119  288  505   34%  80.6 m³/h short
-    1,200  2,543  414  872   34%  recommended
-
-    Recommended: 1,200 rpm, which gives 2,543 m³/h at 414 Pa, for 872 W.
-
-    """
-  with_files([("roof.csv", text)], () => {
-    expect run_command("roof.csv --speeds 1000,1200 --duct 2200@310")
-      == CommandResult { stdout: expected }
-  })
-}
-
 test "readings that only fall are stable until the fit turns up at its end" with scenarios {
   text = csv([
     "1450,0,438.8,400", "1450,1000,306.8,420", "1450,2000,214.8,480", "1450,3000,162.8,580",
@@ -1348,19 +1159,5 @@ test "readings that flatten above the tail get a recommendation, and keep their 
 
     // Each reading is in both plots, and one more mark is in the key.
     expect read_file("fan.svg") is some(chart) and chart.count(`class="reading"`) == 17
-  })
-}
-
-test "a file that can't be read isn't replaced, since it may be readings" with scenarios {
-  with_files([("hump.csv", hump), ("small.csv", small)], () => {
-    scenarios.main_host().edit_disk(disk => {
-      with Fs, Disk, FileInfo, FileControl = edit disk {
-        file_details.chmod("small.csv", 0o200) catch e { panic("{e}") }
-      }
-    })
-
-    result = run_command("hump.csv --speeds 900 -o small.csv")
-    expect (result.exit_code, result.stdout) == (2, "")
-    expect result.stderr.contains("can't read: small.csv")
   })
 }
