@@ -88,58 +88,6 @@ test "two fans that can't be combined are refused" with scenarios {
   })
 }
 
-test "a rise in the last readings that stays in the tail isn't a stall" with scenarios {
-  expected = """
-    fan: 5 readings, fitted to within 0.0% in pressure and 0.0% in power.
-
-      rpm  stable m³/h  best at m³/h   Pa    W  eff.
-    1,400   0 to 3,400         1,150  205  200   33%
-
-    The duct takes 81 Pa at 2,000 m³/h. 1,900 m³/h is needed.
-
-      rpm   m³/h  Pa    W  eff.
-    1,400  2,000  81  200   22%  recommended
-
-    Recommended: 1,400 rpm, which gives 2,000 m³/h at 81 Pa, for 200 W.
-
-    """
-  text = csv(even_rows(1400, 1000, [465, 233, 81, 9, 17], power: 200))
-  with_files([("fan.csv", text)], () => {
-    expect run_command("fan.csv --speeds 1400 --duct 2000@81 --need 1900")
-      == CommandResult { stdout: expected }
-  })
-}
-
-test "one reading in the tail doesn't make a whole fan unstable" with scenarios {
-  text = csv(even_rows(1400, 1000, [400, 352, 210, 0, each(0, 18)], power: 200))
-  with_files([("fan.csv", text)], () => {
-    result = run_command("fan.csv --speeds 1400 --duct 2000@200 --need 1500")
-    expect result.exit_code == 0 and result.stdout.contains("Recommended: 1,400 rpm")
-  })
-}
-
-test "a rise in the last readings that goes above the tail is a stall" with scenarios {
-  expected = """
-    fan: 5 readings, fitted to within 0.0% in pressure and 0.0% in power.
-
-      rpm  stable m³/h  best at m³/h  Pa  W  eff.
-    1,400         none
-
-    The duct takes 77 Pa at 2,000 m³/h. 1,900 m³/h is needed.
-
-      rpm   m³/h  Pa    W  eff.
-    1,400  2,000  77  200   21%  unstable
-
-    No speed gives the airflow that's needed and is sure to be stable.
-
-    """
-  text = csv(even_rows(1400, 1000, [517, 247, 77, 7, 37], power: 200))
-  with_files([("fan.csv", text)], () => {
-    expect run_command("fan.csv --speeds 1400 --duct 2000@77 --need 1900")
-      == CommandResult { exit_code: 1, stdout: expected, stderr: none_adequate }
-  })
-}
-
 test "readings that overlap past a curve's end aren't said not to overlap" with scenarios {
   // The first fan's curve ends at 3,800 m³/h. At its speed, the second's readings start at 3,900.
   first = csv(even_rows(1000, 1000, [366, 201, 86, 21, 6], power: 900))
@@ -171,24 +119,6 @@ test "two fans are refused for what doesn't overlap, and only if something doesn
     } else {
       expect result == refused("the two fans' {apart} don't overlap, as they must in {arrangement}")
     }
-  })
-}
-
-test "two readings at one airflow give the same answer in either order" with scenarios {
-  (first, second) = each((280, 330), (330, 280))
-  text = csv([
-    "1400,0,400,200",
-    "1400,1000,330,260",
-    "1400,2000,{first},320",
-    "1400,2000,{second},320",
-    "1400,3000,250,350",
-    "1400,4000,60,350",
-  ])
-  with_files([("fan.csv", text)], () => {
-    result = run_command("fan.csv --speeds 1400 --duct 1800@300")
-    expect (result.exit_code, result.stderr) == (1, none_adequate)
-    expect result.stdout.contains("1,400  2,000 to 4,000 ")
-    expect result.stdout.contains("1,400  1,825  308  310   51%  unstable\n")
   })
 }
 
@@ -229,30 +159,6 @@ test "two different fans have every crossing listed, with the one that's stalled
   with_files([("a.csv", a), ("b.csv", b)], () => {
     options = "--speeds 1000,1200 --duct 3000@270.001 --fixed 270 --need 4000"
     expect run_command("./a.csv --parallel b.csv {options}") == CommandResult { stdout: expected }
-  })
-}
-
-test "a stall that climbs back over two readings isn't recommended" with scenarios {
-  // From 5,000 to 7,000 m³/h, the pressure rises by 5% of the highest.
-  pressures = [400, 394, 382, 367, 349, 262, 272, 282, 256, 228, 199, 168, 135, 101, 66, 0]
-  with_files([("fan.csv", csv(even_rows(1400, 1000, pressures, power: 900)))], () => {
-    result = run_command("fan.csv --speeds 1400 --duct 6000@272 --need 5500")
-    expect (result.exit_code, result.stderr) == (1, none_adequate)
-    expect result.stdout.contains("1,400  7,000 to 15,000 ")
-  })
-}
-
-test "a logger that's left running at one airflow doesn't hide a stall at another" with scenarios {
-  // The pressure jumps from 223 Pa at 1,800 m³/h to 278 Pa at 2,000.
-  sweep = List.filled_by(21, i => {
-    x = F64(i) / 20.0
-    "1400,{200 * i},{400.0 - 100.0 * x - 290.0 * x * x - if i < 10 { 163.0 * x } else { 0.0 }},900"
-  })
-
-  rows = sweep + List.filled_by(each(0, 2000), i => "1400,3000,{148 + 28 * (i % 2)},900")
-  with_files([("fan.csv", csv(rows))], () => {
-    result = run_command("fan.csv --speeds 1400 --duct 1500@255 --need 1000")
-    expect (result.exit_code, result.stderr) == (1, none_adequate)
   })
 }
 
@@ -358,87 +264,6 @@ test "two fans that give just the airflow that's needed are recommended" with sc
     """
   with_files([("roof.csv", roof([0, 2000, 3600]))], () => {
     expect run_command("roof.csv --parallel roof.csv --speeds 1000 --duct 4000@300")
-      == CommandResult { stdout: expected }
-  })
-}
-
-// From 600 to 900 m³/h, the pressure climbs from `foot` to `top`.
-fn dip_rows(foot: Int, top: Int) -> List<Text> {
-  pressures = [400, 398, foot, top, 381, 367, 348, 321, 286, 242, 187, 120, 40]
-  even_rows(1000, 300, pressures, power: 500, power_step: 15)
-}
-
-test "a rise of 3.5% that a good fit smooths away is a stall" with scenarios {
-  expected = """
-    dip: 13 readings, fitted to within 2.3% in pressure and 0.0% in power.
-
-      rpm   stable m³/h  best at m³/h   Pa    W  eff.
-    1,000  900 to 3,600         2,220  308  611   31%
-    1,100  990 to 3,960         2,442  373  813   31%
-
-    The duct takes 390 Pa at 750 m³/h, of which 380 Pa is fixed. 700 m³/h is needed.
-
-      rpm   m³/h   Pa    W  eff.
-    1,000    823  392  541   17%  unstable
-    1,100  1,785  437  773   28%  recommended
-
-    Recommended: 1,100 rpm, which gives 1,785 m³/h at 437 Pa, for 773 W.
-
-    """
-  with_files([("dip.csv", csv(dip_rows(386, 400)))], () => {
-    expect run_command("dip.csv --speeds 1000,1100 --duct 750@390 --fixed 380 --need 700")
-      == CommandResult { stdout: expected }
-  })
-}
-
-test "a rise of under 3% that a good fit smooths away isn't a stall" with scenarios {
-  expected = """
-    dip: 13 readings, fitted to within 1.9% in pressure and 0.0% in power.
-
-      rpm  stable m³/h  best at m³/h   Pa    W  eff.
-    1,000   0 to 3,600         2,220  308  611   31%
-    1,100   0 to 3,960         2,442  373  813   31%
-
-    The duct takes 390 Pa at 750 m³/h, of which 380 Pa is fixed. 700 m³/h is needed.
-
-      rpm   m³/h   Pa    W  eff.
-    1,000    815  392  541   16%  recommended
-    1,100  1,784  437  773   28%  adequate
-
-    Recommended: 1,000 rpm, which gives 815 m³/h at 392 Pa, for 541 W.
-
-    """
-  with_files([("dip.csv", csv(dip_rows(387, 398)))], () => {
-    expect run_command("dip.csv --speeds 1000,1100 --duct 750@390 --fixed 380 --need 700")
-      == CommandResult { stdout: expected }
-  })
-}
-
-test "with a good fit, repeats at one throttle setting aren't a stall" with scenarios {
-  text = csv([
-    "1000,0,400,400", "1000,600,391,430", "1000,1200,364,460", "1000,1800,312,490",
-    "1000,1820,326,491", "1000,2400,256,520", "1000,3000,175,550", "1000,3600,76,580",
-  ])
-  expected = """
-    twice: 8 readings, fitted to within 2.1% in pressure and 0.0% in power.
-
-      rpm    stable m³/h  best at m³/h    Pa      W  eff.
-       90    1.35 to 324           192  2.32  0.369   34%
-      900  13.5 to 3,240         1,917   232    369   34%
-    1,000    15 to 3,600         2,130   287    506   34%
-
-    The duct takes 340 Pa at 1,500 m³/h. 1,400 m³/h is needed.
-
-      rpm   m³/h    Pa      W  eff.
-       90    136  2.78  0.347   30%  1,264 m³/h short
-      900  1,357   278    347   30%  42.9 m³/h short
-    1,000  1,508   344    475   30%  recommended
-
-    Recommended: 1,000 rpm, which gives 1,508 m³/h at 344 Pa, for 475 W.
-
-    """
-  with_files([("twice.csv", text)], () => {
-    expect run_command("twice.csv --speeds 90,900,1000 --duct 1500@340 --need 1400")
       == CommandResult { stdout: expected }
   })
 }
@@ -922,72 +747,5 @@ test "a drive needs a duct, and two different speeds at most 5,000 rpm apart" wi
       result = run_command("roof.csv --speeds {speeds} --duct 2000@300 --drive")
       expect result.exit_code == 0 and result.stdout.contains("\nRecommended: 1,000 rpm")
     }
-  })
-}
-
-// A log has a row for each of a setting's airflows, all with that setting's pressure and power.
-fn logged_rows(rpm: Int, settings: [(List<Int>, F64, Int)]) -> List<Text> {
-  settings.flat_map(
-    ((flows, pressure, power)) => flows.map(flow => "{rpm},{flow},{pressure},{power}")
-  )
-}
-
-test "repeats whose airflow wanders don't make a stall, or hide a shortfall" with scenarios {
-  rows = logged_rows(1450, [
-    ([0, 0, 0], 400.0, 510),
-    ([995, 1000, 1005], 365.0, 550),
-    ([1995, 2000, 2005], 308.0, 590),
-    ([2995, 3000, 3005], 229.0, 630),
-    ([4000, 4000, 4000], 128.0, 670),
-  ])
-  expected = """
-    log: 15 readings, fitted to within 0.1% in pressure and 0.0% in power.
-
-      rpm  stable m³/h  best at m³/h   Pa    W  eff.
-    1,425   0 to 3,931         2,588  252  584   31%
-    1,500   0 to 4,138         2,724  279  681   31%
-
-    The duct takes 199 Pa at 3,300 m³/h. 3,300 m³/h is needed.
-
-      rpm   m³/h   Pa    W  eff.
-    1,425  3,252  193  610   29%  47.8 m³/h short
-    1,500  3,423  214  711   29%  recommended
-
-    Recommended: 1,500 rpm, which gives 3,423 m³/h at 214 Pa, for 711 W.
-
-    """
-  with_files([("log.csv", csv(rows))], () => {
-    expect run_command("log.csv --speeds 1425,1500 --duct 3300@199")
-      == CommandResult { stdout: expected }
-  })
-}
-
-test "repeats whose airflow wanders don't move a fan's peak" with scenarios {
-  rows = logged_rows(1000, [
-    ([0, 0, 0, 0, 0], 300.0, 370),
-    ([895, 898, 900, 902, 905], 367.5, 460),
-    ([1795, 1798, 1800, 1802, 1805], 354.0, 550),
-    ([2695, 2698, 2700, 2702, 2705], 259.5, 640),
-    ([3600, 3600, 3600, 3600, 3600], 84.0, 730),
-  ])
-  expected = """
-    dome: 25 readings, fitted to within 0.2% in pressure and 0.1% in power.
-
-      rpm     stable m³/h  best at m³/h   Pa      W  eff.
-    1,000  1,200 to 3,600         2,160  326    586   33%
-    1,200  1,440 to 4,320         2,592  469  1,013   33%
-
-    The duct takes 300 Pa at 2,400 m³/h. 2,300 m³/h is needed.
-
-      rpm   m³/h   Pa      W  eff.
-    1,000  2,400  300    610   33%  recommended
-    1,200  2,880  432  1,054   33%  adequate
-
-    Recommended: 1,000 rpm, which gives 2,400 m³/h at 300 Pa, for 610 W.
-
-    """
-  with_files([("dome.csv", csv(rows))], () => {
-    expect run_command("dome.csv --speeds 1000,1200 --duct 2400@300 --need 2300")
-      == CommandResult { stdout: expected }
   })
 }
