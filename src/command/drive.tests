@@ -85,6 +85,34 @@ test "a drive's speed is shown once if it's listed" with scenarios {
   })
 }
 
+test "a drive is turned up past speeds at which the fan could stall" with scenarios {
+  expected = """
+    arch: 4 readings, fitted to within 0.0% in pressure and 0.0% in power.
+
+    A variable drive offers every speed from 980 to 1,200 rpm.
+
+      rpm     stable m³/h  best at m³/h   Pa    W  eff.
+      980  1,176 to 3,528         2,073  317  481   38%
+    1,033  1,240 to 3,719         2,185  352  564   38%
+    1,200  1,440 to 4,320         2,538  475  884   38%
+
+    The duct takes 345 Pa at 2,000 m³/h, of which 320 Pa is fixed. 1,300 m³/h is needed.
+
+      rpm   m³/h   Pa    W  eff.
+      980    320  321  313    9%  unstable
+      980  1,771  340  452   37%  may not settle here
+    1,033  2,205  350  566   38%  recommended
+    1,200  3,185  383  977   35%  adequate
+
+    Recommended: 1,033 rpm, which gives 2,205 m³/h at 350 Pa, for 566 W.
+
+    """
+  with_files([("arch.csv", arch)], () => {
+    expect run_command("arch.csv --speeds 980,1200 --duct 2000@345 --fixed 320 --need 1300 --drive")
+      == CommandResult { stdout: expected }
+  })
+}
+
 test "if none of a drive's speeds will do, none is added" with scenarios {
   expected = """
     roof: 5 readings, fitted to within 0.0% in pressure and 0.0% in power.

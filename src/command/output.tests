@@ -49,6 +49,21 @@ test "a file is replaced only if it's empty or begins as a chart does" with scen
   })
 }
 
+test "an old chart is replaced by the new one" with scenarios {
+  old_chart = "<?xml version=\"1.0\"?>\n<svg/>\n"
+  expected = """
+    roof: 5 readings, fitted to within 0.0% in pressure and 0.0% in power.
+
+      rpm  stable m³/h  best at m³/h   Pa    W  eff.
+    1,000   0 to 3,600         2,160  283  506   34%
+
+    """
+  with_files([("roof.csv", roof()), ("old.svg", old_chart)], () => {
+    expect run_command("roof.csv --speeds 1000 -o old.svg") == CommandResult { stdout: expected }
+    expect read_file("old.svg") == run_command("roof.csv --speeds 1000 -o -").stdout
+  })
+}
+
 test "a file that can't be read isn't replaced, since it may be readings" with scenarios {
   with_files([("hump.csv", hump), ("small.csv", small)], () => {
     scenarios.main_host().edit_disk(disk => {

@@ -74,6 +74,17 @@ test "a row at just half the others' speed is accepted" with scenarios {
   })
 }
 
+test "powers in kW are refused at the first line that's over 100% efficient" with scenarios {
+  text = csv([
+    "1000,0,400,0.42", "1000,1000,375,0.46", "1000,2000,300,0.5", "1000,3000,175,0.54",
+    "1000,3600,76,0.564",
+  ])
+  with_files([("roof.csv", text)], () => {
+    expect run_command("roof.csv --speeds 1000")
+      == refused("roof.csv: line 3: the fan would be over 100% efficient, so check the units")
+  })
+}
+
 test "a row with no density is refused if the file has that column" with scenarios {
   text = csv(
     ["1000,0,400,420,1.2", "1000,1000,375,460,", "1000,2000,300,500,1.2", "1000,3600,76,564,1.2"],
@@ -97,5 +108,33 @@ test "readings aren't taken for standard air because of a capital in a heading" 
   with_files([("roof.csv", text)], () => {
     result = run_command("roof.csv --speeds 1000,1200 --duct 2000@300")
     expect (result.exit_code, result.stdout) == (2, "") and result.stderr.contains("density_kgm3")
+  })
+}
+
+test "rows and columns may be in any order, rho is ignored, and the last --speeds counts"
+    with scenarios {
+  rows = [(3000, 175, 540), (0, 400, 420), (3600, 76, 564), (2000, 300, 500), (1000, 375, 460)].map(
+    ((flow, pressure, power)) => "{power},1.0,{flow},\"belt, new\",1000,{pressure}\n"
+  )
+  text = "power_w,rho,flow_m3h,note,rpm,pressure_pa\n{(rows + rows).join("")}"
+  expected = """
+    roof: 10 readings, fitted to within 0.0% in pressure and 0.0% in power.
+
+      rpm  stable m³/h  best at m³/h   Pa    W  eff.
+      800   0 to 2,880         1,728  181  259   34%
+    1,200   0 to 4,320         2,592  408  875   34%
+
+    The duct takes 300 Pa at 2,000 m³/h. 2,000 m³/h is needed.
+
+      rpm   m³/h   Pa    W  eff.
+      800  1,600  192  256   33%  400 m³/h short
+    1,200  2,400  432  864   33%  recommended
+
+    Recommended: 1,200 rpm, which gives 2,400 m³/h at 432 Pa, for 864 W.
+
+    """
+  with_files([("roof.csv", text)], () => {
+    expect run_command("roof.csv --speeds 1000 --speeds 800,1200 --duct 2000@300")
+      == CommandResult { stdout: expected }
   })
 }

@@ -21,6 +21,31 @@ test "two readings at one airflow give the same answer in either order" with sce
   })
 }
 
+test "with a poor fit, repeats that disagree are a stall" with scenarios {
+  text = csv([
+    "1000,0,400,420", "1000,900,359.75,456", "1000,900,399.75,456", "1000,2000,300,500",
+    "1000,3600,76,564",
+  ])
+  expected = """
+    surge: 5 readings, fitted to within 5.0% in pressure and 0.0% in power. Warning: that's a poor fit, so check the readings or add more.
+
+      rpm   stable m³/h  best at m³/h   Pa    W  eff.
+    1,000  900 to 3,600         2,160  283  506   34%
+
+    The duct takes 391 Pa at 600 m³/h. 500 m³/h is needed.
+
+      rpm  m³/h   Pa    W  eff.
+    1,000   600  391  444   15%  unstable
+
+    No speed gives the airflow that's needed and is sure to be stable.
+
+    """
+  with_files([("surge.csv", text)], () => {
+    expect run_command("surge.csv --speeds 1000 --duct 600@391 --need 500")
+      == CommandResult { exit_code: 1, stdout: expected, stderr: none_adequate }
+  })
+}
+
 test "with a good fit, repeats at one throttle setting aren't a stall" with scenarios {
   text = csv([
     "1000,0,400,400", "1000,600,391,430", "1000,1200,364,460", "1000,1800,312,490",
@@ -114,5 +139,30 @@ test "repeats whose airflow wanders don't move a fan's peak" with scenarios {
   with_files([("dome.csv", csv(rows))], () => {
     expect run_command("dome.csv --speeds 1000,1200 --duct 2400@300 --need 2300")
       == CommandResult { stdout: expected }
+  })
+}
+
+test "a curve ends at its last setting's average, and not at its last reading" with scenarios {
+  text = csv([
+    "1000,0,400,420", "1000,1000,375,460", "1000,2000,300,500", "1000,3000,175,540",
+    "1000,3595,76,564", "1000,3600,76,564", "1000,3605,76,564",
+  ])
+  expected = """
+    log: 7 readings, fitted to within 0.2% in pressure and 0.0% in power.
+
+      rpm  stable m³/h  best at m³/h   Pa    W  eff.
+    1,000   0 to 3,600         2,160  283  506   34%
+
+    The duct takes 75.3 Pa at 3,604 m³/h. 3,604 m³/h is needed.
+
+      rpm  m³/h  Pa  W  eff.
+    1,000                     no crossing in the measured range
+
+    No speed gives the airflow that's needed and is sure to be stable.
+
+    """
+  with_files([("log.csv", text)], () => {
+    expect run_command("log.csv --speeds 1000 --duct 3604@75.3")
+      == CommandResult { exit_code: 1, stdout: expected, stderr: none_adequate }
   })
 }

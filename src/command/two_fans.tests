@@ -1,7 +1,7 @@
 // Two fans, in parallel or in series.
 import server/scenarios { CommandResult, run_command }
 import /src/main { refused, with_files }
-import /src/sample_files { csv, even_rows, hump, roof, small }
+import /src/sample_files { arch, csv, even_rows, hump, roof, small }
 
 test "the report says where each of two fans runs" with scenarios {
   with_files([("hump.csv", hump)], () => {
@@ -55,6 +55,36 @@ test "two different fans have every crossing listed, with the one that's stalled
   })
 }
 
+test "two different fans in series are stable where both are" with scenarios {
+  expected = """
+    roof: 5 readings, fitted to within 0.0% in pressure and 0.0% in power.
+    arch: 4 readings, fitted to within 0.0% in pressure and 0.0% in power.
+
+    roof (A) and arch (B) in series
+
+      rpm     stable m³/h  best at m³/h   Pa      W  eff.
+    1,000  1,200 to 3,600         2,145  612  1,020   36%
+    1,200  1,440 to 4,320         2,574  882  1,763   36%
+
+    The duct takes 600 Pa at 2,500 m³/h. 2,500 m³/h is needed.
+
+      rpm   m³/h   Pa      W  eff.
+    1,000  2,404  555  1,057   35%  95.7 m³/h short
+                                      A: 2,404 m³/h at 255 Pa, for 516 W
+                                      B: 2,404 m³/h at 299 Pa, for 540 W
+    1,200  2,885  799  1,826   35%  recommended
+                                      A: 2,885 m³/h at 368 Pa, for 892 W
+                                      B: 2,885 m³/h at 431 Pa, for 934 W
+
+    Recommended: 1,200 rpm, which gives 2,885 m³/h at 799 Pa, for 1,826 W.
+
+    """
+  with_files([("roof.csv", roof()), ("arch.csv", arch)], () => {
+    expect run_command("roof.csv --series arch.csv --speeds 1000,1200 --duct 2500@600")
+      == CommandResult { stdout: expected }
+  })
+}
+
 test "two fans that give just the airflow that's needed are recommended" with scenarios {
   expected = """
     roof: 3 readings, fitted to within 0.0% in pressure and 0.0% in power.
@@ -85,6 +115,13 @@ test "two fans that can't be combined are refused" with scenarios {
     expect run_command("hump.csv --speeds 900 --parallel small.csv")
       == refused("the two fans' readings don't overlap, as they must in parallel")
     expect run_command("hump.csv --speeds 900 --parallel hump.csv --series hump.csv")
+      == refused("give either --parallel or --series, not both")
+  })
+}
+
+test "a second fan can't be both in parallel and in series" with scenarios {
+  with_files([("roof.csv", roof())], () => {
+    expect run_command("roof.csv --parallel roof.csv --series roof.csv --speeds 1000")
       == refused("give either --parallel or --series, not both")
   })
 }
