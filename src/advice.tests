@@ -1,13 +1,6 @@
 import random
 import ./point { Point }
-import ./rig { Share }
-import ./samples { Model }
-
-// A crossing of a fan whose unstable stretch ends at 100 m³/h.
-fn crossing(flow: F64, power: F64 = 1.0) -> State {
-  point = Point { flow, pressure: 1.0, power }
-  State { total: point, shares: [Share { point, stall_flow: 100.0 }] }
-}
+import ./samples { Model, crossing }
 
 // This is for crossings that are made by hand, so its duct doesn't matter.
 fn needing(need: Positive, motor: Positive? = none) -> Demand {

@@ -1,10 +1,5 @@
 import ./duct { Duct }
-
-// A crossing of a fan whose unstable stretch ends at 100 m³/h.
-fn at(flow: F64, power: F64) -> State {
-  point = Point { flow, pressure: 1.0, power }
-  State { total: point, shares: [Share { point, stall_flow: 100.0 }] }
-}
+import ./samples { crossing }
 
 // Returns a speed's running remarks and then its cold ones, for 300 m³/h and a motor of 500 W.
 fn remarks(crossings: [State], cold_crossings: [State]) -> List<Text> {
@@ -18,15 +13,16 @@ fn remarks(crossings: [State], cold_crossings: [State]) -> List<Text> {
 }
 
 test "a running crossing gets the first remark that applies" {
-  good = at(400.0, 450.0)
-  expect remarks([at(50.0, 600.0), at(200.0, 600.0), at(300.0, 600.0), good], [])
+  good = crossing(400.0, 450.0)
+  expect remarks([crossing(50.0, 600.0), crossing(200.0, 600.0), crossing(300.0, 600.0), good], [])
     == ["unstable", "100 m³/h short", "100 W over the rating", "may not settle here"]
-  expect remarks([good, at(500.0, 600.0)], []) == ["may not settle here", "100 W over the rating"]
+  expect remarks([good, crossing(500.0, 600.0)], [])
+    == ["may not settle here", "100 W over the rating"]
   expect remarks([good], []) == ["fails a cold start"]
   expect remarks([good], [good]) == ["adequate", "fine"]
 }
 
 test "so does a cold one, which is never short of air" {
-  expect remarks([], [at(50.0, 600.0), at(200.0, 600.0), at(250.0, 450.0)])
+  expect remarks([], [crossing(50.0, 600.0), crossing(200.0, 600.0), crossing(250.0, 450.0)])
     == ["unstable", "100 W over the rating", "fine"]
 }

@@ -1,9 +1,14 @@
-// Fans for the tests, whose true curves are known.
+// Fans for the tests, whose true curves are known, and a crossing that's made by hand.
 import ./bench { Bench }
 import ./fan { Fan }
 import ./point { Point }
+import ./rig { Share, State }
 
 pub const bench_rpm = 1000
+
+fn fit_or_panic(take readings: List<Point>, rpm: bench.MeasuredRpm = F64(bench_rpm)) -> Fan {
+  fan.fit(Bench { rpm, readings }) catch e { panic("{e.message}") }
+}
 
 // `hump` peaks at 1,000 m³/h. `dip` has a valley at 1,000 and a peak at 2,000. `weak` was measured
 // over a narrow range, and `rising` never got past its peak.
@@ -33,7 +38,7 @@ fn Model.fit(self) -> Fan {
     Point { flow, pressure: @true_pressure(flow), power: true_power(flow) }
   })
 
-  fan.fit(Bench { rpm: F64(bench_rpm), readings }) catch e { panic("{e.message}") }
+  fit_or_panic(readings)
 }
 
 const fitted: List<Fan> = Model.all.map(model => model.fit())
@@ -42,7 +47,7 @@ pub fn Model.fan(self) -> Fan { fitted[Int(self)] }
 
 // Another fan, which gave the same readings at a different speed.
 pub fn Model.measured_at(self, rpm: bench.MeasuredRpm) -> Fan {
-  fan.fit(Bench { ..@fan().bench, rpm }) catch e { panic("{e.message}") }
+  fit_or_panic(@fan().bench.readings, rpm)
 }
 
 // A fan whose pressure jumps by about 50 Pa between the readings at 440 and 460 m³/h.
@@ -52,7 +57,7 @@ pub fn with_cliff(steps: Int) -> Fan {
     Point { flow: 1000.0 * x, pressure: 400.0 - 150.0 * x - 240.0 * x * x - loss, power: 300.0 }
   })
 
-  fan.fit(Bench { rpm: F64(bench_rpm), readings }) catch e { panic("{e.message}") }
+  fit_or_panic(readings)
 }
 
 pub type Speed = Int where 300 <= it <= 3000
@@ -64,5 +69,11 @@ pub fn with_tail() -> Fan {
     Point { flow, pressure: 5.0 + ((flow - 3800.0) / 200.0).powi(2), power: 200.0 }
   })
 
-  fan.fit(Bench { rpm: F64(bench_rpm), readings }) catch e { panic("{e.message}") }
+  fit_or_panic(readings)
+}
+
+// A crossing of a fan whose unstable stretch ends at 100 m³/h.
+pub fn crossing(flow: F64, power: F64 = 1.0) -> State {
+  point = Point { flow, pressure: 1.0, power }
+  State { total: point, shares: [Share { point, stall_flow: 100.0 }] }
 }
