@@ -1,6 +1,6 @@
 // A fan's fitted pressure and power, and its curve at any speed.
 import ./bench { BadReadings, Bench }
-import ./point { Point, Rpm, between }
+import ./point { Point, Rpm, between, rounding_margin }
 import ./repeats
 import ./spline { Sample }
 
@@ -56,7 +56,7 @@ fn StallRule.new(misfit: Misfit, highest_pressure: F64, range: F64, points: [Poi
   if misfit.pressure > tolerable_percent { return StallRule { height } }
 
   // This keeps a rise that's just at a limit from going over it by the rounding of its decimals.
-  margin = 1.0 + 1e-9
+  margin = 1.0 + rounding_margin
   StallRule {
     height: margin * height,
     width: margin * widest_scatter * range,
@@ -244,7 +244,7 @@ fn without_false_rise(points: [Point], settings: [Point]) -> List<Point> {
   while foot > 0 and points[foot - 1].pressure < points[foot].pressure { foot -= 1 }
 
   // The margin keeps rounding from parting two equal flows or pressures.
-  margin = 1.0 + 1e-9
+  margin = 1.0 + rounding_margin
   past_foot = settings.partition_point(setting => setting.flow <= margin * points[foot].flow)
   is_real = any i in past_foot..settings.size {
     settings[i].pressure > margin * settings[i - 1].pressure

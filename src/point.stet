@@ -8,6 +8,10 @@ pub type Amount = F64
 
 pub type Rpm = Int where 1 <= it <= 1_000_000
 
+// Decimals are rounded as they're read and scaled. Where a value is held to a limit, the limit is
+// moved by this share, so that one that's just at it stays on the same side.
+pub const rounding_margin = 1e-9
+
 const seconds_per_hour = 3600.0
 
 // Flow is in m³/h, pressure in Pa and power in W.

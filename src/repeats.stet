@@ -1,6 +1,6 @@
 // Averages the readings that repeat one throttle setting. A fit would take their agreement for
 // proof that there's no scatter, and bend to pass through each of them.
-import ./point { Point }
+import ./point { Point, rounding_margin }
 
 // These are shares of the highest airflow. A reading repeats the one before it if the gap between
 // them is under `repeat_gap`.
@@ -26,12 +26,11 @@ fn split_at(readings: [Point], gap: F64) -> List<[Point]> {
     }
   }
 
+  // The margin keeps a gap that's just at the limit from going under it by rounding.
+  limit = (1.0 - rounding_margin) * gap
   var runs = List<[Point]>(), start = 0
   for end in 1..=readings.size {
-    // The margin keeps a gap that's just at the limit from going under it by rounding.
-    if end < readings.size and readings[end].flow - readings[end - 1].flow < (1.0 - 1e-9) * gap {
-      continue
-    }
+    if end < readings.size and readings[end].flow - readings[end - 1].flow < limit { continue }
 
     runs.push(readings[start..end])
     start = end
