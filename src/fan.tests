@@ -1,4 +1,8 @@
 import random
+import ./sample_rows {
+  Log, at_900_watts, evenly, fit_evenly, fit_log, fit_pairs, fit_rows, refusal, spline_of,
+  stable_from, stepped_rows,
+}
 import ./samples { Model, Speed, bench_rpm, true_power }
 
 test "a curve at any speed is the true one, moved by the fan laws" (model: Model, rpm: Speed) {
@@ -19,29 +23,9 @@ test "the unstable stretch ends at the last peak of pressure" {
   expect Model.rising.fan().at(2000).stall_flow == 1600.0
 }
 
-fn fit_rows(rows: [(F64, F64, F64)]) -> Fan {
-  readings = rows.map(((flow, pressure, power)) => Point { flow, pressure, power })
-  fit(Bench { rpm: 1000.0, readings })
-}
-
-fn refusal(rows: [(F64, F64, F64)]) -> Text {
-  _ = fit_rows(rows) catch e { return e.message }
-  "accepted"
-}
-
 test "readings may come in any order, and be repeated" {
   rows = [(20.0, 0.0, 9.0), (0.0, 40.0, 9.0), (10.0, 30.0, 9.0), (10.0, 30.0, 9.0)]
   expect fit_rows(rows).points[60].pressure.is_near(37.5, 1e-3)
-}
-
-// A bench that's set to a few airflows, and read `repeats` times at each with some scatter.
-fn stepped_rows(seed: u8, repeats: Int, scatter: F64) -> List<(F64, F64, F64)> {
-  var rng = random.new(Int(seed))
-  List.filled_by(8 * repeats, i => {
-    step = F64(i / repeats)
-    pressure = 400.0 - 10.0 * step - 4.0 * step * step + scatter * F64(rng.between(-2, 2))
-    (500.0 * step, pressure, 900.0 + F64(rng.below(20)))
-  })
 }
 
 test "shuffling the readings changes nothing about a fan" (seed: u8) {
@@ -61,7 +45,7 @@ test "repeated readings count as a rise if any order of them would" {
   pairs = [(0.0, 400.0), (3000.0, 220.0), (4000.0, 60.0)]
     + at_1000.map(pressure => (1000.0, pressure))
     + at_2000.map(pressure => (2000.0, pressure))
-  expect fit_rows(at_900_watts(each(pairs, pairs.reversed()))).at(1000).stall_flow == stall_flow
+  expect fit_pairs(each(pairs, pairs.reversed())).at(1000).stall_flow == stall_flow
 }
 
 test "the scatter at each airflow of a long log isn't taken for a stall, however it's sorted" {
@@ -117,10 +101,6 @@ test "a stall that shows in only a few readings isn't smoothed away as noise" {
   expect fit_rows(rows).at(1000).stall_flow is some(flow) and 400.0 < flow < 550.0
 }
 
-fn at_900_watts(pairs: [(F64, F64)]) -> List<(F64, F64, F64)> {
-  pairs.map(((flow, pressure)) => (flow, pressure, 900.0))
-}
-
 test "close readings that disagree don't throw the curve about" {
   cases: List<List<(F64, F64)>> = [
     [(0.0, 400.0), (1000.0, 380.0), (1020.0, 350.0), (2000.0, 280.0), (3000.0, 100.0)],
@@ -128,7 +108,7 @@ test "close readings that disagree don't throw the curve about" {
   ]
 
   for pairs in cases {
-    points = fit_rows(at_900_watts(pairs)).points
+    points = fit_pairs(pairs).points
     expect points[points.size - 1].flow == 3000.0
     expect points.all(point => 40.0 < point.pressure < 440.0)
   }
@@ -211,7 +191,7 @@ test "scatter in the tail neither makes a stall nor hides one" {
       (flow, stall.true_pressure(flow) + error)
     })
 
-    curve = fit_rows(at_900_watts(pairs)).at(1000)
+    curve = fit_pairs(pairs).at(1000)
     if stall == :no_stall {
       expect curve.stall_flow is none
     } else {
@@ -221,10 +201,6 @@ test "scatter in the tail neither makes a stall nor hides one" {
     // Only the tail is ever left off.
     expect curve.points.last() is some(last) and last.flow > 2579.0 and last.pressure < 20.0
   }
-}
-
-fn fit_evenly(pressures: [F64]) -> Fan {
-  fit_rows(List.filled_by(pressures.size, i => (1000.0 * F64(i), pressures[i], 900.0)))
 }
 
 test "a rise to just 5% is in the tail, and one that goes any higher is a stall" {
@@ -268,11 +244,8 @@ test "what a refusal says of the pressure is true of the readings or of the fit"
       F64(if rng.chance(0.5) { rng.below(3) } else { rng.below(400) })
     })
 
-    reason = refusal(List.filled_by(pressures.size, i => (1000.0 * F64(i), pressures[i], 900.0)))
-    curve = spline.fit(List.filled_by(pressures.size, i => {
-      Sample { x: F64(i) / F64(pressures.size - 1), y: pressures[i] }
-    }))
-
+    reason = refusal(evenly(pressures))
+    curve = spline_of(pressures)
     reasons.add(reason)
     if reason.starts_with("the pressure has to start") {
       expect pressures[0] == 0.0 or pressures.min() == pressures.max()
@@ -395,7 +368,7 @@ test "with a good fit, a fan is unstable up to its last small stall or peak, and
       pairs.push((flow, (400.0 + hump * x - 100.0 * x * x + error).round()))
     }
 
-    fitted = fit_rows(at_900_watts(pairs))
+    fitted = fit_pairs(pairs)
     if fitted.misfit.pressure > 3.0 { continue }
     expected = if top_of_small_stall(fitted) is some(top) {
       stalls += 1
@@ -413,7 +386,7 @@ test "with a good fit, a fan is unstable up to its last small stall or peak, and
 
 // The readings have to give a good fit that never rises, so any stall is found in them.
 fn small_stall(pairs: [(F64, F64)]) -> F64? {
-  fitted = fit_rows(at_900_watts(pairs))
+  fitted = fit_pairs(pairs)
   expect fitted.misfit.pressure <= 3.0 and fitted_peak(fitted) is none
   fitted.cliff_flow
 }
@@ -465,11 +438,6 @@ test "the same rows twice give the curve that they give once" {
   expect twice.points == once.points and twice.misfit == once.misfit
 }
 
-// A log is a list of throttle settings, each with its own rows.
-type Log = List<List<(F64, F64, F64)>>
-
-fn fit_log(log: Log) -> Fan { fit_rows(log.flat_map(rows => rows)) }
-
 fn fit_averages(log: Log) -> Fan {
   fit_rows(log.map(rows => {
     var flow = 0.0, pressure = 0.0, power = 0.0
@@ -482,8 +450,6 @@ fn fit_averages(log: Log) -> Fan {
     (flow, pressure, power)
   }))
 }
-
-fn stable_from(fan: Fan) -> F64 { fan.at(1000).stall_flow else fan.points[0].flow }
 
 // Returns the flow at which the fan's curve last falls through a duct's.
 fn last_crossing(fan: Fan, duct_flow: F64, duct_pressure: F64) -> F64 {
@@ -601,10 +567,7 @@ fn flattening_pressures(edit rng: random.Rng) -> List<F64> {
 
 // Returns the fit of evenly spaced readings, before its curve is ended anywhere.
 fn whole_fit(pressures: [F64]) -> List<F64> {
-  curve = spline.fit(List.filled_by(pressures.size, i => {
-    Sample { x: F64(i) / F64(pressures.size - 1), y: pressures[i] }
-  }))
-
+  curve = spline_of(pressures)
   List.filled_by(segments + 1, i => curve.at(F64(i) / F64(segments)))
 }
 
