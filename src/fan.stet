@@ -1,6 +1,9 @@
 // A fan's fitted pressure and power, and its curve at any speed.
 import ./bench { BadReadings, Bench }
-import ./point { Point, Rpm, between, rounding_margin }
+import ./curve {
+  Curve, has_pressure, is_rise, last_peak, obeys_fan_laws, scale_all, without_level_steps,
+}
+import ./point { Point, Rpm, between, is_in_order, rounding_margin }
 import ./repeats
 import ./spline { Sample }
 
@@ -16,19 +19,14 @@ pub type Fan {
   pub readonly highest_flow: F64,
   pub readonly points: List<Point>,
   pub readonly misfit: Misfit,
-  cliff_flow: F64?,  // the top of a stall that's in the readings, which the fit may smooth away
+  // The flow at the top of the last stall in the readings, which the fit may smooth away.
+  pub readonly measured_stall: F64?,
 }
   // The fit stays between two flows that were really measured.
   claim @bench.readings.any(reading => reading.flow <= @lowest_flow)
   claim @bench.readings.any(reading => reading.flow >= @highest_flow)
   claim every point in @points { @lowest_flow <= point.flow <= @highest_flow }
   claim @points.size > 0 and is_in_order(@points)
-
-pub spec fn is_in_order(points: [Point]) -> Bool {
-  every j in 0..points.size {
-    every i in 0..=j { points[i].flow <= points[j].flow }
-  }
-}
 
 // How far each fit is from its worst reading, in percent of the largest reading.
 pub data Misfit { pressure: F64, power: F64 }
@@ -318,50 +316,8 @@ pub fn fit(take bench: Bench) -> Fan {
     power: worst_miss(power, all_powers),
   }
 
-  cliff_flow = find_cliff(bench.readings, settings, fitted, points, misfit)
-  Fan { bench, lowest_flow: low, highest_flow: high, points, misfit, cliff_flow }
-}
-
-// A fan at one speed. No two neighboring points have the same pressure. Every flow up to and
-// including `stall_flow` is unstable, and that's the flow of a point.
-pub type Curve { pub readonly points: List<Point>, pub readonly stall_flow: F64? }
-  claim @points.size > 0 and is_in_order(@points)
-
-  // Wherever the pressure rises with the flow, the fan is unstable up to the top of that rise.
-  claim every i in 1..@points.size {
-    if is_rise(@points, i) {
-      @stall_flow is some(stall_flow) and @points[i].flow <= stall_flow
-    }
-  }
-
-pub spec fn is_rise(points: [Point], i: Int) -> Bool {
-  1 <= i < points.size and points[i].pressure > points[i - 1].pressure
-}
-
-// `cliff_flow` is the top of a stall that the points may not show.
-fn Curve.new(take points: List<Point>, cliff_flow: F64?) -> Curve {
-  proved require points.size > 0 and is_in_order(points)
-  claim identical(result.points, points)
-  claim if cliff_flow is some(cliff) {
-    every point in points {
-      if point.flow <= cliff {
-        result.stall_flow is some(stall_flow) and point.flow <= stall_flow
-      }
-    }
-  }
-
-  // Without a cliff, nothing past the last rise is called unstable.
-  claim if cliff_flow is none and result.stall_flow is some(stall_flow) {
-    any i in 1..points.size { is_rise(points, i) and identical(points[i].flow, stall_flow) }
-  }
-
-  var last_unstable = last_peak(points)
-  if cliff_flow is some(flow) {
-    cliff = points.find_where(point => point.flow >= flow) else points.size - 1
-    last_unstable = max(cliff, last_unstable else 0)
-  }
-
-  Curve { points, stall_flow: last_unstable.map(i => points[i].flow) }
+  measured_stall = find_cliff(bench.readings, settings, fitted, points, misfit)
+  Fan { bench, lowest_flow: low, highest_flow: high, points, misfit, measured_stall }
 }
 
 // The flows of the first and the last setting that were measured, scaled to this speed.
@@ -372,12 +328,6 @@ pub spec fn Fan.measured_range(self, rpm: Rpm) -> (F64, F64) {
 
 pub spec fn Fan.was_measured(self, rpm: Rpm, flow: F64) -> Bool {
   @measured_range(rpm).0 <= flow <= @measured_range(rpm).1
-}
-
-spec fn obeys_fan_laws(point: Point, fitted: Point, scale: F64) -> Bool {
-  identical(point.flow, fitted.flow * scale)
-    and identical(point.pressure, fitted.pressure * scale * scale)
-    and identical(point.power, fitted.power * scale * scale * scale)
 }
 
 pub fn Fan.at(self, rpm: Rpm) -> Curve {
@@ -395,15 +345,15 @@ pub fn Fan.at(self, rpm: Rpm) -> Curve {
   claim every fitted in @points { has_pressure(result.points, fitted.pressure * scale * scale) }
 
   // A stall that was found in the readings is unstable too. If there's none, only the rises are.
-  claim if @cliff_flow is some(cliff) {
+  claim if @measured_stall is some(top) {
     every point in result.points {
-      if point.flow <= cliff * scale {
+      if point.flow <= top * scale {
         result.stall_flow is some(stall_flow) and point.flow <= stall_flow
       }
     }
   }
 
-  claim if @cliff_flow is none and result.stall_flow is some(stall_flow) {
+  claim if @measured_stall is none and result.stall_flow is some(stall_flow) {
     any i in 1..result.points.size {
       is_rise(result.points, i) and identical(result.points[i].flow, stall_flow)
     }
@@ -415,59 +365,10 @@ pub fn Fan.at(self, rpm: Rpm) -> Curve {
     scaling_keeps_order(fitted.flow, @highest_flow, ratio)
   }
 
-  Curve(without_level_steps(scale_all(@points, ratio)), @cliff_flow.map(flow => flow * ratio))
+  Curve(without_level_steps(scale_all(@points, ratio)), @measured_stall.map(flow => flow * ratio))
 }
 
 proof fn scaling_keeps_order(low: F64, high: F64, ratio: F64) {
   require low <= high, 1e-7 <= ratio <= 1e7
   claim low * ratio <= high * ratio
-}
-
-fn scale_all(points: [Point], ratio: F64) -> List<Point> {
-  proved require 1e-7 <= ratio <= 1e7
-  claim result.size == points.size
-    and every i, point in result { obeys_fan_laws(point, points[i], ratio) }
-  claim if is_in_order(points) { is_in_order(result) }
-
-  points.map(point => point.scaled(ratio))
-}
-
-spec fn has_pressure(points: [Point], pressure: F64) -> Bool {
-  any point in points {
-    point.pressure == pressure or identical(point.pressure, pressure)
-  }
-}
-
-fn without_level_steps(points: [Point]) -> List<Point> {
-  claim if is_in_order(points) { is_in_order(result) }
-  claim every kept in result {
-    any point in points { identical(kept, point) }
-  }
-
-  claim every point in points { has_pressure(result, point.pressure) }
-
-  var kept = List<Point>()
-  for point in points {
-    if kept.last() is some(last) and last.pressure == point.pressure { continue }
-    kept.push(point)
-  }
-
-  kept
-}
-
-// Returns the index of the last point that the pressure rises to, if it rises at all.
-fn last_peak(points: [Point]) -> Int? {
-  claim if result is some(peak) {
-    1 <= peak < points.size and points[peak].pressure > points[peak - 1].pressure
-  }
-
-  claim every i in (result else 0) + 1..points.size {
-    not (points[i].pressure > points[i - 1].pressure)
-  }
-
-  for i in reverse 1..points.size {
-    if points[i].pressure > points[i - 1].pressure { return i }
-  }
-
-  none
 }

@@ -275,7 +275,7 @@ test "with a poor fit, a rise of over 3% is unstable to its top, however many re
     if fitted.misfit.pressure <= 3.0 { continue }
     poor_fits += 1
     stall_flow = fitted.at(1000).stall_flow else 0.0
-    expect fitted.cliff_flow
+    expect fitted.measured_stall
       == if climb * F64(steps) > 12.0 { some(100.0 * F64(peak)) } else { none }
     if climb * F64(steps) > 12.0 { expect stall_flow >= 100.0 * F64(peak) }
   }
@@ -304,7 +304,7 @@ test "wherever a long log's readings are crowded, its stall is found and none is
       expect fitted.at(1000).stall_flow is some(flow) and flow >= 4000.0 * cliff
 
       // The fit may have a later peak of its own, but the readings don't.
-      if fitted.cliff_flow is some(flow) { expect flow < 4000.0 * (cliff + 0.05) }
+      if fitted.measured_stall is some(flow) { expect flow < 4000.0 * (cliff + 0.05) }
     }
   }
 }
@@ -388,7 +388,7 @@ test "with a good fit, a fan is unstable up to its last small stall or peak, and
 fn small_stall(pairs: [(F64, F64)]) -> F64? {
   fitted = fit_pairs(pairs)
   expect fitted.misfit.pressure <= 3.0 and fitted_peak(fitted) is none
-  fitted.cliff_flow
+  fitted.measured_stall
 }
 
 // A fan that falls gently from 400 Pa, and has no other reading from 1,500 to 2,500 m³/h.

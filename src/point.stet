@@ -17,6 +17,12 @@ const seconds_per_hour = 3600.0
 // Flow is in m³/h, pressure in Pa and power in W.
 pub data Point { flow: F64, pressure: F64, power: F64 }
 
+pub spec fn is_in_order(points: [Point]) -> Bool {
+  every j in 0..points.size {
+    every i in 0..=j { points[i].flow <= points[j].flow }
+  }
+}
+
 // Returns the matching point when the fan turns `ratio` times as fast.
 pub fn Point.scaled(self, ratio: F64) -> Point {
   Point {

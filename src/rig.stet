@@ -2,7 +2,8 @@
 part rig_rules
 
 import ./air { Air }
-import ./fan { Curve, Fan }
+import ./curve { Curve }
+import ./fan { Fan }
 import ./point { Point, Rpm }
 
 // Fans in parallel share a pressure and add their flows. In series it's the other way around.
