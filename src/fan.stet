@@ -3,13 +3,8 @@ import ./bench { BadReadings, Bench }
 import ./curve {
   Curve, has_pressure, is_rise, last_peak, obeys_fan_laws, scale_all, without_level_steps,
 }
-import ./point { Point, Rpm, between, is_in_order, rounding_margin }
-import ./repeats
-import ./spline { Sample }
-
-// The fit is kept as this many straight segments, which are both drawn and solved. So a crossing
-// is exactly where the chart shows it.
-const segments = 240
+import ./fitting { Evidence, Fit, Misfit }
+import ./point { Point, Rpm, is_in_order, rounding_margin }
 
 // `points` are at the bench's speed. The lowest and highest flows are those of a throttle setting,
 // whose repeats count as their average.
@@ -28,13 +23,6 @@ pub type Fan {
   claim every point in @points { @lowest_flow <= point.flow <= @highest_flow }
   claim @points.size > 0 and is_in_order(@points)
 
-// How far each fit is from its worst reading, in percent of the largest reading.
-pub data Misfit { pressure: F64, power: F64 }
-
-const tolerable_percent = 3.0
-
-pub fn Misfit.is_poor(self) -> Bool { max(@pressure, @power) > tolerable_percent }
-
 // A rise in the readings is a stall if it's over `height` and `width`, and its foot is at a flow
 // past `after` and not past `until`.
 data StallRule {
@@ -44,14 +32,17 @@ data StallRule {
   until: F64 = F64.infinity(),
 }
 
+// A stall's rise is over this percentage of the highest pressure that was measured.
+const least_rise_percent = 3.0
+
 // With a good fit, a rise over no more than this share of the measured flows is only scatter.
 const widest_scatter = 0.025
 
 // A poor fit says nothing of where the fan is stable, so any clear rise counts. With a good one, it
 // has to be wide too, and start where the fitted `points` are stable.
 fn StallRule.new(misfit: Misfit, highest_pressure: F64, range: F64, points: [Point]) -> StallRule {
-  height = highest_pressure * tolerable_percent / 100.0
-  if misfit.pressure > tolerable_percent { return StallRule { height } }
+  height = highest_pressure * least_rise_percent / 100.0
+  if misfit.is_poor_in_pressure() { return StallRule { height } }
 
   // This keeps a rise that's just at a limit from going over it by the rounding of its decimals.
   margin = 1.0 + rounding_margin
@@ -136,53 +127,6 @@ fn average_repeats(readings: [Point]) -> List<F64> {
   pressures
 }
 
-// Returns the pressures and the powers, with x going from 0 at `low` to 1 at `high`.
-fn as_samples(readings: [Point], low: F64, high: F64) -> (List<Sample>, List<Sample>) {
-  (
-    readings.map(r => Sample { x: (r.flow - low) / (high - low), y: r.pressure }),
-    readings.map(r => Sample { x: (r.flow - low) / (high - low), y: r.power }),
-  )
-}
-
-fn worst_miss(fitted: spline.Spline, samples: [Sample]) -> F64 {
-  var worst = 0.0
-  for sample in samples { worst = max(worst, (fitted.at(sample.x) - sample.y).abs()) }
-  100.0 * worst / spline.largest(samples)
-}
-
-// A fit is refused if it swings by more than this share of the largest reading.
-const most_swing = 0.2
-
-fn fit_samples(samples: [Sample]) -> spline.Spline {
-  fitted = spline.fit(samples)
-  if fitted.swing(samples) > most_swing * spline.largest(samples) {
-    fail BadReadings { message: "the fit swings far from the readings, so add more in the gaps" }
-  }
-
-  fitted
-}
-
-fn trace_fit(low: F64, high: F64, pressure: spline.Spline, power: spline.Spline) -> List<Point> {
-  claim if low <= high {
-    is_in_order(result) and every point in result { low <= point.flow <= high }
-  }
-
-  points = List.filled_by(segments + 1, i => {
-    x = F64(i) / F64(segments)
-    Point { flow: between(low, high, x), pressure: pressure.at(x), power: power.at(x) }
-  })
-
-  prove every j in 0..=segments {
-    every i in 0..=j {
-      if low <= high { points[i].flow <= points[j].flow }
-    }
-  } by {
-    point.further_is_no_less(low, high, F64(i) / F64(segments), F64(j) / F64(segments))
-  }
-
-  points
-}
-
 fn top_pressure(points: [Point]) -> F64 { points.map(point => point.pressure).max() else 0.0 }
 
 // Returns 5% of the highest fitted pressure. The extra millionth keeps a pressure of just 5% from
@@ -195,9 +139,10 @@ fn fall_to(level: F64, above: Point, below: Point) -> Point {
   Point { ..above.toward(below, share), pressure: level }
 }
 
-// Returns the flow beyond which the fit and the sorted readings all stay at or under `tail_limit`.
+// Returns the flow beyond which the fit and the evidence both stay at or under `tail_limit`.
 // That stretch is the fan's tail, and may be empty.
-fn find_tail(fitted: [Point], readings: [Point]) -> F64 {
+fn find_tail(fit: Fit, evidence: Evidence) -> F64 {
+  (fitted, readings) = (fit.points, fit.measured(evidence))
   limit = tail_limit(fitted)
   last_high = fitted.find_last_where(point => point.pressure > limit) else return fitted[0].flow
   fit_flow = fitted.get(last_high + 1).map(next => fall_to(limit, fitted[last_high], next).flow)
@@ -280,44 +225,26 @@ fn check_is_physical(points: [Point], readings: [Point]) {
   }
 }
 
-// Returns the top of the last stall that's in the sorted readings.
-fn find_cliff(
-  readings: [Point],
-  settings: [Point],
-  fitted: [Point],
-  points: [Point],
-  misfit: Misfit,
-) -> F64? {
+// Returns the top of the last stall that's in the readings.
+fn find_stall(fit: Fit, points: [Point]) -> F64? {
   // With a poor fit, repeats that disagree may be a stall's surging, so they aren't averaged away.
-  evidence = if misfit.pressure > tolerable_percent { readings } else { settings }
-  range = evidence[evidence.size - 1].flow - evidence[0].flow
-  rule = StallRule(misfit, top_pressure(evidence), range, points)
-  last_rise(evidence, rule, find_tail(fitted, evidence))
+  evidence: Evidence = if fit.misfit.is_poor_in_pressure() { :readings } else { :settings }
+  measured = fit.measured(evidence)
+  range = measured[measured.size - 1].flow - measured[0].flow
+  rule = StallRule(fit.misfit, top_pressure(measured), range, points)
+  last_rise(measured, rule, find_tail(fit, evidence))
 }
 
 pub fn fit(take bench: Bench) -> Fan {
   // Ties are sorted too, so that nothing below can depend on the order of the file's rows.
   bench.readings.sort_by(reading => (reading.flow, reading.pressure, reading.power))
-  settings = repeats.average_each(bench.readings)
-  (low, high) = (settings[0].flow, settings[settings.size - 1].flow)
-  (pressures, powers) = as_samples(settings, low, high)
-  if not (low < high and high - low >= 0.01 * high and spline.can_fit(pressures)) {
-    fail BadReadings { message: "a fit needs readings at three clearly different airflows" }
-  }
-
-  (pressure, power) = (fit_samples(pressures), fit_samples(powers))
-  fitted = trace_fit(low, high, pressure, power)
-  ended = end_curve(fitted, find_tail(fitted, settings))
-  check_is_physical(ended, settings)
-  points = without_false_rise(ended, settings)
-  (all_pressures, all_powers) = as_samples(bench.readings, low, high)
-  misfit = Misfit {
-    pressure: worst_miss(pressure, all_pressures),
-    power: worst_miss(power, all_powers),
-  }
-
-  measured_stall = find_cliff(bench.readings, settings, fitted, points, misfit)
-  Fan { bench, lowest_flow: low, highest_flow: high, points, misfit, measured_stall }
+  whole = Fit(bench.readings)
+  ended = end_curve(whole.points, find_tail(whole, :settings))
+  check_is_physical(ended, whole.settings)
+  points = without_false_rise(ended, whole.settings)
+  measured_stall = find_stall(whole, points)
+  (lowest_flow, highest_flow, misfit) = (whole.lowest_flow, whole.highest_flow, whole.misfit)
+  Fan { bench, lowest_flow, highest_flow, points, misfit, measured_stall }
 }
 
 // The flows of the first and the last setting that were measured, scaled to this speed.

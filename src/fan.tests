@@ -1,4 +1,7 @@
 import random
+import ./fitting { segments }
+import ./point { between }
+import ./spline { Sample }
 import ./sample_rows {
   Log, at_900_watts, evenly, fit_evenly, fit_log, fit_pairs, fit_rows, refusal, spline_of,
   stable_from, stepped_rows,
@@ -21,11 +24,6 @@ test "the unstable stretch ends at the last peak of pressure" {
   expect Model.hump.fan().at(2000).stall_flow is some(flow) and flow.is_near(2000.0, 15.0)
   expect Model.dip.fan().at(2000).stall_flow is some(flow) and flow.is_near(4000.0, 15.0)
   expect Model.rising.fan().at(2000).stall_flow == 1600.0
-}
-
-test "readings may come in any order, and be repeated" {
-  rows = [(20.0, 0.0, 9.0), (0.0, 40.0, 9.0), (10.0, 30.0, 9.0), (10.0, 30.0, 9.0)]
-  expect fit_rows(rows).points[60].pressure.is_near(37.5, 1e-3)
 }
 
 test "shuffling the readings changes nothing about a fan" (seed: u8) {
@@ -89,31 +87,6 @@ test "any readings are refused, or give a curve inside their range" (rows: List<
   }
 }
 
-test "a stall that shows in only a few readings isn't smoothed away as noise" {
-  (count, depth) = (each(7, 8, 10, 12), each(70.0, 120.0))
-  rows = List.filled_by(count, i => {
-    x = F64(i) / F64(count - 1)
-    dip = depth * (-((x - 0.3) / 0.12).powi(2)).exp()
-    (1000.0 * x, 400.0 - 100.0 * x - 290.0 * x * x - dip, 300.0)
-  })
-
-  // The true peak is at 439 or 471 m³/h.
-  expect fit_rows(rows).at(1000).stall_flow is some(flow) and 400.0 < flow < 550.0
-}
-
-test "close readings that disagree don't throw the curve about" {
-  cases: List<List<(F64, F64)>> = [
-    [(0.0, 400.0), (1000.0, 380.0), (1020.0, 350.0), (2000.0, 280.0), (3000.0, 100.0)],
-    [(0.0, 400.0), (1500.0, 320.0), (1550.0, 330.0), (1600.0, 300.0), (3000.0, 50.0)],
-  ]
-
-  for pairs in cases {
-    points = fit_pairs(pairs).points
-    expect points[points.size - 1].flow == 3000.0
-    expect points.all(point => 40.0 < point.pressure < 440.0)
-  }
-}
-
 test "a fit that would invent a peak, or stop short of the readings, is refused" {
   expect refusal(at_900_watts([(0.0, 400.0), (100.0, 450.0), (3000.0, 100.0)])).contains("swings")
   expect refusal(at_900_watts([(0.0, 400.0), (1000.0, 0.0), (1700.0, 0.0), (2700.0, 400.0)]))
@@ -149,23 +122,6 @@ test "a poor fit of the power gets a warning, but doesn't make a stall of a narr
 test "a fit whose power would go below zero is refused" {
   rows = [(0.0, 40.0, 900.0), (0.001, 30.0, 10.0), (0.002, 10.0, 1.0)]
   expect refusal(rows).contains("100%")
-}
-
-test "a fan that falls smoothly is accepted, and is stable from its first reading to its last" {
-  var rng = random.new(1)
-  for _ in 0..500 {
-    (count, first, step) = (rng.between(3, 12), rng.below(20_000), rng.between(1000, 9000))
-    (top, drop, bow) = (200.0 + 600.0 * rng.float(), 0.3 + 0.6 * rng.float(), 0.7 * rng.float())
-    pairs = List.filled_by(count, i => {
-      x = F64(i) / F64(count - 1)
-      (F64(first + i * step) / 10.0, top * (1.0 - drop * x * (1.0 - bow + bow * x)))
-    })
-
-    curve = fit_rows(pairs.map(((flow, pressure)) => (flow, pressure, 9000.0))).at(1000)
-    expect curve.stall_flow is none
-    expect curve.points[0].flow == pairs[0].0
-    expect curve.points[curve.points.size - 1].flow == pairs[count - 1].0
-  }
 }
 
 // `dip` peaks at 1,100 m³/h, and `cliff` jumps by 100 Pa at 1,000, which the fit can't follow.
