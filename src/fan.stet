@@ -1,10 +1,12 @@
 // A fan's fitted pressure and power, and its curve at any speed.
-import ./bench { BadReadings, Bench }
+import ./bench { Bench }
 import ./curve {
   Curve, has_pressure, is_rise, last_peak, obeys_fan_laws, scale_all, without_level_steps,
 }
 import ./fitting { Evidence, Fit, Misfit }
-import ./point { Point, Rpm, is_in_order, rounding_margin }
+import ./physical
+import ./point { Point, Rpm, fall_to, is_in_order, rounding_margin, top_pressure }
+import ./tail
 
 // `points` are at the bench's speed. The lowest and highest flows are those of a throttle setting,
 // whose repeats count as their average.
@@ -127,30 +129,6 @@ fn average_repeats(readings: [Point]) -> List<F64> {
   pressures
 }
 
-fn top_pressure(points: [Point]) -> F64 { points.map(point => point.pressure).max() else 0.0 }
-
-// Returns 5% of the highest fitted pressure. The extra millionth keeps a pressure of just 5% from
-// going over by the fit's rounding.
-fn tail_limit(fitted: [Point]) -> F64 { (0.05 + 1e-6) * top_pressure(fitted) }
-
-// Returns the point between two others at which the pressure has fallen to `level`.
-fn fall_to(level: F64, above: Point, below: Point) -> Point {
-  share = (above.pressure - level) / (above.pressure - below.pressure)
-  Point { ..above.toward(below, share), pressure: level }
-}
-
-// Returns the flow beyond which the fit and the evidence both stay at or under `tail_limit`.
-// That stretch is the fan's tail, and may be empty.
-fn find_tail(fit: Fit, evidence: Evidence) -> F64 {
-  (fitted, readings) = (fit.points, fit.measured(evidence))
-  limit = tail_limit(fitted)
-  last_high = fitted.find_last_where(point => point.pressure > limit) else return fitted[0].flow
-  fit_flow = fitted.get(last_high + 1).map(next => fall_to(limit, fitted[last_high], next).flow)
-    else fitted[last_high].flow
-  reading = readings.last_where(reading => reading.pressure > limit) else return fit_flow
-  max(fit_flow, reading.flow)
-}
-
 // A curve ends early where its pressure reaches zero, or where it first stops falling in the tail.
 fn end_curve(fitted: [Point], tail_flow: F64) -> List<Point> {
   claim if is_in_order(fitted) { is_in_order(result) }
@@ -196,35 +174,6 @@ fn without_false_rise(points: [Point], settings: [Point]) -> List<Point> {
   if is_real { points } else { points[..=foot] }
 }
 
-fn pressure_changes(points: [Point]) -> Bool {
-  top = top_pressure(points)
-  points.any(point => point.pressure < 0.999 * top)
-}
-
-fn check_is_physical(points: [Point], readings: [Point]) {
-  claim if succeeds { points.size > 0 }
-
-  if not pressure_changes(points) {
-    are_readings_sound = readings[0].pressure > 0.0 and pressure_changes(readings)
-    culprit = if are_readings_sound { "fitted pressure" } else { "pressure" }
-    fail BadReadings {
-      message: "the {culprit} has to start above zero, and change with the airflow",
-    }
-  }
-
-  // A curve that ends in its tail leaves out no reading over the limit, so this one reached zero.
-  (last_flow, limit) = (points[points.size - 1].flow, tail_limit(points))
-  if readings.any(reading => reading.flow > last_flow and reading.pressure > limit) {
-    fail BadReadings { message: "the fit reaches zero pressure before the readings do" }
-  }
-
-  if not points.all(point => point.power > 0.0 and point.efficiency() <= 100.0) {
-    fail BadReadings {
-      message: "the fit would be over 100% efficient between readings, so check them or add more",
-    }
-  }
-}
-
 // Returns the top of the last stall that's in the readings.
 fn find_stall(fit: Fit, points: [Point]) -> F64? {
   // With a poor fit, repeats that disagree may be a stall's surging, so they aren't averaged away.
@@ -232,15 +181,15 @@ fn find_stall(fit: Fit, points: [Point]) -> F64? {
   measured = fit.measured(evidence)
   range = measured[measured.size - 1].flow - measured[0].flow
   rule = StallRule(fit.misfit, top_pressure(measured), range, points)
-  last_rise(measured, rule, find_tail(fit, evidence))
+  last_rise(measured, rule, tail.start(fit, evidence))
 }
 
 pub fn fit(take bench: Bench) -> Fan {
   // Ties are sorted too, so that nothing below can depend on the order of the file's rows.
   bench.readings.sort_by(reading => (reading.flow, reading.pressure, reading.power))
   whole = Fit(bench.readings)
-  ended = end_curve(whole.points, find_tail(whole, :settings))
-  check_is_physical(ended, whole.settings)
+  ended = end_curve(whole.points, tail.start(whole, :settings))
+  physical.check(ended, whole)
   points = without_false_rise(ended, whole.settings)
   measured_stall = find_stall(whole, points)
   (lowest_flow, highest_flow, misfit) = (whole.lowest_flow, whole.highest_flow, whole.misfit)

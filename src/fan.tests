@@ -1,12 +1,11 @@
 import random
 import ./fitting { segments }
-import ./point { between }
-import ./spline { Sample }
+import ./point { Point, between }
 import ./sample_rows {
-  Log, at_900_watts, evenly, fit_evenly, fit_log, fit_pairs, fit_rows, refusal, spline_of,
-  stable_from, stepped_rows,
+  Log, fit_evenly, fit_log, fit_pairs, fit_rows, spline_of, stable_from, stepped_rows,
 }
 import ./samples { Model, Speed, bench_rpm, true_power }
+import ./spline { Sample }
 
 test "a curve at any speed is the true one, moved by the fan laws" (model: Model, rpm: Speed) {
   ratio = F64(rpm) / F64(bench_rpm)
@@ -66,17 +65,6 @@ test "a curve ends where its pressure reaches zero" {
     and last.pressure.is_near(0.0, 1e-9)
 }
 
-test "readings that don't make a curve are refused" {
-  too_few = "a fit needs readings at three clearly different airflows"
-  expect refusal([(5.0, 40.0, 9.0)]) == too_few
-  expect refusal([(5.0, 40.0, 9.0), (5.0, 41.0, 9.0), (9.0, 30.0, 9.0)]) == too_few
-  expect refusal([(500.0, 4.0, 9.0), (501.0, 3.0, 9.0), (502.0, 2.0, 9.0)]) == too_few
-
-  level = each(0.0, 40.0)
-  expect refusal([(0.0, level, 9.0), (5.0, level, 9.0), (9.0, level, 9.0)]).contains("change with")
-  expect refusal([(0.0, 400.0, 40.0), (100.0, 399.0, 40.0), (3600.0, 0.0, 40.0)]).contains("100%")
-}
-
 test "any readings are refused, or give a curve inside their range" (rows: List<(u8, u8, u8)>) {
   if rows.is_empty() { return }
   fitted = fit_rows(rows.map(row => (F64(row.0), F64(row.1), F64(row.2) + 1.0))) catch _ { return }
@@ -85,12 +73,6 @@ test "any readings are refused, or give a curve inside their range" (rows: List<
     expect rows.any(row => 2.0 * F64(row.0) >= point.flow)
     expect -1e-9 <= point.efficiency() <= 100.0
   }
-}
-
-test "a fit that would invent a peak, or stop short of the readings, is refused" {
-  expect refusal(at_900_watts([(0.0, 400.0), (100.0, 450.0), (3000.0, 100.0)])).contains("swings")
-  expect refusal(at_900_watts([(0.0, 400.0), (1000.0, 0.0), (1700.0, 0.0), (2700.0, 400.0)]))
-    == "the fit reaches zero pressure before the readings do"
 }
 
 test "a stall that's too abrupt for the fit is still unstable" {
@@ -119,100 +101,9 @@ test "a poor fit of the power gets a warning, but doesn't make a stall of a narr
   expect fitted.at(1000).stall_flow == stall_flow
 }
 
-test "a fit whose power would go below zero is refused" {
-  rows = [(0.0, 40.0, 900.0), (0.001, 30.0, 10.0), (0.002, 10.0, 1.0)]
-  expect refusal(rows).contains("100%")
-}
-
-// `dip` peaks at 1,100 m³/h, and `cliff` jumps by 100 Pa at 1,000, which the fit can't follow.
-type Stall = no_stall | dip | cliff
-
-// This is 400 Pa at no flow. It's down to 20 Pa at 2,579 m³/h, and is a level 8 Pa from 3,125.
-fn Stall.true_pressure(self, flow: F64) -> F64 {
-  sound = 8.0 + 392.0 * max(0.0, 1.0 - flow / 3125.0).powi(2)
-  match self {
-    :no_stall => sound
-    :dip => sound - 150.0 * (-((flow - 750.0) / 200.0).powi(2)).exp()
-    :cliff => if flow < 1000.0 { sound - 0.1 * flow } else { sound }
-  }
-}
-
-test "scatter in the tail neither makes a stall nor hides one" {
-  (stall, steps, scatter) = (each(Stall.all), each(40, 60, 200), each(0.0, 2.0, 7.5))
-  var rng = random.new(steps)
-  for _ in 0..20 {
-    pairs = List.filled_by(steps + 1, i => {
-      flow = 5000.0 * F64(i) / F64(steps)
-      error = if flow < 3125.0 { 0.0 } else { scatter * F64(rng.between(-1, 1)) }
-      (flow, stall.true_pressure(flow) + error)
-    })
-
-    curve = fit_pairs(pairs).at(1000)
-    if stall == :no_stall {
-      expect curve.stall_flow is none
-    } else {
-      expect curve.stall_flow is some(flow) and 1000.0 <= flow < 1250.0
-    }
-
-    // Only the tail is ever left off.
-    expect curve.points.last() is some(last) and last.flow > 2579.0 and last.pressure < 20.0
-  }
-}
-
-test "a rise to just 5% is in the tail, and one that goes any higher is a stall" {
-  (top, percent) = (each(100.0, 240.0, 400.0, 517.0, 900.0), each(4.99, 5.0, 5.01))
-
-  // This parabola is lowest at `valley`, and rises from there to `percent` of its top. At 3,500
-  // m³/h that leaves the last two readings level, so the rise is only the fit's.
-  valley = each(3400.0, 3500.0)
-  root = valley / 500.0
-  bend = top * (1.0 - percent / 100.0) / (4.0 * (root - 4.0))
-  curve = fit_evenly([0.0, 1.0, 2.0, 3.0, 4.0].map(q => top + bend * q * (q - root))).at(1000)
-  ending = (curve.points[curve.points.size - 1].flow, curve.stall_flow)
-  expect ending
-    == if percent <= 5.0 or valley == 3500.0 { (valley, none) } else { (4000.0, some(4000.0)) }
-}
-
-test "a rise in the readings that the fit misses is a stall only if it goes above the tail" {
-  peak = each(18.0, 23.0)
-  fitted = fit_evenly(
-    [400.0, 351.0, 306.0, 264.0, 225.0, 189.0, 156.0, 127.0, 100.0, 77.0, 57.0, 40.0, 26.0, 18.0]
-      + [0.0, peak, 0.0, 0.0, 0.0, 0.0]
-  )
-  expect fitted.misfit.is_poor()
-  expect (fitted.at(1000).stall_flow is none) == (peak < 20.0)
-}
-
 test "a curve ends in the first of its tail's valleys" {
   points = fit_evenly([400.0, 260.0, 150.0, 70.0, 24.0, 8.0, 16.0, 12.0, 2.0, 14.0]).points
   expect 4000.0 < points[points.size - 1].flow < 6000.0
-}
-
-test "readings that start above zero aren't blamed for a fit that doesn't" {
-  expect refusal(at_900_watts([(200.0, 19.0), (500.0, 20.0), (1200.0, 158.0), (3000.0, 9.0)]))
-    == "the fitted pressure has to start above zero, and change with the airflow"
-}
-
-test "what a refusal says of the pressure is true of the readings or of the fit" {
-  var rng = random.new(1), reasons = Set<Text>()
-  for _ in 0..500 {
-    pressures = List.filled_by(rng.between(3, 8), _ => {
-      F64(if rng.chance(0.5) { rng.below(3) } else { rng.below(400) })
-    })
-
-    reason = refusal(evenly(pressures))
-    curve = spline_of(pressures)
-    reasons.add(reason)
-    if reason.starts_with("the pressure has to start") {
-      expect pressures[0] == 0.0 or pressures.min() == pressures.max()
-    } else if reason.starts_with("the fitted pressure has to start") {
-      expect curve.at(0.0) <= 0.0
-    } else if reason.starts_with("the fit reaches zero") {
-      expect any i in 0..=2400 { curve.at(F64(i) / 2400.0) <= 0.0 }
-    }
-  }
-
-  expect reasons.count(reason => reason.contains("pressure")) == 3
 }
 
 test "with a poor fit, a rise of over 3% is unstable to its top, however many readings it takes" {

@@ -85,6 +85,14 @@ pub fn Point.toward(self, other: Point, share: F64) -> Point {
   }
 }
 
+// Returns the point between two others at which the pressure has fallen to `level`.
+pub fn fall_to(level: F64, above: Point, below: Point) -> Point {
+  share = (above.pressure - level) / (above.pressure - below.pressure)
+  Point { ..above.toward(below, share), pressure: level }
+}
+
+pub fn top_pressure(points: [Point]) -> F64 { points.map(point => point.pressure).max() else 0.0 }
+
 test "twice the speed gives twice the flow, 4 times the pressure and 8 times the power" {
   expect Point { flow: 100.0, pressure: 10.0, power: 3.0 }.scaled(2.0)
     == Point { flow: 200.0, pressure: 40.0, power: 24.0 }
