@@ -3,9 +3,9 @@ import ./bench { Bench }
 import ./curve {
   Curve, has_pressure, is_rise, last_peak, obeys_fan_laws, scale_all, without_level_steps,
 }
+import ./ending
 import ./fitting { Evidence, Fit, Misfit }
-import ./physical
-import ./point { Point, Rpm, fall_to, is_in_order, rounding_margin, top_pressure }
+import ./point { Point, Rpm, is_in_order, rounding_margin, top_pressure }
 import ./tail
 
 // `points` are at the bench's speed. The lowest and highest flows are those of a throttle setting,
@@ -129,51 +129,6 @@ fn average_repeats(readings: [Point]) -> List<F64> {
   pressures
 }
 
-// A curve ends early where its pressure reaches zero, or where it first stops falling in the tail.
-fn end_curve(fitted: [Point], tail_flow: F64) -> List<Point> {
-  claim if is_in_order(fitted) { is_in_order(result) }
-  claim if is_in_order(fitted) {
-    every point in result { fitted[0].flow <= point.flow <= fitted[fitted.size - 1].flow }
-  }
-
-  // No pressure is below zero, even by rounding.
-  claim every point in result { not (point.pressure < 0.0) }
-
-  for i, point in fitted {
-    if point.pressure < 0.0 {
-      return if i == 0 { [] } else { fitted[..i] + [fall_to(0.0, fitted[i - 1], point)] }
-    }
-
-    stops_falling = 0 < i < fitted.size - 1
-      and fitted[i - 1].pressure > point.pressure
-      and fitted[i + 1].pressure >= point.pressure
-    if stops_falling and point.flow > tail_flow { return fitted[..i + 1] }
-  }
-
-  fitted
-}
-
-// A fit can turn up at its very end though the readings don't. That's no stall, so the curve ends
-// at the foot of that rise.
-fn without_false_rise(points: [Point], settings: [Point]) -> List<Point> {
-  proved require points.size > 0
-
-  // It only ever cuts off the end.
-  claim 0 < result.size <= points.size and every i, point in result { identical(point, points[i]) }
-
-  var foot = points.size - 1
-  while foot > 0 and points[foot - 1].pressure < points[foot].pressure { foot -= 1 }
-
-  // The margin keeps rounding from parting two equal flows or pressures.
-  margin = 1.0 + rounding_margin
-  past_foot = settings.partition_point(setting => setting.flow <= margin * points[foot].flow)
-  is_real = any i in past_foot..settings.size {
-    settings[i].pressure > margin * settings[i - 1].pressure
-  }
-
-  if is_real { points } else { points[..=foot] }
-}
-
 // Returns the top of the last stall that's in the readings.
 fn find_stall(fit: Fit, points: [Point]) -> F64? {
   // With a poor fit, repeats that disagree may be a stall's surging, so they aren't averaged away.
@@ -188,9 +143,7 @@ pub fn fit(take bench: Bench) -> Fan {
   // Ties are sorted too, so that nothing below can depend on the order of the file's rows.
   bench.readings.sort_by(reading => (reading.flow, reading.pressure, reading.power))
   whole = Fit(bench.readings)
-  ended = end_curve(whole.points, tail.start(whole, :settings))
-  physical.check(ended, whole)
-  points = without_false_rise(ended, whole.settings)
+  points = ending.end_curve(whole)
   measured_stall = find_stall(whole, points)
   (lowest_flow, highest_flow, misfit) = (whole.lowest_flow, whole.highest_flow, whole.misfit)
   Fan { bench, lowest_flow, highest_flow, points, misfit, measured_stall }
