@@ -1,4 +1,4 @@
-// A fan's fitted pressure and power, and its curve at any speed.
+// A fan as its bench readings show it, and its curve at any speed.
 import ./bench { Bench }
 import ./curve { Curve, has_pressure, is_rise, obeys_fan_laws, scale_all, without_level_steps }
 import ./ending
@@ -23,8 +23,10 @@ pub type Fan {
   claim every point in @points { @lowest_flow <= point.flow <= @highest_flow }
   claim @points.size > 0 and is_in_order(@points)
 
+// Fits the readings, ends the curve, and seeks a stall that the curve may not show.
 pub fn fit(take bench: Bench) -> Fan {
-  // Ties are sorted too, so that nothing below can depend on the order of the file's rows.
+  // Ties in airflow are sorted too, so that nothing below can depend on the order of the file's
+  // rows.
   bench.readings.sort_by(reading => (reading.flow, reading.pressure, reading.power))
   whole = Fit(bench.readings)
   points = ending.end_curve(whole)

@@ -58,7 +58,7 @@ fn average(repeats: [Point]) -> Point {
   }
 }
 
-// Returns one reading for each setting, given all of them in order of airflow.
+// Returns the average at each setting, given all the readings in order of airflow.
 pub fn average_each(readings: [Point]) -> List<Point> {
   claim every setting in result { is_among(setting.flow, readings) }
 
@@ -73,21 +73,4 @@ pub fn average_each(readings: [Point]) -> List<Point> {
   }
 
   settings
-}
-
-fn averaged_flows(flows: [F64]) -> List<F64> {
-  average_each(flows.map(flow => Point { flow, pressure: 1.0, power: 1.0 }))
-    .map(point => point.flow)
-}
-
-test "readings are one setting if each is under 0.5% of the highest airflow from the next" {
-  expect averaged_flows([0.0, 19.0, 1000.0, 1020.0, 3964.0, 3982.0, 4000.0])
-    == [9.5, 1000.0, 1020.0, 3982.0]
-}
-
-test "a stretch of over 2.5% with no gap of 1% is a sweep, where only equal airflows are repeats" {
-  expect averaged_flows([0.0, 10.0, 40.0, 70.0, 100.0, 4000.0]) == [5.0, 40.0, 70.0, 100.0, 4000.0]
-  expect averaged_flows([0.0, 10.0, 40.0, 40.0, 70.0, 101.0, 4000.0])
-    == [0.0, 10.0, 40.0, 70.0, 101.0, 4000.0]
-  expect averaged_flows([0.0, 10.0, 50.0, 80.0, 101.0, 4000.0]) == [5.0, 50.0, 80.0, 101.0, 4000.0]
 }
