@@ -1,6 +1,6 @@
 // All that's worked out for one run of the command. The report and the chart both show a Study.
 import ./advice {
-  Advice, Demand, Outcome, is_adequate, is_highest_load, is_not_passed_over, spares_motors,
+  Advice, Demand, Outcome, does_no_harm, is_adequate, is_highest_load, is_not_passed_over,
 }
 import ./air { Air, standard_air }
 import ./drive
@@ -54,28 +54,6 @@ pub type Study {
       }
     }
   }
-
-spec fn does_no_harm(rig: Rig, outcome: Outcome, demand: Demand) -> Bool {
-  (every crossing in outcome.crossings { rig.is_past_peaks(outcome.rpm, crossing) })
-    and (demand.cold is none or outcome.cold_crossings.size > 0)
-    and (every crossing in outcome.cold_crossings { rig.is_past_peaks(outcome.rpm, crossing) })
-    and if demand.motor is some(rating) {
-      spares_motors(outcome.crossings, rating) and spares_motors(outcome.cold_crossings, rating)
-    }
-}
-
-proof fn adequate_does_no_harm(rig: Rig, outcome: Outcome, demand: Demand) {
-  about does_no_harm(rig, outcome, demand)
-
-  require is_adequate(outcome, demand)
-  require demand.cold is not none or outcome.cold_crossings.size == 0
-  require every crossing in outcome.crossings { rig.allows(outcome.rpm, crossing) }
-  require every crossing in outcome.cold_crossings { rig.allows(outcome.rpm, crossing) }
-
-  claim does_no_harm(rig, outcome, demand)
-
-  advice.adequate_spares_motors(outcome, demand)
-}
 
 pub fn Study.new(
   take names: List<Text>,
