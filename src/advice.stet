@@ -92,12 +92,7 @@ pub fn Outcome.verdict(self, demand: Demand) -> Verdict {
 fn most_economical(outcomes: [Outcome], demand: Demand) -> Recommendation? {
   claim (result is none) == every outcome in outcomes { not is_adequate(outcome, demand) }
   claim if result is some(best) {
-    any outcome in outcomes {
-      outcome.rpm == best.rpm
-        and is_adequate(outcome, demand)
-        and identical(outcome.crossings[0], best.duty)
-        and is_highest_load(best.highest_load, outcome.crossings + outcome.cold_crossings)
-    }
+    any outcome in outcomes { is_backed_by(best, outcome, demand) }
   }
 
   claim if result is some(best) {
@@ -127,8 +122,7 @@ fn most_economical(outcomes: [Outcome], demand: Demand) -> Recommendation? {
 }
 
 fn crossings_in(air: Air, rig: Rig, rpm: Rpm, duct: Duct) -> List<State> {
-  claim identical(result, duct.filled_with(air).crossings(rig.branches_in(air, rpm)))
-  claim every crossing in result { rig.allows(rpm, crossing) }
+  claim are_crossings(result, rig, rpm, duct, air)
 
   duct.filled_with(air).crossings(rig.branches_in(air, rpm))
 }
@@ -169,38 +163,17 @@ pub fn advise(rig: Rig, speeds: [Rpm], demand: Demand, air: Air = standard_air) 
     every outcome in result.outcomes { is_not_passed_over(outcome, demand, result.best) }
   }
 
-  // What's judged is the crossings of this duct with this rig, both in this air.
+  // What's judged is the crossings of this duct with this rig, in this air and at any cold start.
   claim identical(result.demand, demand)
   claim every i, outcome in result.outcomes {
     identical(outcome, Outcome(rig, speeds[i], demand, air))
   }
 
-  claim every outcome in result.outcomes {
-    identical(
-      outcome.crossings,
-      demand.duct.filled_with(air).crossings(rig.branches_in(air, outcome.rpm)),
-    ) and every crossing in outcome.crossings { rig.allows(outcome.rpm, crossing) }
-  }
+  claim every outcome in result.outcomes { has_true_crossings(outcome, rig, demand, air) }
 
-  // So is the cold start, in its own air.
-  claim every outcome in result.outcomes {
-    if demand.cold is some(cold) {
-      identical(
-        outcome.cold_crossings,
-        demand.duct.filled_with(cold).crossings(rig.branches_in(cold, outcome.rpm)),
-      ) and every crossing in outcome.cold_crossings { rig.allows(outcome.rpm, crossing) }
-    } else {
-      outcome.cold_crossings.size == 0
-    }
-  }
-
+  // The recommendation is one of those outcomes.
   claim if result.best is some(best) {
-    any outcome in result.outcomes {
-      outcome.rpm == best.rpm
-        and is_adequate(outcome, demand)
-        and identical(outcome.crossings[0], best.duty)
-        and is_highest_load(best.highest_load, outcome.crossings + outcome.cold_crossings)
-    }
+    any outcome in result.outcomes { is_backed_by(best, outcome, demand) }
   }
 
   outcomes = speeds.map(rpm => Outcome(rig, rpm, demand, air))

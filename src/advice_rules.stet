@@ -1,6 +1,22 @@
 // What the claims about the advice mean. None of this runs.
 part of advice
 
+// These are the crossings of this duct with this rig at this speed, both in this air.
+spec fn are_crossings(found: [State], rig: Rig, rpm: Rpm, duct: Duct, air: Air) -> Bool {
+  identical(found, duct.filled_with(air).crossings(rig.branches_in(air, rpm)))
+    and every crossing in found { rig.allows(rpm, crossing) }
+}
+
+// The outcome has its speed's crossings in the running air, and those of any cold start in its own.
+pub spec fn has_true_crossings(outcome: Outcome, rig: Rig, demand: Demand, air: Air) -> Bool {
+  are_crossings(outcome.crossings, rig, outcome.rpm, demand.duct, air)
+    and if demand.cold is some(cold) {
+      are_crossings(outcome.cold_crossings, rig, outcome.rpm, demand.duct, cold)
+    } else {
+      outcome.cold_crossings.size == 0
+    }
+}
+
 // The flow is short of the need by at most 0.01% of it. Near that limit, neither step rounds.
 spec fn is_enough(flow: F64, need: Positive) -> Bool { flow >= need or (need - flow) * 1e4 <= need }
 
@@ -47,13 +63,22 @@ pub spec fn is_not_passed_over(outcome: Outcome, demand: Demand, best: Recommend
 }
 
 // Some fan takes just `load` in one of the states, or else it's 0, and none takes more.
-pub spec fn is_highest_load(load: F64, states: [State]) -> Bool {
+spec fn is_highest_load(load: F64, states: [State]) -> Bool {
   (every state in states {
     every share in state.shares { not (share.point.power > load) }
   })
     and (load == 0.0 or any state in states {
       any share in state.shares { share.point.power == load }
     })
+}
+
+// The recommendation is of this outcome, which is adequate, and has its first running crossing and
+// its highest load.
+pub spec fn is_backed_by(best: Recommendation, outcome: Outcome, demand: Demand) -> Bool {
+  outcome.rpm == best.rpm
+    and is_adequate(outcome, demand)
+    and identical(outcome.crossings[0], best.duty)
+    and is_highest_load(best.highest_load, outcome.crossings + outcome.cold_crossings)
 }
 
 // Whatever counts as an overload, no fan takes over 100.01% of the rating. The last digit is for

@@ -1,5 +1,5 @@
 // A variable drive, which offers every whole rpm from the slowest listed speed to the fastest.
-import ./advice { Advice, Demand, Outcome, is_adequate, is_highest_load, is_not_passed_over }
+import ./advice { Advice, Demand, Outcome, has_true_crossings, is_backed_by, is_not_passed_over }
 import ./air { Air }
 import ./point { Rpm }
 import ./rig { Rig }
@@ -33,33 +33,10 @@ pub fn advise(rig: Rig, listed: [Rpm], demand: Demand, air: Air) -> Advice {
 
   // What's kept is judged as a listed speed is, and includes the recommended speed.
   claim identical(result.demand, demand)
-  claim every outcome in result.outcomes {
-    identical(
-      outcome.crossings,
-      demand.duct.filled_with(air).crossings(rig.branches_in(air, outcome.rpm)),
-    ) and every crossing in outcome.crossings { rig.allows(outcome.rpm, crossing) }
-  }
-
-  claim every outcome in result.outcomes {
-    if demand.cold is some(cold) {
-      identical(
-        outcome.cold_crossings,
-        demand.duct.filled_with(cold).crossings(rig.branches_in(cold, outcome.rpm)),
-      ) and every crossing in outcome.cold_crossings { rig.allows(outcome.rpm, crossing) }
-    } else {
-      outcome.cold_crossings.size == 0
-    }
-  }
-
+  claim every outcome in result.outcomes { has_true_crossings(outcome, rig, demand, air) }
   claim every outcome in result.outcomes { is_not_passed_over(outcome, demand, result.best) }
-
   claim if result.best is some(best) {
-    any outcome in result.outcomes {
-      outcome.rpm == best.rpm
-        and is_adequate(outcome, demand)
-        and identical(outcome.crossings[0], best.duty)
-        and is_highest_load(best.highest_load, outcome.crossings + outcome.cold_crossings)
-    }
+    any outcome in result.outcomes { is_backed_by(best, outcome, demand) }
   }
 
   slowest = listed.min() else panic("a motor has a speed")

@@ -1,6 +1,7 @@
 // All that's worked out for one run of the command. The report and the chart both show a Study.
 import ./advice {
-  Advice, Demand, Outcome, does_no_harm, is_adequate, is_highest_load, is_not_passed_over,
+  Advice, Demand, Outcome, does_no_harm, has_true_crossings, is_adequate, is_backed_by,
+  is_not_passed_over,
 }
 import ./air { Air, standard_air }
 import ./drive
@@ -37,12 +38,7 @@ pub type Study {
   // overloads its motor, running or at the cold start.
   claim if @advice is some(given) and given.best is some(best) {
     any outcome in given.outcomes {
-      outcome.rpm == best.rpm
-        and outcome.crossings.size > 0
-        and identical(outcome.crossings[0], best.duty)
-        and is_adequate(outcome, given.demand)
-        and does_no_harm(@rig, outcome, given.demand)
-        and is_highest_load(best.highest_load, outcome.crossings + outcome.cold_crossings)
+      is_backed_by(best, outcome, given.demand) and does_no_harm(@rig, outcome, given.demand)
     }
   }
 
@@ -92,22 +88,11 @@ pub fn Study.new(
     }
   }
 
+  // Each speed that's shown has its own outcome.
   claim if result.advice is some(given) {
     given.outcomes.size == result.speeds.size and every i, outcome in given.outcomes {
       outcome.rpm == result.speeds[i].rpm
-        and identical(
-          outcome.crossings,
-          given.demand.duct.filled_with(result.air()).crossings(result.speeds[i].branches),
-        )
-    }
-  }
-
-  claim if result.advice is some(given) and given.demand.cold is some(cold) {
-    every outcome in given.outcomes {
-      identical(
-        outcome.cold_crossings,
-        given.demand.duct.filled_with(cold).crossings(result.rig.branches_in(cold, outcome.rpm)),
-      )
+        and has_true_crossings(outcome, result.rig, given.demand, result.air())
     }
   }
 
