@@ -88,32 +88,25 @@ pub fn Outcome.verdict(self, demand: Demand) -> Verdict {
   :adequate
 }
 
-// Of two speeds that use the same power, this returns the earlier one.
+// Of two speeds that use the same power, the slower is better.
+fn is_better(rpm: Rpm, duty: State, other: Recommendation) -> Bool {
+  (power, other_power) = (duty.total.power, other.duty.total.power)
+  power < other_power or (power == other_power and rpm < other.rpm)
+}
+
 fn most_economical(outcomes: [Outcome], demand: Demand) -> Recommendation? {
   claim (result is none) == every outcome in outcomes { not is_adequate(outcome, demand) }
   claim if result is some(best) {
     any outcome in outcomes { is_backed_by(best, outcome, demand) }
   }
 
-  claim if result is some(best) {
-    every outcome in outcomes {
-      if is_adequate(outcome, demand) {
-        not (outcome.crossings[0].total.power < best.duty.total.power)
-      }
-    }
-  }
-
-  claim if every j in 0..outcomes.size {
-    every i in 0..j { outcomes[i].rpm <= outcomes[j].rpm }
-  } {
-    every outcome in outcomes { is_not_passed_over(outcome, demand, result) }
-  }
+  claim every outcome in outcomes { is_not_passed_over(outcome, demand, result) }
 
   var best: Recommendation? = none
   for outcome in outcomes {
     if outcome.verdict(demand) != :adequate { continue }
     duty = outcome.crossings[0]
-    if best is some(so_far) and not (duty.total.power < so_far.duty.total.power) { continue }
+    if best is some(so_far) and not is_better(outcome.rpm, duty, so_far) { continue }
     load = highest_load(outcome.crossings + outcome.cold_crossings)
     best = Recommendation { rpm: outcome.rpm, duty, highest_load: load }
   }
@@ -147,21 +140,10 @@ pub fn advise(rig: Rig, speeds: [Rpm], demand: Demand, air: Air = standard_air) 
   // Whatever counts as enough air, the customer gets 99.99% of it. The last digit is for rounding.
   claim if result.best is some(best) { best.duty.total.flow >= 0.999_899_999_999 * demand.need }
 
-  // Every speed is considered, and none that's adequate is passed over for nothing or a dearer one.
+  // Every speed is considered, and none that's adequate is passed over.
   claim result.outcomes.size == speeds.size
   claim every i, outcome in result.outcomes { outcome.rpm == speeds[i] }
-  claim every outcome in result.outcomes {
-    if is_adequate(outcome, demand) {
-      result.best is some(best) and not (outcome.crossings[0].total.power < best.duty.total.power)
-    }
-  }
-
-  // Nor is one passed over for a faster one that uses the same power.
-  claim if every j in 0..speeds.size {
-    every i in 0..j { speeds[i] <= speeds[j] }
-  } {
-    every outcome in result.outcomes { is_not_passed_over(outcome, demand, result.best) }
-  }
+  claim every outcome in result.outcomes { is_not_passed_over(outcome, demand, result.best) }
 
   // What's judged is the crossings of this duct with this rig, in this air and at any cold start.
   claim identical(result.demand, demand)

@@ -29,7 +29,7 @@ test "the unstable stretch gets no tolerance" {
   expect verdict_of([100.001], 100.005) == :adequate
 }
 
-test "the least power wins even at a higher speed, and a tie goes to the earlier one" {
+test "the least power wins even at a higher speed, and a tie goes to the slower one" {
   outcomes = [
     Outcome { rpm: 700, crossings: [crossing(140.0, power: 1.0)] },
     Outcome { rpm: 800, crossings: [crossing(200.0, power: 9.0)] },
@@ -37,7 +37,7 @@ test "the least power wins even at a higher speed, and a tie goes to the earlier
     Outcome { rpm: 950, crossings: [crossing(400.0, power: 8.0)] },
   ]
 
-  expect most_economical(outcomes, needing(150.0))?.rpm == 900
+  expect most_economical(each(outcomes, outcomes.reversed()), needing(150.0))?.rpm == 900
   expect most_economical(outcomes, needing(500.0)) is none
   expect most_economical([], needing(1.0)) is none
 }

@@ -45,7 +45,7 @@ spec fn can_start(outcome: Outcome, demand: Demand) -> Bool {
 }
 
 // The fans may settle at any of the crossings, so all of them have to be good.
-pub spec fn is_adequate(outcome: Outcome, demand: Demand) -> Bool {
+spec fn is_adequate(outcome: Outcome, demand: Demand) -> Bool {
   outcome.crossings.size > 0
     and can_start(outcome, demand)
     and every crossing in outcome.crossings { is_good(crossing, demand) }

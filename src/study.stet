@@ -1,7 +1,6 @@
 // All that's worked out for one run of the command. The report and the chart both show a Study.
 import ./advice {
-  Advice, Demand, Outcome, does_no_harm, has_true_crossings, is_adequate, is_backed_by,
-  is_not_passed_over,
+  Advice, Demand, Outcome, does_no_harm, has_true_crossings, is_backed_by, is_not_passed_over,
 }
 import ./air { Air, standard_air }
 import ./drive
@@ -42,13 +41,9 @@ pub type Study {
     }
   }
 
-  // No adequate speed is passed over for nothing, or for a dearer one.
+  // No adequate speed is passed over for nothing, a dearer one or a faster one that's no cheaper.
   claim if @advice is some(given) {
-    every outcome in given.outcomes {
-      if is_adequate(outcome, given.demand) {
-        given.best is some(best) and not (outcome.crossings[0].total.power < best.duty.total.power)
-      }
-    }
+    every outcome in given.outcomes { is_not_passed_over(outcome, given.demand, given.best) }
   }
 
 pub fn Study.new(
