@@ -10,7 +10,9 @@ import ./bench
 import ./chart
 import ./drive
 import ./duct { Duct }
+import ./failure { Failure }
 import ./fan { Fan }
+import ./output
 import ./point { Amount, Positive }
 import ./report
 import ./rig { Arrangement }
@@ -54,8 +56,6 @@ Options is cli.Cli {
   motor as "--motor WATTS",
   cold as "--cold C"
 }
-
-type Failure = bad_input(Text) | write_failed(Text)
 
 // Returns the running air, or none if the command line says nothing of the air.
 fn Options.air(self) -> Air? {
@@ -138,6 +138,11 @@ fn Options.second_fan(self) -> (Arrangement, cli.File)? {
   }
 }
 
+// Returns the files of readings.
+fn Options.inputs(self) -> List<cli.File> {
+  [some(@bench), @parallel, @series].filter_map(file => file)
+}
+
 fn load_study(options: Options) -> Study {
   // The study is of the speeds, the air, the duct, the airflow and the checks that the command line
   // gives. Only a drive adds a speed, which is the recommended one.
@@ -189,38 +194,9 @@ fn load_study(options: Options) -> Study {
   pair
 }
 
-// These are only added to, even if the shell sends them to a file.
-const standard_streams: List<Text> = ["/dev/stdout", "/dev/stderr", "/dev/fd/1", "/dev/fd/2"]
-
-fn is_empty_or_chart(path: Path) -> Bool {
-  var buffer: [u8; 5] = [0; 5]
-  size = io.open(path).read_at(0, edit buffer)
-  size == 0 or buffer[..size].starts_with("<svg") or buffer[..size].starts_with("<?xml")
-}
-
-// Readings may be the only copy, so the chart is never saved over them, whichever fan's they are.
-fn check_output(options: Options, out: cli.File) {
-  for input in [some(options.bench), options.parallel, options.series] {
-    if input is some(file) and io.is_same_file(file.path(), out.path()) {
-      fail Failure.bad_input("--out would overwrite the readings in {file.text()}")
-    }
-  }
-
-  if standard_streams.has(out.text()) or io.stat(out.path())?.kind != :file { return }
-  may_replace = is_empty_or_chart(out.path()) catch e {
-    fail Failure.bad_input("--out won't overwrite a file that it can't read: {e.unquoted()}")
-  }
-
-  if not may_replace {
-    fail Failure.bad_input(
-      "--out would overwrite {out.text()}, which doesn't begin with <svg or <?xml"
-    )
-  }
-}
-
 fn write_results(options: Options, result: Study) {
   if options.out is some(out) {
-    if out.file() is some(file) { check_output(options, file) }
+    if out.file() is some(file) { output.check_may_replace(file, options.inputs()) }
     io.save_or_print(out.path(), add => add(chart.draw(result)))
     if out.path() is none { return }
   }

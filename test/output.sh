@@ -19,6 +19,12 @@ for name in other.csv soft.svg hard.svg; do
   cmp fan.csv "$name"
 done
 
+# So are the command's own, even if the shell sends a standard stream to them.
+code=0
+chart /dev/stdout >> fan.csv 2> err || code=$?
+test "$code" = 2
+cmp fan.csv other.csv
+
 # A new file, an empty one and an old chart are all written, directly or through a link.
 : > empty.svg
 echo '<svg/>' > old.svg

@@ -89,6 +89,16 @@ test "the chart is never saved over the readings" with scenarios {
   })
 }
 
+test "nor is it saved over the command's own readings if they begin as a chart does"
+    with scenarios {
+  text = hump.lines().map(line => "<svg,{line}\n").join("")
+  with_files([("hump.csv", text)], () => {
+    expect run_command("hump.csv --speeds 900 -o hump.csv")
+      == refused("--out would overwrite the readings in hump.csv")
+    expect read_file("hump.csv") == text
+  })
+}
+
 test "forgetting the chart's name doesn't destroy another fan's readings" with scenarios {
   first = csv([
     "1000,0,300,370", "1000,900,367.5,460", "1000,1800,354,550", "1000,2700,259.5,640",
