@@ -3,7 +3,11 @@
 // In kg/m³.
 pub const standard_density = 1.2
 
-pub type Celsius = F64 where -60.0 <= it <= 600.0, "must be from -60 to 600"
+// In °C.
+pub const coldest = -60.0
+pub const hottest = 600.0
+
+pub type Celsius = F64 where coldest <= it <= hottest, "must be from -60 to 600"
 
 // In meters.
 pub type Altitude = F64 where -500.0 <= it <= 5000.0, "must be from -500 to 5,000"

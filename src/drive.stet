@@ -4,6 +4,18 @@ import ./air { Air }
 import ./point { Rpm }
 import ./rig { Rig }
 
+// The most that the fastest speed may be above the slowest, in rpm.
+pub const widest_range = 5000
+
+pub type RangeProblem = one_speed | too_wide
+
+// Returns why a drive can't cover these speeds, or none if it can.
+pub fn range_problem(listed: [Rpm]) -> RangeProblem? {
+  rpms = listed.sorted()
+  range = rpms[rpms.size - 1] - rpms[0]
+  if range == 0 { :one_speed } else if range > widest_range { :too_wide } else { none }
+}
+
 pub spec fn offers(listed: [Rpm], rpm: Rpm) -> Bool {
   (any slower in listed { slower <= rpm }) and any faster in listed { rpm <= faster }
 }

@@ -4,9 +4,10 @@ import cli
 import io
 import ./failure { Failure }
 
-// The checks overlap for an ordinary file that's being read, but each stops what the other lets by.
-// Only the first protects an input that's a pipe or a standard stream, or whose first heading
-// begins as a chart does. Only the second protects readings that aren't among the `inputs`.
+// The two checks overlap for an ordinary input file, but each stops something that the other lets
+// by. Only the first protects an input that's a pipe, that a standard stream is sent to, or whose
+// first heading begins as a chart does. Only the second protects readings that aren't among the
+// `inputs`.
 pub fn check_may_replace(out: cli.File, inputs: [cli.File]) {
   check_is_no_input(out, inputs)
   check_contents(out)
