@@ -13,6 +13,10 @@ pub fn end_curve(fit: Fit) -> List<Point> {
     every point in result { fit.lowest_flow <= point.flow <= fit.highest_flow }
   }
 
+  claim if succeeds {
+    every point in result { not (point.pressure < 0.0) }
+  }
+
   points = until_bottom(fit.points, tail.start(fit, :settings))
 
   // The check has to come before the last cut. That one may leave out settings above the tail, and
