@@ -14,6 +14,25 @@ pub fn refused(message: Str) -> CommandResult {
   CommandResult { exit_code: 2, stderr: "fancurves: {message}\n" }
 }
 
+const readme: [u8] = embed "../README.md"
+const example: [u8] = embed "../examples/centrifugal-450.csv"
+
+fn is_shown_in_readme(text: Str) -> Bool {
+  readme.contains(
+    text.lines().map(line => if line.is_empty() { "\n" } else { "    {line}\n" }).join("")
+  )
+}
+
+test "README.md's first example runs as shown" with scenarios {
+  (path, readings) = ("examples/centrifugal-450.csv", example.utf8_lossy())
+  command = "{path} --speeds 1150,1300,1450 --duct 5000@350"
+  with_files([(path, readings)], () => {
+    result = run_command(command)
+    expect result.exit_code == 0 and readme.contains(command)
+    expect is_shown_in_readme(readings) and is_shown_in_readme(result.stdout)
+  })
+}
+
 test "the report has each speed once, its crossings and the recommendation" with scenarios {
   expected = """
     hump: 4 readings, fitted to within 0.0% in pressure and 0.0% in power.
